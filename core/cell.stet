@@ -1,0 +1,126 @@
+// The repeating cell, and the short way across its edges.
+//
+// Rounding fractional coordinates only finds the short way in a cell with right angles. So a Cell
+// first trades the caller's vectors for the shortest ones that give the same lattice (a Minkowski
+// reduction). With those, a displacement that no step to a neighboring cell shortens is the
+// shortest.
+
+import ./geometry { Vector }
+
+pub type BadCell =
+  // It has more than three vectors.
+  | too_many_vectors
+  // A component is NaN, or beyond 1e50.
+  | unusable_number
+  // A vector is zero, or lies in the line or the plane of the others.
+  | flat
+
+// A cell is flat if a vector's height above the others is less than this fraction of its length.
+// Rounding alone could account for such a height.
+const min_relative_height = 1e-9
+
+// Two squared lengths count as equal if they differ by less than this fraction.
+const tie_margin = 1e-12
+
+// `height` is the part of `vector` that's at right angles to the edges before it.
+data Edge { vector: Vector, height: Vector }
+
+pub type Cell {
+  // These are sorted, shortest first.
+  edges: List<Edge>,
+  // The translations to the cells that touch this one.
+  neighbors: List<Vector>,
+}
+
+// `vectors` has one vector for each direction that repeats, so a slab has two, and a molecule none.
+pub fn Cell.new(vectors: [Vector]) -> Cell fails BadCell {
+  if vectors.size > 3 { fail :too_many_vectors }
+  if not vectors.all(geometry.is_usable_vector) { fail :unusable_number }
+  if edges_of(shortest_first(vectors)).any(is_flat) { fail :flat }
+  reduced(vectors)
+}
+
+// Returns the shortest displacement that takes `from` to any periodic copy of `to`. If `to` itself
+// is as near as any copy, it's the one chosen, so a hop of half a cell goes the way it was given.
+pub fn Cell.short_way(self, from: Vector, to: Vector) -> Vector {
+  direct = to - from
+  if @is_plainly_shortest(direct) { return direct }
+  shortest = @shortest_copy(direct)
+  if is_shorter(shortest, direct) { shortest } else { direct }
+}
+
+// No translation can shorten a displacement that's at most half as long as the shortest edge.
+fn Cell.is_plainly_shortest(self, displacement: Vector) -> Bool {
+  edge = @edges.first() else return true
+  4.0 * displacement.length_squared() <= edge.vector.length_squared()
+}
+
+fn Cell.shortest_copy(self, displacement: Vector) -> Vector {
+  // From very far away, one rounding leaves an error of many cells, which is too many to walk.
+  var best = displacement, next = @rounded(displacement)
+  while is_shorter(next, best) { (best, next) = (next, @rounded(next)) }
+
+  loop {
+    step = @neighbors.first_where(neighbor => is_shorter(best + neighbor, best)) else return best
+    best += step
+  }
+}
+
+// Returns a copy of the displacement that's within a cell or two of the shortest.
+fn Cell.rounded(self, displacement: Vector) -> Vector {
+  var rest = displacement
+  for edge in reverse @edges {
+    rest -= edge.vector * (rest.dot(edge.height) / edge.height.length_squared()).round()
+  }
+
+  rest
+}
+
+// Shortens the longest vector by the others until it stays the longest.
+fn reduced(vectors: [Vector]) -> Cell {
+  if vectors.size <= 1 { return spanned_by(vectors) }
+  var basis = shortest_first(vectors)
+  loop {
+    last = basis.size - 1
+    others = reduced(basis[..last])
+    shortened = others.shortest_copy(basis[last])
+    is_done = not is_shorter(shortened, basis[last])
+    basis = shortest_first(others.edges.map(edge => edge.vector) + [shortened])
+    if is_done { return spanned_by(basis) }
+  }
+}
+
+fn spanned_by(basis: [Vector]) -> Cell {
+  var translations: List<Vector> = [Vector.zero()]
+  for vector in basis {
+    translations = translations.flat_map(from => [from, from + vector, from - vector])
+  }
+
+  Cell { edges: edges_of(basis), neighbors: translations[1..] }
+}
+
+fn edges_of(basis: [Vector]) -> List<Edge> {
+  var edges = List<Edge>()
+  for vector in basis {
+    var height = vector
+    for edge in edges {
+      height -= edge.height * (height.dot(edge.height) / edge.height.length_squared())
+    }
+
+    edges.push(Edge { vector, height })
+  }
+
+  edges
+}
+
+fn is_flat(edge: Edge) -> Bool {
+  edge.height.length() < max(min_relative_height * edge.vector.length(), geometry.min_magnitude)
+}
+
+fn is_shorter(a: Vector, b: Vector) -> Bool {
+  a.length_squared() < b.length_squared() * (1.0 - tie_margin)
+}
+
+fn shortest_first(vectors: [Vector]) -> List<Vector> {
+  vectors.sorted_by(vector => vector.length_squared())
+}

@@ -1,0 +1,83 @@
+import random
+import vectors { vec3 }
+
+const origin = vec3(0.0, 0.0, 0.0)
+const cube = [vec3(4.0, 0.0, 0.0), vec3(0.0, 4.0, 0.0), vec3(0.0, 0.0, 4.0)]
+
+fn random_vector(edit rng: random.Rng) -> Vector { vec3(rng.normal(), rng.normal(), rng.normal()) }
+
+// The plain version tries every copy within six cells.
+fn nearest_distance(basis: [Vector], to: Vector) -> F64 {
+  [first, ..] = basis else return to.length()
+  var nearest = F64.infinity()
+  for n in -6..=6 {
+    nearest = min(nearest, nearest_distance(basis[1..], to + first * F64(n)))
+  }
+
+  nearest
+}
+
+test "the short way crosses an edge, from any number of cells away" {
+  far = each(0.0, 4.0, -4e9)
+  expect Cell(cube).short_way(vec3(0.5, 3.5, 1.0), vec3(3.5 + far, 0.0, 2.0))
+    == vec3(-1.0, 0.5, 1.0)
+}
+
+test "an absurdly distant atom is brought near, without walking there" {
+  to = vec3(1.2345 * 10.0.powi(each(15..50)), 0.0, 0.0)
+  expect Cell([vec3(0.7, 0.0, 0.0)]).short_way(origin, to).length() <= 0.35
+}
+
+test "only the directions that were given repeat" {
+  to = vec3(3.0, 3.0, 3.0)
+  expect Cell([]).short_way(origin, to) == to
+  expect Cell(cube[..1]).short_way(origin, to) == vec3(-1.0, 3.0, 3.0)
+  expect Cell(cube[..2]).short_way(origin, to) == vec3(-1.0, -1.0, 3.0)
+}
+
+test "a hop of half a cell goes the way it was given" {
+  from = vec3(F64(each(0..40)) / 10.0, 0.0, 0.0)
+  to = from + vec3(each(2.0, -2.0), each(0.0, 2.0), 0.0)
+  expect Cell(cube).short_way(from, to) == to - from
+}
+
+test "a hexagonal cell has a shorter way than rounding finds" {
+  a = vec3(1.0, 0.0, 0.0)
+  b = vec3(-0.5, 0.75.sqrt(), 0.0)
+  to = a * 0.45 - b * 0.4
+  expect (Cell([a, b]).short_way(origin, to) - (to - a)).length() < 1e-15
+}
+
+test "a skewed cell agrees with a search of the nearby copies" (seed: u32) {
+  var rng = random.new(seed)
+  basis = cube[..rng.between(1, 3)].map(edge => {
+    (edge + random_vector(edit rng).normalize_or_zero() * 1.9) * (0.7 + rng.float())
+  })
+
+  // Adding one vector to another keeps the lattice, and hides its short vectors.
+  var skewed = copy basis
+  for _ in 0..6 {
+    (i, j) = (rng.below(basis.size), rng.below(basis.size))
+    if i != j { skewed[i] += skewed[j] * F64(rng.between(-4, 4)) }
+  }
+
+  cell = Cell(skewed)
+  for _ in 0..10 {
+    to = random_vector(edit rng) * 2.0
+    way = cell.short_way(origin, to)
+    expect way.length().is_near(nearest_distance(basis, to), 1e-8)
+    expect nearest_distance(basis, way - to) < 1e-8
+  }
+}
+
+test "a bad cell is refused" {
+  expect Cell(cube + [vec3(1.0, 1.0, 1.0)]) fails :too_many_vectors
+  expect Cell([vec3(each(F64.nan(), F64.infinity(), 1e60), 0.0, 0.0)]) fails :unusable_number
+  expect Cell([cube[0], cube[1], origin]) fails :flat
+  expect Cell([vec3(0.1, 0.2, 0.3), vec3(0.4, 0.5, 0.6), vec3(0.7, 0.8, 0.9)]) fails :flat
+}
+
+test "any cell is refused, or never lengthens a way" (vectors: [Vector; 3], to: Vector) {
+  cell = Cell(vectors) catch _ { return }
+  if geometry.is_usable_vector(to) { expect cell.short_way(origin, to).length() <= to.length() }
+}
