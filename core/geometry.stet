@@ -1,5 +1,7 @@
-// Vectors, and the range of numbers that the library can work with.
+// Vectors, lists that hold one for each atom, and the range of numbers that the library can work
+// with.
 
+import math
 import vectors { Vec3 }
 
 pub type Vector = Vec3<F64>
@@ -15,3 +17,7 @@ pub fn is_usable(number: F64) -> Bool { number.abs() <= max_magnitude }
 pub fn is_usable_vector(vector: Vector) -> Bool {
   is_usable(vector.x) and is_usable(vector.y) and is_usable(vector.z)
 }
+
+pub fn dot(a: [Vector], b: [Vector]) -> F64 { math.sum_of_pairs(a, b, (u, v) => u.dot(v)) }
+
+pub fn length(vectors: [Vector]) -> F64 { dot(vectors, vectors).sqrt() }
