@@ -1,0 +1,36 @@
+import vectors { vec3 }
+
+const wire_cell = [vec3(8.0, 0.0, 0.0)]
+const first_atom = [0]
+
+// Two atoms on a wire that repeats every 8, of which the first is frozen.
+fn wire() -> System { System { cell: wire_cell, frozen: first_atom } }
+
+fn at(free: F64) -> List<Vector> { [vec3(4.0, 0.0, 0.0), vec3(free, 0.0, 0.0)] }
+
+fn Chain.path(self) -> List<List<Vector>> { @images.map(image => image.positions) }
+
+test "images are strung the short way, and the end stays as it was given" {
+  expect Chain.between(wire(), at(1.0), at(5.5), 3).path() == [at(1.0), at(-0.75), at(5.5)]
+}
+
+test "a path of the caller's may go the long way" {
+  path = [at(1.0), at(3.0), at(5.5)]
+  expect Chain.along(wire(), path.map(positions => positions[..])).path() == path
+}
+
+test "a chain that couldn't be relaxed is refused, with the image at fault" {
+  expect Chain.between(wire(), at(1.0), at(2.0), each(-1, 0, 2)) fails :too_few_images
+  expect Chain.between(wire(), at(1.0), [], 5) fails :wrong_atom_count(4)
+  expect Chain.between(wire(), at(F64.nan()), at(1.0), 5) fails :unusable_position(_)
+  expect Chain.between(wire(), at(1.0), at(9.0), 5) fails :nothing_moves(4)
+  expect Chain.between(System { cell: [], frozen: [] }, [], [], 3) fails :nothing_moves(2)
+  expect Chain.along(wire(), []) fails :too_few_images
+  expect Chain.along(wire(), [at(1.0), at(1.0), at(2.0)]) fails :nothing_moves(1)
+}
+
+test "only the free atoms of the inner images advance" {
+  var chain = Chain.between(wire(), at(0.0), at(3.0), 4)
+  chain.advance([at(0.25), at(-0.5)])
+  expect chain.path() == [at(0.0), at(1.25), at(1.5), at(3.0)]
+}
