@@ -77,6 +77,7 @@ fn Cell.rounded(self, displacement: Vector) -> Vector {
 }
 
 // Shortens the longest vector by the others until it stays the longest.
+// allow(may-not-terminate): each inner call gets one vector fewer, and there are at most three
 fn reduced(vectors: [Vector]) -> Cell {
   if vectors.size <= 1 { return spanned_by(vectors) }
   var basis = shortest_first(vectors)

@@ -9,6 +9,22 @@ pub data Sample { energy: F64, forces: List<Vector> }
 
 pub data Image { positions: List<Vector>, sample: Sample? = none }
 
+// Why an image couldn't be evaluated, with that image's number.
+pub type Interruption =
+  // The caller gave no energy.
+  | declined(Int)
+  // The energy, or the force on a free atom, was NaN or beyond 1e50.
+  | unusable_answer(Int)
+
+Interruption is Shown {
+  fn text(self) -> Text {
+    match self {
+      :declined(image) => "the caller declined to evaluate image {image}"
+      :unusable_answer(image) => "image {image} has an energy or a force that's NaN or beyond 1e50"
+    }
+  }
+}
+
 pub type Chain { pub readonly space: Space, pub readonly images: List<Image> }
   claim @images.size >= 3
 
@@ -76,6 +92,81 @@ pub fn Chain.advance(edit self, ways: [List<Vector>]) {
 
 spec fn is_kept_or_forgotten(before: Image, after: Image) -> Bool {
   identical(after, before) or (after.positions != before.positions and after.sample is none)
+}
+
+// Gives a sample to each image that has none. If it's interrupted, it keeps those that it got.
+pub fn Chain.evaluate(edit self, potential: fn(Int, [Vector], edit [Vector]) -> F64?)
+    fails Interruption {
+  claim identical(@space, old @space) and @images.size == old @images.size
+  claim every at, image in @images { identical(image.positions, old @images[at].positions) }
+  claim every at, image in old @images { image.sample is none or identical(@images[at], image) }
+  claim if succeeds {
+    every image in @images { image.sample is not none }
+  }
+
+  // The caller isn't asked about an arrangement that has a sample, or twice about the same one.
+  claim before ask(positions: asked) {
+    every image in old @images { image.sample is none or image.positions != asked }
+  }
+
+  claim before ask(positions: asked) {
+    every ask(positions: earlier) returned _ { earlier != asked }
+  }
+
+  // Each sample is for its image's own arrangement.
+  claim every image in @images { is_sample_accounted_for(image, old @images) }
+
+  for at in 0..@images.size {
+    invariant every ask(image: index, positions: asked) returned _ {
+      0 <= index < at and identical(@images[index].positions, asked)
+    }
+
+    invariant every done in 0..at { @images[done].sample is not none }
+    invariant every image in @images { is_sample_accounted_for(image, old @images) }
+
+    if @images[at].sample is not none { continue }
+    positions = @images[at].positions
+    @images[at].sample = @sample_at(positions) else ask(at, positions, @space.is_frozen, potential)
+  }
+}
+
+spec fn is_sample_accounted_for(image: Image, known: [Image]) -> Bool {
+  if image.sample is some(sample) {
+    (any twin in known {
+      is_same(twin.positions, image.positions) and identical(twin.sample, image.sample)
+    })
+      or (any ask(positions: asked) returned answer {
+        is_same(asked, image.positions) and identical(answer, sample)
+      })
+  }
+}
+
+// Unlike `==`, this is true of an arrangement and itself even if it holds a NaN.
+spec fn is_same(a: [Vector], b: [Vector]) -> Bool { identical(a, b) or a == b }
+
+// Two images can have the same arrangement, as the ends of a path around the cell do.
+fn Chain.sample_at(self, positions: [Vector]) -> Sample? {
+  twin = try @images.first_where(image => image.sample is not none and image.positions == positions)
+  twin.sample
+}
+
+fn ask(
+  image: Int,
+  positions: [Vector],
+  is_frozen: [Bool],
+  potential: fn(Int, [Vector], edit [Vector]) -> F64?,
+) -> Sample fails Interruption {
+  var forces = List.filled(positions.size, Vector.zero())
+  energy = potential(image, positions, edit forces) else fail :declined(image)
+  for atom in 0..forces.size {
+    if is_frozen[atom] { forces[atom] = Vector.zero() }
+  }
+
+  if not geometry.is_usable(energy) or not forces.all(geometry.is_usable_vector) {
+    fail :unusable_answer(image)
+  }
+
+  Sample { energy, forces }
 }
 
 // Says that the two chains have the same ends and the same frozen atoms, bit for bit.

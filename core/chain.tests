@@ -34,3 +34,64 @@ test "only the free atoms of the inner images advance" {
   chain.advance([at(0.25), at(-0.5)])
   expect chain.path() == [at(0.0), at(1.25), at(1.5), at(3.0)]
 }
+
+// Evaluates the chain, with the free atom's position as the energy. Returns the images asked about.
+fn Chain.asked(edit self) -> List<Int> {
+  var asked = List<Int>()
+  @evaluate((image, positions, edit _forces) => {
+    asked.push(image)
+    positions[1].x
+  })
+
+  asked
+}
+
+test "only the images that moved are evaluated again" {
+  var chain = Chain.between(wire(), at(0.0), at(4.0), 5)
+  expect chain.asked() == [0, 1, 2, 3, 4]
+  expect chain.asked() == []
+
+  // The last of these moves is lost in rounding.
+  chain.advance([at(0.0), at(0.5), at(1e-20)])
+  expect chain.asked() == [2]
+  expect chain.images.all(image => image.sample?.energy == image.positions[1].x)
+}
+
+test "images with the same arrangement share one evaluation" {
+  var chain = Chain.along(wire(), [at(1.0), at(3.0), at(6.0), at(1.0)])
+  expect chain.asked() == [0, 1, 2]
+  expect chain.images[3].sample?.energy == 1.0
+}
+
+test "an evaluation that was declined goes on from where it stopped" {
+  var chain = Chain.between(wire(), at(0.0), at(3.0), 4)
+  expect chain.evaluate((image, _, edit _forces) => if image == 2 {
+    none
+  } else {
+    1.0
+  }) fails :declined(2)
+
+  expect chain.asked() == [2, 3]
+}
+
+test "an unusable answer isn't kept" {
+  var chain = Chain.between(wire(), at(0.0), at(3.0), 3)
+  bad = each(F64.nan(), F64.infinity(), -1e51)
+  expect chain.evaluate((_, _, edit _forces) => bad) fails :unusable_answer(0)
+  expect chain.evaluate((_, _, edit forces) => {
+    forces[1].z = bad
+    1.0
+  }) fails :unusable_answer(0)
+
+  expect chain.asked() == [0, 1, 2]
+}
+
+test "the force on a frozen atom is ignored" {
+  var chain = Chain.between(wire(), at(0.0), at(3.0), 3)
+  chain.evaluate((_, _, edit forces) => {
+    forces[0].x = F64.nan()
+    1.0
+  })
+
+  expect chain.images[1].sample == Sample { energy: 1.0, forces: [Vector.zero(), Vector.zero()] }
+}
