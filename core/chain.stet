@@ -9,6 +9,8 @@ pub data Sample { energy: F64, forces: List<Vector> }
 
 pub data Image { positions: List<Vector>, sample: Sample? = none }
 
+pub fn Image.known(self) -> read Sample { @sample else panic("the image has been evaluated") }
+
 // Why an image couldn't be evaluated, with that image's number.
 pub type Interruption =
   // The caller gave no energy.
@@ -77,15 +79,16 @@ pub fn Chain.along(system: System, path: [[Vector]]) -> Chain fails BadInput {
   Chain { space, images: path.map(positions => Image { positions }) }
 }
 
-// Moves the images between the ends. `ways` has an entry for each of those.
-pub fn Chain.advance(edit self, ways: [List<Vector>]) {
+// Moves the images between the ends. `moves` has a vector for each atom, one image after another.
+pub fn Chain.advance(edit self, moves: [Vector]) {
   claim @is_anchored_like(old self)
 
   // An image keeps its sample if it stays where it was, and otherwise loses it.
   claim every image in 0..@images.size { is_kept_or_forgotten(old @images[image], @images[image]) }
 
   for image in 1..@images.size - 1 {
-    positions = @space.moved(@images[image].positions, ways[image - 1], 1.0)
+    way = moves.chunk(image - 1, @space.is_frozen.size)
+    positions = @space.moved(@images[image].positions, way, 1.0)
     if positions != @images[image].positions { @images[image] = Image { positions } }
   }
 }

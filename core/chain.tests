@@ -31,7 +31,7 @@ test "a chain that couldn't be relaxed is refused, with the image at fault" {
 
 test "only the free atoms of the inner images advance" {
   var chain = Chain.between(wire(), at(0.0), at(3.0), 4)
-  chain.advance([at(0.25), at(-0.5)])
+  chain.advance(at(0.25) + at(-0.5))
   expect chain.path() == [at(0.0), at(1.25), at(1.5), at(3.0)]
 }
 
@@ -52,7 +52,7 @@ test "only the images that moved are evaluated again" {
   expect chain.asked() == []
 
   // The last of these moves is lost in rounding.
-  chain.advance([at(0.0), at(0.5), at(1e-20)])
+  chain.advance(at(0.0) + at(0.5) + at(1e-20))
   expect chain.asked() == [2]
   expect chain.images.all(image => image.sample?.energy == image.positions[1].x)
 }

@@ -21,3 +21,26 @@ pub fn is_usable_vector(vector: Vector) -> Bool {
 pub fn dot(a: [Vector], b: [Vector]) -> F64 { math.sum_of_pairs(a, b, (u, v) => u.dot(v)) }
 
 pub fn length(vectors: [Vector]) -> F64 { dot(vectors, vectors).sqrt() }
+
+// Returns `a + b * scale`, atom by atom.
+pub fn add_scaled(a: [Vector], b: [Vector], scale: F64) -> List<Vector> {
+  List.filled_by(a.size, atom => a[atom] + b[atom] * scale)
+}
+
+pub fn scaled(vectors: [Vector], scale: F64) -> List<Vector> {
+  vectors.map(vector => vector * scale)
+}
+
+// Returns the length of the longest vector, or NaN if any has a NaN.
+pub fn longest(vectors: [Vector]) -> F64 {
+  claim result.is_nan() or every vector in vectors { vector.length() <= result }
+
+  var most = 0.0
+  for at, vector in vectors {
+    invariant most.is_nan() or every earlier in vectors[..at] { earlier.length() <= most }
+
+    most = max(most, vector.length())
+  }
+
+  most
+}

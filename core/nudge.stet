@@ -1,0 +1,67 @@
+// The forces of the nudged elastic band. The tangent is that of Henkelman and Jónsson, J. Chem.
+// Phys. 113, 9978 (2000), and the climbing image that of Henkelman, Uberuaga and Jónsson, ibid.
+// 9901.
+
+import ./chain { Chain }
+import ./geometry { Vector, add_scaled, dot, length, scaled }
+import ./profile
+
+// The way from one image to the next, and how much the energy rises along it.
+data Segment { way: List<Vector>, rise: F64 }
+
+// Returns the force on each atom of each image between the ends, one image after another. The chain
+// has to be evaluated.
+pub fn forces(chain: Chain, spring: F64) -> List<Vector> {
+  images = chain.images
+  energies = images.map(image => image.known().energy)
+  segments = List.filled_by(images.size - 1, at => Segment {
+    way: chain.space.way(images[at].positions, images[at + 1].positions),
+    rise: energies[at + 1] - energies[at],
+  })
+
+  top = profile.highest(energies)
+  var nudged = List<Vector>()
+  for at in 1..images.size - 1 {
+    (behind, ahead) = (segments[at - 1], segments[at])
+    real = images[at].known().forces
+    nudged.append(
+      if at == top { climbing(real, behind, ahead) } else { spaced(real, behind, ahead, spring) }
+    )
+  }
+
+  nudged
+}
+
+// An ordinary image feels the real force across the path, and only its springs along it.
+fn spaced(real: [Vector], behind: Segment, ahead: Segment, spring: F64) -> List<Vector> {
+  along = tangent(behind, ahead)
+  stretch = length(ahead.way) - length(behind.way)
+  add_scaled(real, along, spring * stretch - dot(real, along))
+}
+
+// The climbing image has no springs, and the real force along the path is reversed.
+fn climbing(real: [Vector], behind: Segment, ahead: Segment) -> List<Vector> {
+  along = tangent(behind, ahead)
+  add_scaled(real, along, -2.0 * dot(real, along))
+}
+
+// Returns the path's direction at the image between two segments, with a length of 1. Where the
+// path has none, it returns zero, so that none of the real force is hidden.
+fn tangent(behind: Segment, ahead: Segment) -> List<Vector> {
+  share = share_ahead(behind.rise, ahead.rise)
+  direction = add_scaled(scaled(behind.way, 1.0 - share), ahead.way, share)
+  size = length(direction)
+  if size == 0.0 { direction } else { scaled(direction, 1.0 / size) }
+}
+
+// Returns how much of the tangent comes from the segment ahead. On a slope it all comes from the
+// uphill side, which keeps the band from kinking. At a peak or a dip, it shifts smoothly between
+// them.
+fn share_ahead(rise_behind: F64, rise_ahead: F64) -> F64 {
+  if rise_behind > 0.0 and rise_ahead > 0.0 { return 1.0 }
+  if rise_behind < 0.0 and rise_ahead < 0.0 { return 0.0 }
+  total = rise_behind.abs() + rise_ahead.abs()
+  if total == 0.0 { return 0.5 }
+  larger_share = max(rise_behind.abs(), rise_ahead.abs()) / total
+  if rise_behind + rise_ahead > 0.0 { larger_share } else { 1.0 - larger_share }
+}

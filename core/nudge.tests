@@ -1,0 +1,45 @@
+import vectors { vec3 }
+import ./space { System }
+
+// One atom goes 1 along x, across the cell's edge, and then 2 along y. Returns the force on it at
+// the corner, where the real force is (3, 5, 7) and the spring constant is 10.
+fn force_at_corner(energies: [F64]) -> Vector {
+  var chain = Chain.along(System { cell: [vec3(8.0, 0.0, 0.0)], frozen: [] }, [
+    [vec3(7.0, 0.0, 0.0)],
+    [vec3(0.0, 0.0, 0.0)],
+    [vec3(0.0, 2.0, 0.0)],
+  ])
+  chain.evaluate((image, _, edit real) => {
+    real[0] = vec3(3.0, 5.0, 7.0)
+    energies[image]
+  })
+
+  forces(chain, 10.0)[0]
+}
+
+test "on a slope, the springs replace the real force along the uphill segment" {
+  expect force_at_corner([0.0, 1.0, 2.0]) == vec3(3.0, 10.0, 7.0)
+  expect force_at_corner([2.0, 1.0, 0.0]) == vec3(10.0, 5.0, 7.0)
+}
+
+test "the highest image climbs, and feels no springs" {
+  // The tangent is (1, 1, 0), since the segment behind is half as long and weighs twice as much.
+  expect (force_at_corner([1.0, 2.0, 0.0]) - vec3(-5.0, -3.0, 7.0)).length() < 1e-12
+}
+
+test "at a peak or a dip, the tangent leans toward the higher neighbor" {
+  expect share_ahead(3.0, -1.0) == 0.75 and share_ahead(1.0, -3.0) == 0.25
+  expect share_ahead(-1.0, 3.0) == 0.75 and share_ahead(-3.0, 1.0) == 0.25
+}
+
+test "level ground has a tangent too" {
+  expect share_ahead(0.0, 0.0) == 0.5
+  expect share_ahead(0.0, 1.0) == 1.0 and share_ahead(1.0, 0.0) == 1.0
+  expect share_ahead(0.0, -1.0) == 0.0 and share_ahead(-1.0, 0.0) == 0.0
+}
+
+test "a path that doubles back exactly leaves the whole real force" {
+  out = Segment { way: [vec3(1.0, 0.0, 0.0)], rise: 1.0 }
+  back = Segment { way: [vec3(-1.0, 0.0, 0.0)], rise: -1.0 }
+  expect climbing([vec3(3.0, 5.0, 7.0)], out, back) == [vec3(3.0, 5.0, 7.0)]
+}
