@@ -23,12 +23,16 @@ pub fn dot(a: [Vector], b: [Vector]) -> F64 { math.sum_of_pairs(a, b, (u, v) => 
 pub fn length(vectors: [Vector]) -> F64 { dot(vectors, vectors).sqrt() }
 
 // Returns `a + b * scale`, atom by atom.
-pub fn add_scaled(a: [Vector], b: [Vector], scale: F64) -> List<Vector> {
-  List.filled_by(a.size, atom => a[atom] + b[atom] * scale)
+pub fn add_scaled(take a: List<Vector>, b: [Vector], scale: F64) -> List<Vector> {
+  require a.size == b.size
+
+  for atom in 0..a.size { a[atom] += b[atom] * scale }
+  a
 }
 
-pub fn scaled(vectors: [Vector], scale: F64) -> List<Vector> {
-  vectors.map(vector => vector * scale)
+pub fn scaled(take vectors: List<Vector>, scale: F64) -> List<Vector> {
+  for edit vector in vectors { vector *= scale }
+  vectors
 }
 
 // Returns the length of the longest vector, or NaN if any has a NaN.
