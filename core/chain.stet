@@ -79,6 +79,14 @@ pub fn Chain.along(system: System, path: [[Vector]]) -> Chain fails BadInput {
   Chain { space, images: path.map(positions => Image { positions }) }
 }
 
+// The chain has to be evaluated.
+pub fn Chain.energies(self) -> List<F64> { @images.map(image => image.known().energy) }
+
+// Returns the short way from an image to the next.
+pub fn Chain.way_after(self, image: Int) -> List<Vector> {
+  @space.way(@images[image].positions, @images[image + 1].positions)
+}
+
 // Moves the images between the ends. `moves` has a vector for each atom, one image after another.
 pub fn Chain.advance(edit self, moves: [Vector]) {
   claim @is_anchored_like(old self)

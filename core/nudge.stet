@@ -13,19 +13,19 @@ data Segment { way: List<Vector>, rise: F64 }
 // has to be evaluated.
 pub fn forces(chain: Chain, spring: F64) -> List<Vector> {
   images = chain.images
-  energies = images.map(image => image.known().energy)
+  energies = chain.energies()
   segments = List.filled_by(images.size - 1, at => Segment {
-    way: chain.space.way(images[at].positions, images[at + 1].positions),
+    way: chain.way_after(at),
     rise: energies[at + 1] - energies[at],
   })
 
-  top = profile.highest(energies)
+  pass = profile.pass(energies)
   var nudged = List<Vector>()
   for at in 1..images.size - 1 {
     (behind, ahead) = (segments[at - 1], segments[at])
     real = images[at].known().forces
     nudged.append(
-      if at == top { climbing(real, behind, ahead) } else { spaced(real, behind, ahead, spring) }
+      if pass == at { climbing(real, behind, ahead) } else { spaced(real, behind, ahead, spring) }
     )
   }
 

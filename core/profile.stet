@@ -20,7 +20,7 @@ pub data Dip {
 }
 
 // Returns the position of the highest energy, or of the first of several that tie.
-pub fn highest(energies: [F64]) -> Int {
+fn highest(energies: [F64]) -> Int {
   require energies.size > 0, energies.all(energy => energy.is_finite())
 
   claim 0 <= result < energies.size
@@ -34,6 +34,16 @@ pub fn highest(energies: [F64]) -> Int {
   }
 
   top
+}
+
+// Returns the highest image, if it's above both ends.
+pub fn pass(energies: [F64]) -> Int? {
+  top = highest(energies)
+  if energies[top] > energies[0] and energies[top] > energies[energies.size - 1] {
+    top
+  } else {
+    none
+  }
 }
 
 pub fn barriers(energies: [F64]) -> Barriers {

@@ -1,0 +1,108 @@
+// Judges an evaluated chain, and describes it for the caller.
+
+import ./chain { Chain }
+import ./geometry { Vector, length, longest }
+import ./profile { Barriers, Dip }
+import ./settings { Settings }
+
+pub type Outcome =
+  // Some force is still over the tolerance, so the barriers are only those of the path so far.
+  | out_of_steps
+  // The forces meet the tolerance, and the highest image is at a pass.
+  | converged
+  // The forces meet the tolerance, but no image is above both ends. Either the path has no pass, or
+  // it needs more images to show one.
+  | no_pass
+
+// One image of the path.
+pub data Point {
+  positions: List<Vector>,
+  energy: F64,
+  // The length of the path from the start to here.
+  distance: F64,
+}
+
+pub data Report {
+  outcome: Outcome,
+  // Every image in order, from the start to the end.
+  path: List<Point>,
+  barriers: Barriers,
+  dips: List<Dip>,
+  // The force that's compared with the tolerance.
+  remaining_force: F64,
+  // The steps that this call took.
+  steps: Int,
+}
+
+// Returns the largest force on any atom, of the nudged ones and of the real ones at the pass.
+// Climbing spreads a force among the atoms, so the nudged ones alone could hide a larger real one.
+pub fn remaining_force(chain: Chain, nudged: [Vector]) -> F64 {
+  pass = profile.pass(chain.energies()) else return longest(nudged)
+  max(longest(nudged), longest(chain.images[pass].known().forces))
+}
+
+// `nudged` has the chain's nudged forces.
+pub fn Report.new(chain: Chain, nudged: [Vector], settings: Settings, steps: Int) -> Report {
+  claim result.describes(chain) and result.steps == steps
+  claim result.is_justified(chain, nudged, settings.tolerance)
+  claim (result.outcome is not :out_of_steps)
+    == (remaining_force(chain, nudged) <= settings.tolerance)
+
+  energies = chain.energies()
+  distances = distances_along(chain)
+  remaining = remaining_force(chain, nudged)
+  Report {
+    outcome: outcome(remaining <= settings.tolerance, profile.pass(energies) is not none),
+    path: List.filled_by(chain.images.size, at => Point {
+      positions: chain.images[at].positions,
+      energy: energies[at],
+      distance: distances[at],
+    }),
+    barriers: profile.barriers(energies),
+    dips: profile.dips(energies, settings.min_dip_depth),
+    remaining_force: remaining,
+    steps,
+  }
+}
+
+table outcome(meets_tolerance: Bool, has_pass: Bool) -> Outcome {
+  false | _     => :out_of_steps
+  true  | true  => :converged
+  true  | false => :no_pass
+}
+
+fn distances_along(chain: Chain) -> List<F64> {
+  var distances: List<F64> = [0.0]
+  for at in 1..chain.images.size {
+    distances.push(distances[at - 1] + length(chain.way_after(at - 1)))
+  }
+
+  distances
+}
+
+// Says that the path is the chain's, with its energies, and that the barriers are that path's.
+pub spec fn Report.describes(self, chain: Chain) -> Bool {
+  top = @barriers.top
+  @path.size == chain.images.size
+    and (every at, point in @path {
+      identical(point.positions, chain.images[at].positions)
+        and chain.images[at].sample is some(sample)
+        and identical(point.energy, sample.energy)
+    })
+    and 0 <= top < @path.size
+    and (every point in @path { point.energy <= @path[top].energy })
+    and identical(@barriers.forward, @path[top].energy - @path[0].energy)
+    and identical(@barriers.backward, @path[top].energy - @path[@path.size - 1].energy)
+}
+
+// Says that the forces bear out the outcome. The second part doesn't rely on how forces are nudged:
+// a converged top is above both ends, and the caller's own forces there meet the tolerance.
+pub spec fn Report.is_justified(self, chain: Chain, nudged: [Vector], tolerance: F64) -> Bool {
+  (@outcome is :out_of_steps or every force in nudged { force.length() <= tolerance })
+    and if @outcome is :converged {
+      @barriers.forward > 0.0
+        and @barriers.backward > 0.0
+        and chain.images.get(@barriers.top)?.sample is some(sample)
+        and every force in sample.forces { force.length() <= tolerance }
+    }
+}

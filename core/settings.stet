@@ -1,0 +1,35 @@
+// What the caller can choose about a relaxation.
+
+import ./geometry { max_magnitude, min_magnitude }
+
+// The defaults suit electronvolts and angstroms.
+pub data Settings {
+  // The largest force that may be left on any one atom.
+  tolerance: F64 = 0.01,
+  // The stiffness of the springs that keep the images spaced, as a force for each unit of length.
+  spring: F64 = 5.0,
+  // The farthest that any atom moves in one step.
+  max_move: F64 = 0.2,
+  // A dip is reported only if it takes more energy than this to leave it in either direction.
+  min_dip_depth: F64 = 0.01,
+  // The most steps that one call takes. With 0, it evaluates the path as it stands.
+  max_steps: Int = 1000,
+}
+
+// A setting that's out of range. The last two can't be negative, and the rest run from 1e-50 to
+// 1e50.
+pub type BadSetting = tolerance | spring | max_move | min_dip_depth | max_steps
+
+BadSetting is Shown {
+  fn text(self) -> Text { "the setting {@name} is out of range" }
+}
+
+pub fn Settings.check(self) fails BadSetting {
+  if not is_positive(@tolerance) { fail :tolerance }
+  if not is_positive(@spring) { fail :spring }
+  if not is_positive(@max_move) { fail :max_move }
+  if @min_dip_depth.is_nan() or @min_dip_depth < 0.0 { fail :min_dip_depth }
+  if @max_steps < 0 { fail :max_steps }
+}
+
+fn is_positive(number: F64) -> Bool { min_magnitude <= number <= max_magnitude }
