@@ -87,6 +87,21 @@ pub fn Chain.way_after(self, image: Int) -> List<Vector> {
   @space.way(@images[image].positions, @images[image + 1].positions)
 }
 
+// Returns the length of the path from the start to each image.
+pub fn Chain.distances(self) -> List<F64> {
+  var distances: List<F64> = [0.0]
+  for at in 0..@images.size - 1 {
+    distances.push(distances[at] + geometry.length(@way_after(at)))
+  }
+
+  distances
+}
+
+pub fn Chain.mean_spacing(self) -> F64 {
+  last = @images.size - 1
+  @distances()[last] / F64(last)
+}
+
 // Moves the images between the ends. `moves` has a vector for each atom, one image after another.
 pub fn Chain.advance(edit self, moves: [Vector]) {
   claim @is_anchored_like(old self)

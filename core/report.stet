@@ -1,7 +1,7 @@
 // Judges an evaluated chain, and describes it for the caller.
 
 import ./chain { Chain }
-import ./geometry { Vector, length, longest }
+import ./geometry { Vector, longest }
 import ./profile { Barriers, Dip }
 import ./settings { Settings }
 
@@ -49,7 +49,7 @@ pub fn Report.new(chain: Chain, nudged: [Vector], settings: Settings, steps: Int
     == (remaining_force(chain, nudged) <= settings.tolerance)
 
   energies = chain.energies()
-  distances = distances_along(chain)
+  distances = chain.distances()
   remaining = remaining_force(chain, nudged)
   Report {
     outcome: outcome(remaining <= settings.tolerance, profile.pass(energies) is not none),
@@ -69,15 +69,6 @@ table outcome(meets_tolerance: Bool, has_pass: Bool) -> Outcome {
   false | _     => :out_of_steps
   true  | true  => :converged
   true  | false => :no_pass
-}
-
-fn distances_along(chain: Chain) -> List<F64> {
-  var distances: List<F64> = [0.0]
-  for at in 1..chain.images.size {
-    distances.push(distances[at - 1] + length(chain.way_after(at - 1)))
-  }
-
-  distances
 }
 
 // Says that the path is the chain's, with its energies, and that the barriers are that path's.

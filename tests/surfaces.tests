@@ -1,0 +1,156 @@
+// Relaxes one atom on surfaces whose passes are known from the literature or from algebra.
+
+import math { pi, tau }
+import random
+import vectors { vec3 }
+import /core/geometry { Vector }
+import /core/profile { Barriers }
+import /core/report { Outcome, Report }
+import /core/settings { Settings }
+import /core/space { System }
+import /neb { Band }
+
+fn band_between(start: Vector, end: Vector, image_count: Int) -> Band {
+  Band(System { cell: [], frozen: [] }, [start], [end], image_count)
+}
+
+fn top_of(report: Report) -> Vector { report.path[report.barriers.top].positions[0] }
+
+// Müller and Brown, Theor. Chim. Acta 53, 75 (1979), with the energies divided by 100.
+fn muller_brown(at: Vector, edit force: Vector) -> F64 {
+  var energy = 0.0
+  for (height, xx, xy, yy, center_x, center_y) in [
+    (-2.0, -1.0, 0.0, -10.0, 1.0, 0.0),
+    (-1.0, -1.0, 0.0, -10.0, 0.0, 0.5),
+    (-1.7, -6.5, 11.0, -6.5, -0.5, 1.5),
+    (0.15, 0.7, 0.6, 0.7, -1.0, 1.0),
+  ] {
+    (x, y) = (at.x - center_x, at.y - center_y)
+    term = height * (xx * x * x + xy * x * y + yy * y * y).exp()
+    energy += term
+    force -= vec3(2.0 * xx * x + xy * y, xy * x + 2.0 * yy * y, 0.0) * term
+  }
+
+  energy
+}
+
+fn cross_muller_brown(image_count: Int) -> Report {
+  var band =
+    band_between(vec3(-0.558224, 1.441726, 0.0), vec3(0.623499, 0.028038, 0.0), image_count)
+  band.relax(
+    Settings { tolerance: 1e-6 },
+    (_, at, edit forces) => muller_brown(at[0], edit forces[0]),
+  )
+}
+
+test "it finds Müller and Brown's higher pass, with any number of images" {
+  report = cross_muller_brown(each(3..26))
+  expect report.outcome == :converged
+  expect (top_of(report) - vec3(-0.822, 0.624, 0.0)).length() < 1e-3
+  expect report.barriers.forward.is_near(1.46700 - 0.40665, 2e-5)
+  expect report.barriers.backward.is_near(1.08167 - 0.40665, 2e-5)
+}
+
+test "it reports Müller and Brown's middle minimum as a dip" {
+  report = cross_muller_brown(each(15, 21))
+  expect report.dips.size == 1
+  dip = report.dips[0]
+  expect (report.path[dip.image].positions[0] - vec3(-0.050, 0.467, 0.0)).length() < 0.1
+  expect dip.forward_barrier.is_near(0.80768 - 0.72249, 0.03)
+  expect dip.backward_barrier.is_near(0.80768 - 0.40665, 0.03)
+}
+
+test "the images are evenly spaced on each side of the pass" {
+  report = cross_muller_brown(12)
+  for at in 1..11 {
+    if at == report.barriers.top { continue }
+    here = report.path[at].positions[0]
+    behind = (here - report.path[at - 1].positions[0]).length()
+    ahead = (report.path[at + 1].positions[0] - here).length()
+    expect behind.is_near(ahead, 1e-6)
+  }
+}
+
+// A valley along y = 1 - x², with minima at x = ±1 and a pass of height 1 between them.
+fn bent_valley(at: Vector, edit force: Vector) -> F64 {
+  well = at.x * at.x - 1.0
+  wall = at.y + well
+  force = vec3(-4.0 * at.x * well - 20.0 * at.x * wall, -10.0 * wall, 0.0)
+  well * well + 5.0 * wall * wall
+}
+
+test "it works in any units" {
+  (length, energy) = each((1.0, 1.0), (1e-10, 1.6e-19), (0.1, 96.5), (1e15, 1e-15))
+  var band = band_between(vec3(-length, 0.0, 0.0), vec3(length, 0.0, 0.0), 8)
+  settings = Settings {
+    tolerance: 1e-6 * energy / length,
+    spring: 5.0 * energy / (length * length),
+    max_move: 0.2 * length,
+    max_steps: 80,
+  }
+
+  report = band.relax(settings, (_, at, edit forces) => {
+    height = bent_valley(at[0] / length, edit forces[0])
+    forces[0] *= energy / length
+    height * energy
+  })
+
+  expect report.outcome == :converged and (report.barriers.forward / energy).is_near(1.0, 1e-10)
+}
+
+test "noisy forces meet a tolerance above the noise, and not one far below it" {
+  (tolerance, outcome) = each((1e-2, Outcome.converged), (1e-9, Outcome.out_of_steps))
+  var band = band_between(vec3(-1.0, 0.0, 0.0), vec3(1.0, 0.0, 0.0), 7)
+  var rng = random.new(each(0..5))
+  report = band.relax(Settings { tolerance }, (_, at, edit forces) => {
+    energy = bent_valley(at[0], edit forces[0])
+    forces[0] += vec3(rng.normal(), rng.normal(), rng.normal()) * 1e-3
+    energy
+  })
+
+  expect report.outcome == outcome and report.barriers.forward.is_near(1.0, 1e-4)
+}
+
+test "a tolerance that floats can't meet leaves the path at the pass" {
+  var band = band_between(vec3(-1.0, 0.0, 0.0), vec3(1.0, 0.0, 0.0), each(4..9))
+  report = band.relax(
+    Settings { tolerance: 1e-50 },
+    (_, at, edit forces) => bent_valley(at[0], edit forces[0]),
+  )
+  expect report.outcome == :out_of_steps and report.barriers.forward.is_near(1.0, 1e-12)
+}
+
+// Goes from one minimum of tilt * x - cos x to the next. As the tilt nears 1, the pass nears the
+// end.
+fn cross_washboard(tilt: F64, image_count: Int) -> Report {
+  start = vec3(-tilt.asin(), 0.0, 0.0)
+  var band = band_between(start, start + vec3(tau, 0.0, 0.0), image_count)
+  band.relax(Settings { tolerance: 1e-7, max_move: 10.0 }, (_, at, edit forces) => {
+    forces[0].x = -tilt - at[0].x.sin()
+    tilt * at[0].x - at[0].x.cos()
+  })
+}
+
+test "a pass near an end is found exactly, or else reported as not found" {
+  tilt = F64(each(-19..20)) / 20.0
+  image_count = each(3..12)
+  report = cross_washboard(tilt, image_count)
+  reach = pi + 2.0 * tilt.asin()
+  if report.outcome is :no_pass {
+    expect min(reach, tau - reach) < tau / F64(image_count - 1)
+  } else {
+    expect report.outcome == :converged
+    expect report.barriers.forward.is_near(tilt * reach + 2.0 * (1.0 - tilt * tilt).sqrt(), 1e-10)
+  }
+}
+
+test "a steady slope has no pass" {
+  var band = band_between(Vector.zero(), vec3(2.0, 0.0, 0.0), 5)
+  report = band.relax(Settings {}, (_, at, edit forces) => {
+    forces[0].x = -1.0
+    at[0].x
+  })
+
+  expect report.outcome == :no_pass and report.dips.is_empty()
+  expect report.barriers == Barriers { top: 4, forward: 2.0, backward: 0.0 }
+}
