@@ -16,6 +16,16 @@ const max_move_in_spacings = 0.5
 // A string of arrangements, called images, between two fixed ends.
 pub type Band { chain: Chain, optimizer: Optimizer }
 
+pub type RelaxError = bad_setting(BadSetting) | interrupted(Interruption)
+
+// Returns a sentence to show a user.
+export fn RelaxError.message(self) -> Text {
+  match self {
+    :bad_setting(setting) => "{setting}"
+    :interrupted(reason) => "{reason}"
+  }
+}
+
 // Returns settings that suit electronvolts and angstroms.
 export fn default_settings() -> Settings { Settings {} }
 
@@ -61,7 +71,7 @@ export fn Band.relax(
   edit self,
   settings: Settings,
   potential: fn(Int, [Vector], edit [Vector]) -> F64?,
-) -> Report fails BadSetting | Interruption {
+) -> Report fails RelaxError {
   // The ends and the frozen atoms never move.
   claim @chain.is_anchored_like(old @chain)
 
@@ -80,12 +90,12 @@ export fn Band.relax(
     }
   }
 
-  settings.check()
+  settings.check() catch setting { fail :bad_setting(setting) }
   var steps = 0
   loop {
     invariant @chain.is_anchored_like(old @chain) and steps <= settings.max_steps
 
-    @chain.evaluate(potential)
+    @chain.evaluate(potential) catch reason { fail :interrupted(reason) }
     forces = nudge.forces(@chain, settings.spring)
     if report.remaining_force(@chain, forces) <= settings.tolerance or steps == settings.max_steps {
       return Report(@chain, forces, settings, steps)

@@ -111,9 +111,16 @@ pub fn Chain.advance(edit self, moves: [Vector]) {
 
   for image in 1..@images.size - 1 {
     way = moves.chunk(image - 1, @space.is_frozen.size)
+    if is_rounding_noise(way, @images[image].positions) { continue }
     positions = @space.moved(@images[image].positions, way, 1.0)
     if positions != @images[image].positions { @images[image] = Image { positions } }
   }
+}
+
+// An image whose forces balance is still pushed by their rounding errors. Making such a move would
+// cost the caller an evaluation, to learn nothing.
+fn is_rounding_noise(way: [Vector], positions: [Vector]) -> Bool {
+  geometry.longest(way) <= 1e-13 * geometry.longest(positions)
 }
 
 spec fn is_kept_or_forgotten(before: Image, after: Image) -> Bool {

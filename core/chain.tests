@@ -51,8 +51,8 @@ test "only the images that moved are evaluated again" {
   expect chain.asked() == [0, 1, 2, 3, 4]
   expect chain.asked() == []
 
-  // The last of these moves is lost in rounding.
-  chain.advance(at(0.0) + at(0.5) + at(1e-20))
+  // The last of these moves is no more than a rounding error.
+  chain.advance(at(0.0) + at(0.5) + [Vector.zero(), vec3(each(1e-20, 1e-15), 0.0, 0.0)])
   expect chain.asked() == [2]
   expect chain.images.all(image => image.sample?.energy == image.positions[1].x)
 }

@@ -30,19 +30,18 @@ pub type BadInput =
   // This image has every free atom where the arrangement before has it, or whole cells away.
   | nothing_moves(Int)
 
-BadInput is Shown {
-  fn text(self) -> Text {
-    match self {
-      :bad_cell(:too_many_vectors) => "the cell has more than three vectors"
-      :bad_cell(:unusable_number) => "the cell has a number that's NaN or beyond 1e50"
-      :bad_cell(:flat) => "the cell's vectors aren't independent"
-      :too_few_images => "a path needs at least three images, counting its ends"
-      :wrong_atom_count(image) => "image {image} doesn't have as many atoms as the start"
-      :no_such_atom(atom) => "there's no atom {atom} to freeze"
-      :unusable_position(at) => "atom {at.atom} of image {at.image} is at NaN or beyond 1e50"
-      :frozen_atom_moves(at) => "atom {at.atom} is frozen, but has moved in image {at.image}"
-      :nothing_moves(image) => "no free atom moves on the way to image {image}"
-    }
+// Returns a sentence to show a user.
+export fn BadInput.message(self) -> Text {
+  match self {
+    :bad_cell(:too_many_vectors) => "the cell has more than three vectors"
+    :bad_cell(:unusable_number) => "the cell has a number that's NaN or beyond 1e50"
+    :bad_cell(:flat) => "the cell's vectors aren't independent"
+    :too_few_images => "a path needs at least three images, counting its ends"
+    :wrong_atom_count(image) => "image {image} doesn't have as many atoms as the start"
+    :no_such_atom(atom) => "there's no atom {atom} to freeze"
+    :unusable_position(at) => "atom {at.atom} of image {at.image} is at NaN or beyond 1e50"
+    :frozen_atom_moves(at) => "atom {at.atom} is frozen, but has moved in image {at.image}"
+    :nothing_moves(image) => "no free atom moves on the way to image {image}"
   }
 }
 

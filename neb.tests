@@ -1,0 +1,201 @@
+// Checks the rules in NOTES.md from the caller's side, on generated systems.
+
+import math { tau }
+import random
+import vectors { vec3 }
+
+const side = 4.0
+const cube = [vec3(side, 0.0, 0.0), vec3(0.0, side, 0.0), vec3(0.0, 0.0, side)]
+const atom_count = 4
+
+type ImageCount = Int where 3 <= it <= 8
+
+data Hop { start: List<Vector>, end: List<Vector>, frozen: List<Int> }
+
+// The first atom hops to the next hollow of the egg crate, and each of the others may hop, stay or
+// be frozen. Both ends are at rest, and any atom may be given a cell away at the end.
+fn Hop.new(seed: u32) -> Hop {
+  var rng = random.new(seed), hop = Hop { start: [], end: [], frozen: [] }
+  for atom in 0..atom_count {
+    start =
+      (cube[rng.below(3)] + cube[rng.below(3)] + vec3(rng.float(), rng.float(), rng.float())) / 2.0
+    hops = atom == 0 or rng.chance(0.2)
+    if not hops and rng.chance(0.7) { hop.frozen.push(atom) }
+    hop.start.push(start)
+    hop.end.push(if hops { start + cube[rng.below(3)] / 2.0 } else { start })
+  }
+
+  settle(edit hop.start, hop.frozen)
+  settle(edit hop.end, hop.frozen)
+  for edit position in hop.end { position += cube[rng.below(3)] * F64(rng.between(-1, 1)) }
+  hop
+}
+
+fn settle(edit positions: [Vector], frozen: [Int]) {
+  for _ in 0..20 {
+    var forces = List.filled(atom_count, Vector.zero())
+    _ = egg_crate(positions, edit forces)
+    for atom in 0..atom_count {
+      if not frozen.has(atom) { positions[atom] += forces[atom] * 0.7 }
+    }
+  }
+}
+
+fn Hop.band(self, image_count: Int) -> Band {
+  Band(System { cell: cube, frozen: @frozen }, @start, @end, image_count)
+}
+
+// Each atom sits in an egg crate, and is drawn to the others. It all repeats with the cell.
+fn egg_crate(positions: [Vector], edit forces: [Vector]) -> F64 {
+  var energy = 0.0
+  for atom, position in positions {
+    energy += wave(position, 2.0, 0.1, edit forces[atom])
+    for other in positions {
+      energy += wave(position - other, 1.0, 0.05, edit forces[atom]) / 2.0
+    }
+  }
+
+  energy
+}
+
+fn wave(at: Vector, cycles: F64, height: F64, edit force: Vector) -> F64 {
+  rate = cycles * tau / side
+  force -= (at * rate).map(F64.sin) * (height * rate)
+  -height * (at * rate).map(F64.cos).dot(vec3(1.0, 1.0, 1.0))
+}
+
+fn Band.run(edit self, max_steps: Int) -> Report {
+  @relax(Settings { max_steps }, (_, positions, edit forces) => egg_crate(positions, edit forces))
+}
+
+fn watch_evaluations(seed: u32, image_count: Int) {
+  hop = Hop(seed)
+  var band = hop.band(image_count), asked = List<List<Vector>>()
+  for max_steps in [0, 0, 1, 20, 0, 20] {
+    path = band.relax(Settings { max_steps }, (image, positions, edit forces) => {
+      expect not asked.any(earlier => earlier == positions)
+      anchor = if image == image_count - 1 { hop.end } else { hop.start }
+      expect hop.frozen.all(atom => positions[atom] == anchor[atom])
+      asked.push(positions)
+      egg_crate(positions, edit forces)
+    }).path
+
+    expect path[0].positions == hop.start and path[image_count - 1].positions == hop.end
+  }
+}
+
+test "the ends and the frozen atoms never move, and nothing is evaluated twice" (
+  seed: u32,
+  image_count: ImageCount,
+) {
+  watch_evaluations(seed, image_count)
+}
+
+test "an image at rest isn't shaken back and forth by rounding errors" {
+  watch_evaluations(1020, 8)
+}
+
+// This model follows the papers' formulas, and shares no code with the library.
+fn plain_way(from: [Vector], to: [Vector], frozen: [Int]) -> List<Vector> {
+  List.filled_by(atom_count, atom => {
+    way = (to[atom] - from[atom]).map(part => part - side * (part / side).round())
+    if frozen.has(atom) { Vector.zero() } else { way }
+  })
+}
+
+fn plain_dot(a: [Vector], b: [Vector]) -> F64 {
+  List.filled_by(atom_count, atom => a[atom].dot(b[atom])).sum()
+}
+
+// Returns the weights of the segments behind and ahead.
+fn plain_weights(previous: F64, energy: F64, next: F64) -> (F64, F64) {
+  if previous < energy < next { return (0.0, 1.0) }
+  if previous > energy > next { return (1.0, 0.0) }
+  larger = max((next - energy).abs(), (previous - energy).abs())
+  smaller = min((next - energy).abs(), (previous - energy).abs())
+  if next > previous { (smaller, larger) } else { (larger, smaller) }
+}
+
+fn plain_remaining_force(found: Report, frozen: [Int], spring: F64) -> F64 {
+  var most = 0.0
+  for at in 1..found.path.size - 1 {
+    (previous, here, next) = (found.path[at - 1], found.path[at], found.path[at + 1])
+    var real = List.filled(atom_count, Vector.zero())
+    expect egg_crate(here.positions, edit real) == here.energy
+    for atom in frozen { real[atom] = Vector.zero() }
+
+    behind = plain_way(previous.positions, here.positions, frozen)
+    ahead = plain_way(here.positions, next.positions, frozen)
+    weights = plain_weights(previous.energy, here.energy, next.energy)
+    mixed = List.filled_by(atom_count, atom => behind[atom] * weights.0 + ahead[atom] * weights.1)
+    tangent = mixed.map(part => part / plain_dot(mixed, mixed).sqrt())
+    stretch = plain_dot(ahead, ahead).sqrt() - plain_dot(behind, behind).sqrt()
+    climbs = found.path.all(point => point.energy <= here.energy)
+    for atom in 0..atom_count {
+      parallel = tangent[atom] * plain_dot(real, tangent)
+      most = max(
+        most,
+        if climbs {
+          max(real[atom].length(), (real[atom] - parallel * 2.0).length())
+        } else {
+          (real[atom] - parallel + tangent[atom] * (spring * stretch)).length()
+        },
+      )
+    }
+  }
+
+  most
+}
+
+test "the outcome agrees with forces worked out afresh from the path" (
+  seed: u32,
+  image_count: ImageCount,
+) {
+  hop = Hop(seed)
+  var band = hop.band(image_count)
+  for max_steps in [0, 5, 200] {
+    found = band.run(max_steps)
+    remaining = plain_remaining_force(found, hop.frozen, 5.0)
+    expect found.remaining_force.is_near(remaining, 1e-10)
+    expect (found.outcome is :out_of_steps) == (remaining > 0.01)
+    if found.outcome is :converged { expect 0 < found.barriers.top < image_count - 1 }
+  }
+}
+
+test "seven images are enough to converge on each of these hops" {
+  var band = Hop(u32(each(0..50))).band(7)
+  expect band.run(300).outcome == :converged
+}
+
+test "a run in pieces ends where an unbroken one does" (seed: u32, image_count: ImageCount) {
+  var whole = Hop(seed).band(image_count), pieces = Hop(seed).band(image_count)
+  for _ in 0..12 { _ = pieces.run(1) }
+  expect pieces.run(0).path == whole.run(12).path
+}
+
+test "an interruption at any evaluation loses nothing" {
+  (stop_at, answer) = (each(0..20), each(none, some(F64.nan())))
+  var whole = Hop(1).band(5), broken = Hop(1).band(5), calls = 0
+  expect broken.relax(Settings {}, (_, positions, edit forces) => {
+    calls += 1
+    energy = egg_crate(positions, edit forces)
+    if calls > stop_at { answer } else { energy }
+  }) fails :interrupted(_)
+
+  resumed = broken.run(1000)
+  expect resumed.outcome is not :out_of_steps and resumed.path == whole.run(1000).path
+}
+
+test "a bad setting is refused before the caller is asked anything" {
+  var band = Hop(1).band(5)
+  expect band.relax(
+    Settings { spring: 0.0 },
+    (_, _, edit _forces) => panic("it was asked"),
+  ) fails :bad_setting(:spring)
+}
+
+test "a failure has a message that says where it happened" {
+  expect RelaxError.bad_setting(:max_move).message() == "the setting max_move is out of range"
+  expect RelaxError.interrupted(:declined(3)).message() == "the caller declined to evaluate image 3"
+  expect BadInput.no_such_atom(9).message() == "there's no atom 9 to freeze"
+}
