@@ -15,9 +15,9 @@ pub type BadCell =
   // A vector is zero, or lies in the line or the plane of the others.
   | flat
 
-// A cell is flat if a vector's height above the others is less than this fraction of its length.
-// Rounding alone could account for such a height.
-const min_relative_height = 1e-9
+// A cell is flat if it has less than this fraction of the volume that its vectors would enclose at
+// right angles. Rounding alone could account for such a volume.
+const min_relative_volume = 1e-12
 
 // Two squared lengths count as equal if they differ by less than this fraction.
 const tie_margin = 1e-12
@@ -36,7 +36,7 @@ pub type Cell {
 pub fn Cell.new(vectors: [Vector]) -> Cell fails BadCell {
   if vectors.size > 3 { fail :too_many_vectors }
   if not vectors.all(geometry.is_usable_vector) { fail :unusable_number }
-  if edges_of(shortest_first(vectors)).any(is_flat) { fail :flat }
+  if is_flat(vectors) { fail :flat }
   reduced(vectors)
 }
 
@@ -114,8 +114,14 @@ fn edges_of(basis: [Vector]) -> List<Edge> {
   edges
 }
 
-fn is_flat(edge: Edge) -> Bool {
-  edge.height.length() < max(min_relative_height * edge.vector.length(), geometry.min_magnitude)
+fn is_flat(vectors: [Vector]) -> Bool {
+  var relative_volume = 1.0
+  for edge in edges_of(vectors) {
+    if edge.height.length() < geometry.min_magnitude { return true }
+    relative_volume *= edge.height.length() / edge.vector.length()
+  }
+
+  relative_volume < min_relative_volume
 }
 
 fn is_shorter(a: Vector, b: Vector) -> Bool {

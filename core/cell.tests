@@ -6,12 +6,17 @@ const cube = [vec3(4.0, 0.0, 0.0), vec3(0.0, 4.0, 0.0), vec3(0.0, 0.0, 4.0)]
 
 fn random_vector(edit rng: random.Rng) -> Vector { vec3(rng.normal(), rng.normal(), rng.normal()) }
 
-// The plain version tries every copy within six cells.
-fn nearest_distance(basis: [Vector], to: Vector) -> F64 {
-  [first, ..] = basis else return to.length()
+// The plain version tries every row of copies within `reach` cells. Along one row, rounding is
+// exact.
+fn nearest_distance(basis: [Vector], to: Vector, reach: Int) -> F64 {
+  first = basis[0]
+  if basis.size == 1 {
+    return (to - first * (to.dot(first) / first.dot(first)).round()).length()
+  }
+
   var nearest = F64.infinity()
-  for n in -6..=6 {
-    nearest = min(nearest, nearest_distance(basis[1..], to + first * F64(n)))
+  for n in -reach..=reach {
+    nearest = min(nearest, nearest_distance(basis[1..], to + first * F64(n), reach))
   }
 
   nearest
@@ -65,8 +70,12 @@ test "a skewed cell agrees with a search of the nearby copies" (seed: u32) {
   for _ in 0..10 {
     to = random_vector(edit rng) * 2.0
     way = cell.short_way(origin, to)
-    expect way.length().is_near(nearest_distance(basis, to), 1e-8)
-    expect nearest_distance(basis, way - to) < 1e-8
+
+    // A nearer copy is less than twice as far from `to` as the origin is, and these lattices have
+    // their planes at least (4 - 1.9 √3) * 0.7 apart.
+    reach = (2.0 * to.length() / 0.49).ceil().to_int() else panic("it's a small number")
+    expect way.length().is_near(nearest_distance(basis, to, reach), 1e-8)
+    expect nearest_distance(basis, way - to, reach) < 1e-8
   }
 }
 
@@ -75,6 +84,14 @@ test "a bad cell is refused" {
   expect Cell([vec3(each(F64.nan(), F64.infinity(), 1e60), 0.0, 0.0)]) fails :unusable_number
   expect Cell([cube[0], cube[1], origin]) fails :flat
   expect Cell([vec3(0.1, 0.2, 0.3), vec3(0.4, 0.5, 0.6), vec3(0.7, 0.8, 0.9)]) fails :flat
+}
+
+test "two vectors that are nearly parallel don't hide that a third is in their plane" {
+  expect Cell([
+    vec3(1e-9, 0.0, 0.0),
+    vec3(1e9, 47.5312484255298, 5e-324),
+    vec3(1e9, 1e9, 5e-324),
+  ]) fails :flat
 }
 
 test "any cell is refused, or never lengthens a way" (vectors: [Vector; 3], to: Vector) {
