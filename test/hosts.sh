@@ -14,3 +14,6 @@ compile vacancy
 dist/vacancy > dist/vacancy.txt
 cat dist/vacancy.txt
 grep -qx 'The barrier is 0.747 eV forward and 0.747 eV back.' dist/vacancy.txt
+
+compile checks
+dist/checks

@@ -1,0 +1,150 @@
+// Tests what only a C caller can show: that values and failures cross the boundary intact, that bands
+// work on several threads at once, and that a large system is handled.
+#include <assert.h>
+#include <math.h>
+#include <pthread.h>
+#include <stdlib.h>
+#include <string.h>
+#include "neb.h"
+
+typedef neb_Vec3F64 Vector;
+typedef neb_Vec3F64Slice Vectors;
+
+enum { IMAGES = 12 };
+static const Vector CELL[] = {{10, 0, 0}, {5, 10, 0}, {0, 5, 10}};
+
+// Counts its answers, and declines once it has given `budget` of them. A budget of 0 has no limit.
+typedef struct { int answers, budget; } Meter;
+
+// Each atom lies in a winding groove, with a hollow at each whole x and a pass of height 1 between.
+static neb_F64OrNone groove(void *context, int64_t image, Vectors at, neb_MutableVec3F64Slice forces) {
+  Meter *meter = context;
+  assert(0 <= image && image < IMAGES && forces.size == at.size);
+  if (meter->budget && meter->answers == meter->budget) return (neb_F64OrNone){.is_some = false};
+  meter->answers++;
+
+  double energy = 0;
+  for (size_t i = 0; i < at.size; i++) {
+    assert(forces.data[i].x == 0 && forces.data[i].y == 0 && forces.data[i].z == 0);
+    double angle = 2 * M_PI * at.data[i].x, height = (1 - cos(angle)) / 2, slope = M_PI * sin(angle);
+    double aside = at.data[i].y - 0.1 * height;
+    energy += height + 5 * aside * aside;
+    forces.data[i] = (Vector){slope * (aside - 1), -10 * aside, 0};
+  }
+  return (neb_F64OrNone){.is_some = true, .value = energy};
+}
+
+// The first atom goes two hollows along, across the cell's edge. The others stay in their own.
+static neb_Band double_hop(size_t atoms) {
+  Vector *start = calloc(atoms, sizeof *start), *end = calloc(atoms, sizeof *end);
+  assert(start && end);
+  for (size_t i = 0; i < atoms; i++) start[i].x = end[i].x = (double)(i % 10);
+  start[0].x = 9;
+  end[0].x = 1;
+
+  neb_System system = {.cell = {CELL, 3}};
+  neb_BandOrBadInput band = neb_Band_new(&system, (Vectors){start, atoms}, (Vectors){end, atoms}, IMAGES);
+  assert(band.kind == neb_BandOrBadInput_ok);
+  free(start);
+  free(end);
+  return band.ok;
+}
+
+// Relaxes a double hop, checks its report, and frees the band.
+static neb_Report finish(neb_Band *band, Meter *meter) {
+  neb_Settings settings = neb_default_settings();
+  neb_ReportOrRelaxError result = neb_Band_relax(band, &settings, groove, meter);
+  neb_drop_Band(band);
+  assert(result.kind == neb_ReportOrRelaxError_ok);
+
+  neb_Report report = result.ok;
+  assert(report.outcome == neb_Outcome_converged && report.remaining_force <= settings.tolerance);
+  assert(fabs(report.barriers.forward - 1) < 1e-4 && fabs(report.barriers.backward - 1) < 1e-4);
+  assert(report.path.size == IMAGES && fabs(report.path.data[IMAGES - 1].distance - 2) < 0.1);
+  assert(report.path.data[0].positions.data[0].x == 9);
+  assert(report.path.data[IMAGES - 1].positions.data[0].x == 1);
+  assert(report.dips.size == 1);
+  assert(fabs(report.path.data[report.dips.data[0].image].positions.data[0].x - 10) < 0.15);
+  return report;
+}
+
+static int evaluations_needed(size_t atoms) {
+  Meter meter = {0};
+  neb_Band band = double_hop(atoms);
+  neb_Report report = finish(&band, &meter);
+  neb_drop_Report(&report);
+  return meter.answers;
+}
+
+static void expect_message(neb_Text message, const char *expected) {
+  assert(message.size == strlen(expected) && memcmp(message.data, expected, message.size) == 0);
+  neb_drop_Text(&message);
+}
+
+static void an_interruption_costs_no_evaluation(void) {
+  Meter meter = {.budget = IMAGES + 2};
+  neb_Band band = double_hop(1);
+  neb_Settings settings = neb_default_settings();
+  neb_ReportOrRelaxError result = neb_Band_relax(&band, &settings, groove, &meter);
+  assert(result.kind == neb_ReportOrRelaxError_failed);
+  expect_message(neb_RelaxError_message(&result.failed), "the caller declined to evaluate image 3");
+
+  meter.budget = 0;
+  neb_Report report = finish(&band, &meter);
+  assert(meter.answers == evaluations_needed(1));
+  neb_drop_Report(&report);
+}
+
+static void a_saved_path_is_still_converged(void) {
+  neb_Band band = double_hop(2);
+  neb_Report saved = finish(&band, &(Meter){0});
+  Vectors path[IMAGES];
+  for (int i = 0; i < IMAGES; i++) path[i] = (Vectors){saved.path.data[i].positions.data, 2};
+
+  neb_System system = {.cell = {CELL, 3}};
+  neb_BandOrBadInput restored = neb_Band_from_path(&system, (neb_Vec3F64SliceSlice){path, IMAGES});
+  neb_drop_Report(&saved);
+  assert(restored.kind == neb_BandOrBadInput_ok);
+
+  Meter meter = {0};
+  neb_Report report = finish(&restored.ok, &meter);
+  assert(report.steps == 0 && meter.answers == IMAGES);
+  neb_drop_Report(&report);
+}
+
+static void bad_input_is_refused_without_a_crash(void) {
+  Vector start = {0, 0, 0}, end = {NAN, 0, 0};
+  neb_BandOrBadInput made = neb_Band_new(&(neb_System){0}, (Vectors){&start, 1}, (Vectors){&end, 1}, 5);
+  assert(made.kind == neb_BandOrBadInput_failed);
+  expect_message(neb_BadInput_message(&made.failed), "atom 0 of image 4 is at NaN or beyond 1e50");
+
+  neb_Band band = double_hop(1);
+  neb_ReportOrRelaxError result = neb_Band_relax(&band, &(neb_Settings){0}, groove, &(Meter){0});
+  assert(result.kind == neb_ReportOrRelaxError_failed);
+  expect_message(neb_RelaxError_message(&result.failed), "the setting tolerance is out of range");
+  neb_drop_Band(&band);
+}
+
+static void *count_evaluations(void *count) {
+  *(int *)count = evaluations_needed(500);
+  return NULL;
+}
+
+static void separate_bands_run_side_by_side(void) {
+  pthread_t threads[4];
+  int counts[4], alone = evaluations_needed(500);
+  for (int i = 0; i < 4; i++) assert(!pthread_create(&threads[i], NULL, count_evaluations, &counts[i]));
+  for (int i = 0; i < 4; i++) assert(!pthread_join(threads[i], NULL) && counts[i] == alone);
+}
+
+static void bystanders_cost_few_extra_evaluations(void) {
+  assert(evaluations_needed(20000) < 2 * evaluations_needed(1));
+}
+
+int main(void) {
+  an_interruption_costs_no_evaluation();
+  a_saved_path_is_still_converged();
+  bad_input_is_refused_without_a_crash();
+  separate_bands_run_side_by_side();
+  bystanders_cost_few_extra_evaluations();
+}
