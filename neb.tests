@@ -95,7 +95,7 @@ test "an image at rest isn't shaken back and forth by rounding errors" {
   watch_evaluations(1020, 8)
 }
 
-// This model follows the papers' formulas, and shares no code with the library.
+// This model follows the papers and NOTES.md, and shares no code with the library.
 fn plain_way(from: [Vector], to: [Vector], frozen: [Int]) -> List<Vector> {
   List.filled_by(atom_count, atom => {
     way = (to[atom] - from[atom]).map(part => part - side * (part / side).round())
@@ -126,11 +126,16 @@ fn plain_remaining_force(found: Report, frozen: [Int], spring: F64) -> F64 {
 
     behind = plain_way(previous.positions, here.positions, frozen)
     ahead = plain_way(here.positions, next.positions, frozen)
-    weights = plain_weights(previous.energy, here.energy, next.energy)
+    climbs = found.path.all(point => point.energy <= here.energy)
+    weights = if climbs and plain_dot(behind, ahead) < 0.0 {
+      (plain_dot(ahead, ahead).sqrt(), plain_dot(behind, behind).sqrt())
+    } else {
+      plain_weights(previous.energy, here.energy, next.energy)
+    }
+
     mixed = List.filled_by(atom_count, atom => behind[atom] * weights.0 + ahead[atom] * weights.1)
     tangent = mixed.map(part => part / plain_dot(mixed, mixed).sqrt())
     stretch = plain_dot(ahead, ahead).sqrt() - plain_dot(behind, behind).sqrt()
-    climbs = found.path.all(point => point.energy <= here.energy)
     for atom in 0..atom_count {
       parallel = tangent[atom] * plain_dot(real, tangent)
       most = max(

@@ -41,15 +41,26 @@ fn spaced(real: [Vector], behind: Segment, ahead: Segment, spring: F64) -> List<
 
 // The climbing image has no springs, and the real force along the path is reversed.
 fn climbing(real: [Vector], behind: Segment, ahead: Segment) -> List<Vector> {
-  along = tangent(behind, ahead)
+  // At a hairpin, the usual tangent can point out of the bend, and the image would drag the band
+  // uphill forever. A tangent across the bend lets the real force pull it back.
+  is_hairpin = dot(behind.way, ahead.way) < 0.0
+  along = if is_hairpin { across(behind, ahead) } else { tangent(behind, ahead) }
   add_scaled(real, along, -2.0 * dot(real, along))
 }
 
-// Returns the path's direction at the image between two segments, with a length of 1. Where the
-// path has none, it returns zero, so that none of the real force is hidden.
+// Returns the path's direction at the image between two segments.
 fn tangent(behind: Segment, ahead: Segment) -> List<Vector> {
   share = share_ahead(behind.rise, ahead.rise)
-  direction = add_scaled(scaled(behind.way, 1.0 - share), ahead.way, share)
+  unit(add_scaled(scaled(behind.way, 1.0 - share), ahead.way, share))
+}
+
+fn across(behind: Segment, ahead: Segment) -> List<Vector> {
+  unit(add_scaled(unit(behind.way), unit(ahead.way), 1.0))
+}
+
+// A direction of zero stays zero, so where the path has no tangent, none of the real force is
+// hidden.
+fn unit(take direction: List<Vector>) -> List<Vector> {
   size = length(direction)
   if size == 0.0 { direction } else { scaled(direction, 1.0 / size) }
 }

@@ -71,12 +71,21 @@ test "the images are evenly spaced on each side of the pass" {
   }
 }
 
-// A valley along y = 1 - x², with minima at x = ±1 and a pass of height 1 between them.
-fn bent_valley(at: Vector, edit force: Vector) -> F64 {
+// A valley along y = bend * (1 - x²), with minima at x = ±1 and a pass of height 1 between them.
+fn bent_valley(at: Vector, edit force: Vector, bend: F64 = 1.0) -> F64 {
   well = at.x * at.x - 1.0
-  wall = at.y + well
-  force = vec3(-4.0 * at.x * well - 20.0 * at.x * wall, -10.0 * wall, 0.0)
+  wall = at.y + bend * well
+  force = vec3(-4.0 * at.x * well - 20.0 * bend * at.x * wall, -10.0 * wall, 0.0)
   well * well + 5.0 * wall * wall
+}
+
+test "a coarse band doesn't climb out of a sharp bend" {
+  var band = band_between(vec3(-1.0, 0.0, 0.0), vec3(1.0, 0.0, 0.0), each(3..12))
+  report = band.relax(
+    Settings { tolerance: 1e-6 },
+    (_, at, edit forces) => bent_valley(at[0], edit forces[0], 2.0),
+  )
+  expect report.outcome == :converged and report.barriers.forward.is_near(1.0, 1e-10)
 }
 
 test "it works in any units" {
@@ -153,4 +162,38 @@ test "a steady slope has no pass" {
 
   expect report.outcome == :no_pass and report.dips.is_empty()
   expect report.barriers == Barriers { top: 4, forward: 2.0, backward: 0.0 }
+}
+
+test "a loop with nothing to hold it open shrinks to its ends" {
+  path = [[Vector.zero()], [vec3(1.0, 0.0, 0.0)], [vec3(1.0, 2.0, 0.0)], [Vector.zero()]]
+  var band = Band.from_path(System { cell: [], frozen: [] }, path.map(positions => positions[..]))
+  report = band.relax(Settings { tolerance: each(1e-3, 1e-50) }, (_, at, edit forces) => {
+    forces[0] = at[0] * -2.0
+    at[0].length_squared()
+  })
+
+  expect report.barriers.forward < 1e-6
+}
+
+type Exponent = Int where -49 <= it <= 49
+
+test "senseless answers of any size never put an atom at NaN" (
+  seed: u32,
+  exponents: [Exponent; 5],
+  is_steady: Bool,
+) {
+  [distance, force, tolerance, spring, max_move] =
+    exponents.map(n => 10.0.powi(n)) else panic("there are five")
+  var band = band_between(Vector.zero(), vec3(distance, 0.0, 0.0), 5), rng = random.new(seed)
+  found = band.relax(
+    Settings { tolerance, spring, max_move, max_steps: 600 },
+    (image, at, edit forces) => {
+      expect at[0].length().is_finite()
+      if is_steady { rng = random.stream(seed, image) }
+      forces[0] = vec3(rng.float() - 0.5, F64(rng.between(-1, 1)), -at[0].z.sign()) * force
+      F64(rng.below(3))
+    },
+  )
+
+  expect found.remaining_force.is_finite()
 }
