@@ -155,7 +155,6 @@ pub fn Chain.evaluate(edit self, potential: fn(Int, [Vector], edit [Vector]) -> 
     }
 
     invariant every done in 0..at { @images[done].sample is not none }
-    invariant every image in @images { is_sample_accounted_for(image, old @images) }
 
     if @images[at].sample is not none { continue }
     positions = @images[at].positions

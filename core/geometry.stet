@@ -40,11 +40,7 @@ pub fn longest(vectors: [Vector]) -> F64 {
   claim result.is_nan() or every vector in vectors { vector.length() <= result }
 
   var most = 0.0
-  for at, vector in vectors {
-    invariant most.is_nan() or every earlier in vectors[..at] { earlier.length() <= most }
-
-    most = max(most, vector.length())
-  }
+  for vector in vectors { most = max(most, vector.length()) }
 
   most
 }

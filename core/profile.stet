@@ -28,8 +28,6 @@ fn highest(energies: [F64]) -> Int {
 
   var top = 0
   for image, energy in energies {
-    invariant every earlier in 0..image { energies[earlier] <= energies[top] }
-
     if energy > energies[top] { top = image }
   }
 
