@@ -65,7 +65,7 @@ These hold for every call that returns.
 
 - Relaxing never changes a bit of either end, or of a frozen atom.
 - If the outcome is `converged`, the top image is above both ends, the force recorded for each free atom there meets the tolerance, and so does every nudged force on the path that's returned. The formulas for the nudged forces are only tested.
-- An image that doesn't move keeps its energy and forces, and one that moves loses them. You aren't asked about an arrangement while any image holds an answer for it, and each image holds the answer for its own arrangement. Recording your answer faithfully is only tested.
+- An image that doesn't move keeps its energy and forces, and one that moves loses them. You aren't asked about an arrangement while any image holds an answer for it, and each image holds the answer for its own arrangement. That's proved of each move and each round of evaluations. A whole run, and the recording of your answers, are only tested.
 - The report has the band's own positions and energies. Each barrier is the highest of those energies less that of an end.
 
 ## What's only tested
