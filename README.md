@@ -2,7 +2,7 @@
 A library for C that finds a low-energy route between two arrangements of atoms, by the climbing-image nudged elastic band method. Your program supplies energies and forces. You get back the path, the barrier in each direction, and any dips where the atoms might rest on the way.
 
 ## Build it, and run the example
-hosts/c/vacancy.c finds the barrier to a vacancy's hop in copper, which is 0.747 eV in its model.
+hosts/c/vacancy.c finds the barrier to a vacancy's hop in copper, which is 0.747 eV in its model. The physics is in copper.h, beside it.
 
     stet release neb.stet --lib c -o out
     cc -O2 -iquote out hosts/c/vacancy.c out/neb_rt.c out/libneb.a -pthread -lm -o out/vacancy
