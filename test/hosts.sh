@@ -17,3 +17,6 @@ grep -qx 'The barrier is 0.747 eV forward and 0.747 eV back.' dist/vacancy.txt
 
 compile checks
 dist/checks
+
+compile routes
+dist/routes

@@ -88,6 +88,16 @@ test "a coarse band doesn't climb out of a sharp bend" {
   expect report.outcome == :converged and report.barriers.forward.is_near(1.0, 1e-10)
 }
 
+test "a force on the whole system counts, even in a repeating cell with nothing frozen" {
+  cube = [vec3(10.0, 0.0, 0.0), vec3(0.0, 10.0, 0.0), vec3(0.0, 0.0, 10.0)]
+  var band =
+    Band(System { cell: cube, frozen: [] }, [vec3(-1.0, 0.0, 0.0)], [vec3(1.0, 0.0, 0.0)], 7)
+  report = band.relax(Settings {}, (_, at, edit forces) => bent_valley(at[0], edit forces[0]))
+  expect report.outcome == :converged
+  expect report.barriers.forward.is_near(1.0, 5e-4) and report.barriers.backward.is_near(1.0, 5e-4)
+  expect (top_of(report) - vec3(0.0, 1.0, 0.0)).length() < 0.01
+}
+
 test "it works in any units" {
   (length, energy) = each((1.0, 1.0), (1e-10, 1.6e-19), (0.1, 96.5), (1e15, 1e-15))
   var band = band_between(vec3(-length, 0.0, 0.0), vec3(length, 0.0, 0.0), 8)
