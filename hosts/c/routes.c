@@ -2,11 +2,12 @@
 // vacancy can rest between any two, so the right answer is known for every route.
 #include <assert.h>
 #include <stdio.h>
+#include <stdlib.h>
 #include <string.h>
 #include "copper.h"
 #include "neb.h"
 
-enum { MAX_HOPS = 3, NO_ATOM = -1 };
+enum { MAX_HOPS = 4, NO_ATOM = -1 };
 static const double BARRIER = 0.747;
 
 // A site's coordinates count planes of atoms.
@@ -39,6 +40,8 @@ static int atom_on(Site site) { return ((site.z * PLANES + site.y) * PLANES + si
 static Vector position_of(Site site) {
   return (Vector){site.x * SIDE / PLANES, site.y * SIDE / PLANES, site.z * SIDE / PLANES};
 }
+
+static double length_of(Vector way) { return sqrt(way.x * way.x + way.y * way.y + way.z * way.z); }
 
 static Ends ends_of(Route route, bool is_anchored) {
   Ends ends = {.route = route, .frozen = is_anchored ? atom_on(ANCHOR) : NO_ATOM};
@@ -78,7 +81,7 @@ static double farthest_stray(const Ends *ends, const neb_Report *report) {
     for (int atom = 0; atom < ATOMS; atom++) {
       if (ends->is_hopper[atom]) continue;
       Vector way = add_scaled(report->path.data[image].positions.data[atom], ends->start[atom], -1);
-      farthest = fmax(farthest, sqrt(way.x * way.x + way.y * way.y + way.z * way.z));
+      farthest = fmax(farthest, length_of(way));
     }
   }
   return farthest;
@@ -119,6 +122,47 @@ static void routes_of_each_shape_keep_their_dips(void) {
   }
 }
 
+// Returns a number below `limit`, from a sequence that's the same on every machine.
+static int draw(int limit) {
+  static unsigned short state[3] = {1, 2, 3};
+  return (int)(erand48(state) * limit);
+}
+
+static Site draw_neighbor(Site site) {
+  int step[3], still = draw(3);
+  for (int axis = 0; axis < 3; axis++) step[axis] = axis == still ? 0 : draw(2) ? 1 : PLANES - 1;
+  return (Site){(site.x + step[0]) % PLANES, (site.y + step[1]) % PLANES, (site.z + step[2]) % PLANES};
+}
+
+static Route draw_route(int hops) {
+  Route route = {0};
+  bool has_hopped[ATOMS] = {0};
+  while (route.hops < hops) {
+    Site site = draw_neighbor(route.hops ? route.sites[route.hops - 1] : ORIGIN);
+    if (atom_on(site) == NO_ATOM || has_hopped[atom_on(site)]) continue;
+    has_hopped[atom_on(site)] = true;
+    route.sites[route.hops++] = site;
+  }
+  return route;
+}
+
+// A frozen atom that's within a hopper's reach would change the barrier.
+static bool is_clear_of_anchor(Route route) {
+  for (int hop = 0; hop < route.hops; hop++) {
+    Vector way = add_scaled(position_of(route.sites[hop]), position_of(ANCHOR), -1);
+    if (length_of((Vector){wrap(way.x), wrap(way.y), wrap(way.z)}) < CUTOFF) return false;
+  }
+  return true;
+}
+
+static void drawn_routes_keep_their_dips(int count) {
+  for (int i = 0; i < count; i++) {
+    Route route = draw_route(2 + draw(MAX_HOPS - 1));
+    Ends ends = ends_of(route, draw(2) && is_clear_of_anchor(route));
+    for (int spare = 0; spare <= 4; spare++) check_route(&ends, fewest_images(route) + spare);
+  }
+}
+
 static void one_hop_takes_few_evaluations(void) {
   int evaluations = 0;
   Ends ends = ends_of(ONE_HOP, true);
@@ -129,8 +173,10 @@ static void one_hop_takes_few_evaluations(void) {
   neb_drop_Report(&report);
 }
 
-int main(void) {
+// An argument says how many routes to draw.
+int main(int argc, char **argv) {
   routes_of_each_shape_keep_their_dips();
+  drawn_routes_keep_their_dips(argc > 1 ? atoi(argv[1]) : 40);
   one_hop_takes_few_evaluations();
   return failures > 0;
 }
