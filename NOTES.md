@@ -1,26 +1,30 @@
 # Notes
 
 ## Open questions
-- **Is a path with no image above both ends "converged"?** We say no, and call it `no_pass`, since a pass could be hiding between two images. Its barriers are still reported, and no image climbs.
-- **Does "unchanged" cover an image that moves away and later comes back exactly?** We say no. Only the answers for the band's present arrangements are kept, since keeping them all would take memory without limit. A band that's made from a saved path evaluates each arrangement afresh, once.
+None.
 
 ## Rules that must always hold
 1. **My two endpoints never move.**
 2. **My frozen atoms never move.**
 3. **Every distance takes the short way across the cell's edges,** however skewed the cell is.
-4. **A barrier is marked converged only when the forces left on the path that I get back meet my tolerance.**
+4. **A barrier is marked converged only when the forces left on the path that I get back meet my tolerance,** whatever my physics is.
 5. **I never pay to evaluate an arrangement that hasn't changed.**
 6. **The energies, barriers and dips that I get belong to the path that I get,** and not to an earlier one.
+7. **A route through a resting place, given enough images, comes back with its dip, and atoms that take no part stay near their sites.**
 
 ## Other rules
-- The remaining force is the largest on any one free atom, among the nudged forces of the inner images and the real forces at the pass. Forces on the ends and on frozen atoms don't count.
-- The highest image climbs from the first step, and of several that tie, the first. If the path turns there by more than a right angle, it climbs along the mean of the two segments' directions.
-- Images are evenly spaced on each side of the pass, but the two sides can differ.
+- A path with no image above both ends is `no_pass` and not `converged`, since a pass could be hiding between two images. Its barriers are still reported, and no image climbs.
+- Only the answers for the band's present arrangements are kept, so an image that moves away and comes back exactly is evaluated again. A band that's made from a saved path evaluates each arrangement afresh, once.
+- A summit is an image that's above both its neighbors, and whose drop to one is at least a fifth of its drop to the other.
+- The remaining force is the largest on any one free atom, among the nudged forces of the inner images and, if there's a pass, the real forces there and at each summit. Forces on the ends and on frozen atoms don't count.
+- The highest image climbs, and of several that tie, the first. So does every summit. They climb only while the largest sideways force on any atom, times the images' mean spacing, is within the range of the path's energies.
+- A lower summit climbs along the mean of its two segments' directions. If the path turns by more than a right angle at the highest image, that does too, and doesn't wait for the sideways forces.
+- The climbing images divide the path into stretches. Images are evenly spaced in each, but the stretches can differ.
 - No atom moves by more than half the images' mean spacing in one step, whatever `max_move` is.
 - An image stays where it is if its move is within 1e-13 of its farthest atom's distance from the origin.
 - Positions are never wrapped into the cell, so the caller can be given atoms that lie outside it.
 - If two ways across the cell are equally short, and the coordinates as given are one of them, that one is taken.
 - A frozen atom may differ between two given arrangements by whole cells, and by a thousandth of the distance between them, as from rounding in a file. More is refused. A straight band's inner images have it where the start does.
 - Two given arrangements in a row are refused if no free atom moves between them. So a hop of a whole cell needs a path of the caller's.
-- A dip's barriers run from its lowest image to the highest one before lower ground. Only the top image climbs, so they're estimates. A level floor is one dip.
+- A dip's barriers run from its lowest image to the highest one before lower ground. No image need be at the very bottom, so they're estimates. A level floor is one dip.
 - A coordinate, an energy or a force that's NaN or beyond 1e50 is refused, so that the arithmetic can't overflow. An answer that was refused or declined is asked for again by the next call.

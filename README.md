@@ -64,7 +64,7 @@ Other units work if you convert these. The method finds a pass near its starting
 These hold for every call that returns.
 
 - Relaxing never changes a bit of either end, or of a frozen atom.
-- If the outcome is `converged`, the top image is above both ends, the force recorded for each free atom there meets the tolerance, and so does every nudged force on the path that's returned. The formulas for the nudged forces are only tested.
+- If the outcome is `converged`, the top image is above both ends, the force recorded for each free atom meets the tolerance there and at every lower summit, and so does every nudged force on the path that's returned. Which images count as summits (see NOTES.md), and the formulas for the nudged forces, are only tested.
 - An image that doesn't move keeps its energy and forces, and one that moves loses them. You aren't asked about an arrangement while any image holds an answer for it, and each image holds the answer for its own arrangement. That's proved of each move and each round of evaluations. A whole run, and the recording of your answers, are only tested.
 - The report has the band's own positions and energies. Each barrier is the highest of those energies less that of an end.
 
@@ -72,4 +72,5 @@ These hold for every call that returns.
 - The short way across the cell, against a plain search in skewed cells.
 - The nudged forces and the dips, against separate plain versions.
 - That a band spaces its images and converges on the right pass, on surfaces where the answer is known, such as Müller and Brown's.
+- That a route of two to four hops through the example's copper comes back with its dips, and with the other atoms near their sites. hosts/c/routes.c tries chosen routes and random ones.
 - That bad input is refused, that an interrupted run resumes exactly, and that calls end without a panic. Indexes and counts that the compiler couldn't prove safe are checked at run time.

@@ -3,6 +3,7 @@
 import math { tau }
 import random
 import vectors { vec3 }
+import ./core/report { Point }
 
 const side = 4.0
 const cube = [vec3(side, 0.0, 0.0), vec3(0.0, side, 0.0), vec3(0.0, 0.0, side)]
@@ -116,36 +117,69 @@ fn plain_weights(previous: F64, energy: F64, next: F64) -> (F64, F64) {
   if next > previous { (smaller, larger) } else { (larger, smaller) }
 }
 
+// What the model needs to know about an inner image.
+data PlainImage {
+  real: List<Vector>,
+  tangent: List<Vector>,
+  mean_direction: List<Vector>,
+  stretch: F64,
+  is_hairpin: Bool,
+  is_summit: Bool,
+}
+
+fn PlainImage.new(previous: Point, here: Point, next: Point, frozen: [Int]) -> PlainImage {
+  var real = List.filled(atom_count, Vector.zero())
+  expect egg_crate(here.positions, edit real) == here.energy
+  for atom in frozen { real[atom] = Vector.zero() }
+
+  behind = plain_way(previous.positions, here.positions, frozen)
+  ahead = plain_way(here.positions, next.positions, frozen)
+  (length_behind, length_ahead) = (plain_dot(behind, behind).sqrt(), plain_dot(ahead, ahead).sqrt())
+  (rise, fall) = (here.energy - previous.energy, here.energy - next.energy)
+  PlainImage {
+    real,
+    tangent: plain_mix(behind, ahead, plain_weights(previous.energy, here.energy, next.energy)),
+    mean_direction: plain_mix(behind, ahead, (length_ahead, length_behind)),
+    stretch: length_ahead - length_behind,
+    is_hairpin: plain_dot(behind, ahead) < 0.0,
+    is_summit: rise > 0.0 and rise / 5.0 <= fall <= rise * 5.0,
+  }
+}
+
+fn plain_mix(behind: [Vector], ahead: [Vector], weights: (F64, F64)) -> List<Vector> {
+  mixed = List.filled_by(atom_count, atom => behind[atom] * weights.0 + ahead[atom] * weights.1)
+  mixed.map(part => part / plain_dot(mixed, mixed).sqrt())
+}
+
+fn PlainImage.sideways(self) -> List<Vector> {
+  List.filled_by(atom_count, atom => @real[atom] - @tangent[atom] * plain_dot(@real, @tangent))
+}
+
 fn plain_remaining_force(found: Report, frozen: [Int], spring: F64) -> F64 {
+  (path, top) = (found.path, found.barriers.top)
+  images =
+    List.filled_by(path.size - 2, at => PlainImage(path[at], path[at + 1], path[at + 2], frozen))
+  has_pass = found.barriers.forward > 0.0 and found.barriers.backward > 0.0
+  spacing = path[path.size - 1].distance / F64(path.size - 1)
+  range = path.map(point => path[top].energy - point.energy).max() else panic("a path has images")
+  is_in_valley =
+    images.all(image => image.sideways().all(force => force.length() * spacing <= range))
+
   var most = 0.0
-  for at in 1..found.path.size - 1 {
-    (previous, here, next) = (found.path[at - 1], found.path[at], found.path[at + 1])
-    var real = List.filled(atom_count, Vector.zero())
-    expect egg_crate(here.positions, edit real) == here.energy
-    for atom in frozen { real[atom] = Vector.zero() }
+  for inner, image in images {
+    is_top = inner + 1 == top
+    is_peak = has_pass and (is_top or image.is_summit)
+    climbs = is_peak and (is_in_valley or (is_top and image.is_hairpin))
+    uphill = if is_top and not image.is_hairpin { image.tangent } else { image.mean_direction }
+    for atom, real in image.real {
+      nudged = if climbs {
+        real - uphill[atom] * (2.0 * plain_dot(image.real, uphill))
+      } else {
+        image.sideways()[atom] + image.tangent[atom] * (spring * image.stretch)
+      }
 
-    behind = plain_way(previous.positions, here.positions, frozen)
-    ahead = plain_way(here.positions, next.positions, frozen)
-    climbs = found.path.all(point => point.energy <= here.energy)
-    weights = if climbs and plain_dot(behind, ahead) < 0.0 {
-      (plain_dot(ahead, ahead).sqrt(), plain_dot(behind, behind).sqrt())
-    } else {
-      plain_weights(previous.energy, here.energy, next.energy)
-    }
-
-    mixed = List.filled_by(atom_count, atom => behind[atom] * weights.0 + ahead[atom] * weights.1)
-    tangent = mixed.map(part => part / plain_dot(mixed, mixed).sqrt())
-    stretch = plain_dot(ahead, ahead).sqrt() - plain_dot(behind, behind).sqrt()
-    for atom in 0..atom_count {
-      parallel = tangent[atom] * plain_dot(real, tangent)
-      most = max(
-        most,
-        if climbs {
-          max(real[atom].length(), (real[atom] - parallel * 2.0).length())
-        } else {
-          (real[atom] - parallel + tangent[atom] * (spring * stretch)).length()
-        },
-      )
+      most = max(most, nudged.length())
+      if is_peak { most = max(most, real.length()) }
     }
   }
 

@@ -3,7 +3,7 @@
 // 9901.
 
 import ./chain { Chain }
-import ./geometry { Vector, add_scaled, dot, length, scaled }
+import ./geometry { Vector, add_scaled, dot, length, longest, scaled }
 import ./profile
 
 // The way from one image to the next, and how much the energy rises along it.
@@ -11,6 +11,10 @@ data Segment { way: List<Vector>, rise: F64 }
 
 // Returns the force on each atom of each image between the ends, one image after another. The chain
 // has to be evaluated.
+//
+// Each hump needs an image that climbs. Springs alone only keep the spacing even, so the images
+// could slide off a hump and make up their spacing in some way that costs little energy, such as by
+// shifting the whole crystal.
 pub fn forces(chain: Chain, spring: F64) -> List<Vector> {
   images = chain.images
   energies = chain.energies()
@@ -19,17 +23,38 @@ pub fn forces(chain: Chain, spring: F64) -> List<Vector> {
     rise: energies[at + 1] - energies[at],
   })
 
-  pass = profile.pass(energies)
-  var nudged = List<Vector>()
+  var nudged = List.filled_by(images.size - 2, inner => {
+    spaced(images[inner + 1].known().forces, segments[inner], segments[inner + 1], spring)
+  })
+
+  pass = profile.pass(energies) else return nudged.join([])
+  may_climb = is_in_valley(energies, segments, nudged)
   for at in 1..images.size - 1 {
     (behind, ahead) = (segments[at - 1], segments[at])
     real = images[at].known().forces
-    nudged.append(
-      if pass == at { climbing(real, behind, ahead) } else { spaced(real, behind, ahead, spring) }
-    )
+    if at == pass {
+      if may_climb or is_hairpin(behind, ahead) { nudged[at - 1] = climbing(real, behind, ahead) }
+    } else if may_climb and profile.is_summit(energies[at - 1], energies[at], energies[at + 1]) {
+      nudged[at - 1] = reversed_along(real, across(behind, ahead))
+    }
   }
 
-  nudged
+  nudged.join([])
+}
+
+// Says whether the sideways forces are small beside the path's own ups and downs. No image can get
+// past one that climbs, so until then the springs are left to share the images out among the humps.
+fn is_in_valley(energies: [F64], segments: [Segment], nudged: [List<Vector>]) -> Bool {
+  lowest = energies.min() else panic("a chain has images")
+  range = energies[profile.barriers(energies).top] - lowest
+  spacing = segments.sum(segment => length(segment.way)) / F64(segments.size)
+  for inner, force in nudged {
+    along = tangent(segments[inner], segments[inner + 1])
+    sideways = add_scaled(force, along, -dot(force, along))
+    if longest(sideways) * spacing > range { return false }
+  }
+
+  true
 }
 
 // An ordinary image feels the real force across the path, and only its springs along it.
@@ -39,12 +64,17 @@ fn spaced(real: [Vector], behind: Segment, ahead: Segment, spring: F64) -> List<
   add_scaled(real, along, spring * stretch - dot(real, along))
 }
 
-// The climbing image has no springs, and the real force along the path is reversed.
+// A climbing image has no springs, and the real force along the path is reversed.
 fn climbing(real: [Vector], behind: Segment, ahead: Segment) -> List<Vector> {
   // At a hairpin, the usual tangent can point out of the bend, and the image would drag the band
   // uphill forever. A tangent across the bend lets the real force pull it back.
-  is_hairpin = dot(behind.way, ahead.way) < 0.0
-  along = if is_hairpin { across(behind, ahead) } else { tangent(behind, ahead) }
+  along = if is_hairpin(behind, ahead) { across(behind, ahead) } else { tangent(behind, ahead) }
+  reversed_along(real, along)
+}
+
+fn is_hairpin(behind: Segment, ahead: Segment) -> Bool { dot(behind.way, ahead.way) < 0.0 }
+
+fn reversed_along(real: [Vector], along: [Vector]) -> List<Vector> {
   add_scaled(real, along, -2.0 * dot(real, along))
 }
 

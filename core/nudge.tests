@@ -24,7 +24,34 @@ test "on a slope, the springs replace the real force along the uphill segment" {
 
 test "the highest image climbs, and feels no springs" {
   // The tangent is (1, 1, 0), since the segment behind is half as long and weighs twice as much.
-  expect (force_at_corner([1.0, 2.0, 0.0]) - vec3(-5.0, -3.0, 7.0)).length() < 1e-12
+  expect (force_at_corner([10.0, 20.0, 0.0]) - vec3(-5.0, -3.0, 7.0)).length() < 1e-12
+}
+
+// One atom goes along x in steps of 1, so the springs are slack. The real force is 1 along x, and
+// the middle image is also pushed sideways. Returns the nudged force along x on each inner image.
+fn forces_along_line(energies: [F64], sideways: F64) -> List<F64> {
+  var chain =
+    Chain.between(System { cell: [], frozen: [] }, [Vector.zero()], [vec3(4.0, 0.0, 0.0)], 5)
+  chain.evaluate((image, _, edit real) => {
+    real[0].x = 1.0
+    if image == 2 { real[0].y = sideways }
+    energies[image]
+  })
+
+  forces(chain, 10.0).map(force => force.x)
+}
+
+test "each summit climbs, once the sideways forces are small" {
+  expect forces_along_line([0.0, 4.0, 1.0, 2.0, 0.0], 4.0) == [-1.0, 0.0, -1.0]
+  expect forces_along_line([0.0, 4.0, 1.0, 2.0, 0.0], 4.5) == [0.0, 0.0, 0.0]
+}
+
+test "an image that's barely above a neighbor doesn't climb" {
+  expect forces_along_line([0.0, 4.0, each(1.7, 2.0), 2.0, 0.0], 0.0) == [-1.0, 0.0, 0.0]
+}
+
+test "no summit climbs on a path that has no pass" {
+  expect forces_along_line([5.0, 4.0, 1.0, 2.0, 0.0], 0.0) == [0.0, 0.0, 0.0]
 }
 
 test "at a peak or a dip, the tangent leans toward the higher neighbor" {

@@ -1,5 +1,9 @@
 // Reads the barriers and the dips from the energies along a path.
 
+// A summit's drop to one neighbor is at least this fraction of its drop to the other. An image that
+// is barely above a neighbor would keep starting and ceasing to climb, and never settle.
+const min_drop_ratio = 0.2
+
 pub data Barriers {
   // The image with the highest energy, or the first of several that tie.
   top: Int,
@@ -44,11 +48,20 @@ pub fn pass(energies: [F64]) -> Int? {
   }
 }
 
+// Says whether an image stands clear of both its neighbors, as the top of a hump does.
+pub fn is_summit(previous: F64, energy: F64, next: F64) -> Bool {
+  lesser_drop = energy - max(previous, next)
+  lesser_drop > 0.0 and lesser_drop >= min_drop_ratio * (energy - min(previous, next))
+}
+
 pub fn barriers(energies: [F64]) -> Barriers {
   claim every energy in energies { energy <= energies[result.top] }
   claim identical(result.forward, energies[result.top] - energies[0])
   claim identical(result.backward, energies[result.top] - energies[energies.size - 1])
   claim result.forward >= 0.0 and result.backward >= 0.0
+  claim if pass(energies) is some(image) {
+    result.top == image and result.forward > 0.0 and result.backward > 0.0
+  }
 
   top = highest(energies)
   Barriers {

@@ -34,11 +34,33 @@ pub data Report {
   steps: Int,
 }
 
-// Returns the largest force on any atom, of the nudged ones and of the real ones at the pass.
-// Climbing spreads a force among the atoms, so the nudged ones alone could hide a larger real one.
+// Returns the largest force on any atom, of the nudged ones and of the real ones at the pass and at
+// each summit. Climbing spreads a force among the atoms, so the nudged ones alone could hide a
+// larger real one.
 pub fn remaining_force(chain: Chain, nudged: [Vector]) -> F64 {
-  pass = profile.pass(chain.energies()) else return longest(nudged)
-  max(longest(nudged), longest(chain.images[pass].known().forces))
+  claim result.is_nan() or every force in nudged { force.length() <= result }
+  claim if not result.is_nan() and profile.pass(chain.energies()) is some(top) {
+    has_forces_within(chain, top, result) and has_summits_within(chain, chain.energies(), result)
+  }
+
+  energies = chain.energies()
+  pass = profile.pass(energies) else return longest(nudged)
+  real = max(longest(chain.images[pass].known().forces), summit_force(chain, energies))
+  max(longest(nudged), real)
+}
+
+// Returns the largest real force on any atom at a summit.
+fn summit_force(chain: Chain, energies: [F64]) -> F64 {
+  claim result.is_nan() or has_summits_within(chain, energies, result)
+
+  var most = 0.0
+  for at in 1..energies.size - 1 {
+    if profile.is_summit(energies[at - 1], energies[at], energies[at + 1]) {
+      most = max(most, longest(chain.images[at].known().forces))
+    }
+  }
+
+  most
 }
 
 // `nudged` has the chain's nudged forces.
@@ -87,13 +109,27 @@ pub spec fn Report.describes(self, chain: Chain) -> Bool {
 }
 
 // Says that the forces bear out the outcome. The second part doesn't rely on how forces are nudged:
-// a converged top is above both ends, and the caller's own forces there meet the tolerance.
+// a converged top is above both ends, and the caller's own forces meet the tolerance there and at
+// every summit.
 pub spec fn Report.is_justified(self, chain: Chain, nudged: [Vector], tolerance: F64) -> Bool {
   (@outcome is :out_of_steps or every force in nudged { force.length() <= tolerance })
     and if @outcome is :converged {
       @barriers.forward > 0.0
         and @barriers.backward > 0.0
-        and chain.images.get(@barriers.top)?.sample is some(sample)
-        and every force in sample.forces { force.length() <= tolerance }
+        and has_forces_within(chain, @barriers.top, tolerance)
+        and has_summits_within(chain, chain.energies(), tolerance)
     }
+}
+
+spec fn has_summits_within(chain: Chain, energies: [F64], limit: F64) -> Bool {
+  every at in 1..energies.size - 1 {
+    if profile.is_summit(energies[at - 1], energies[at], energies[at + 1]) {
+      has_forces_within(chain, at, limit)
+    }
+  }
+}
+
+spec fn has_forces_within(chain: Chain, image: Int, limit: F64) -> Bool {
+  chain.images.get(image)?.sample is some(sample)
+    and every force in sample.forces { force.length() <= limit }
 }

@@ -27,6 +27,19 @@ test "a path with no image above both ends has no pass" {
   expect report(energies, 9.0, 0.6).outcome == :out_of_steps
 }
 
+test "it hasn't converged while the real force on a lower summit is over the tolerance" {
+  (real, expected) = each((0.5, Outcome.converged), (0.6, Outcome.out_of_steps))
+  energies = [0.0, 3.0, 1.0, 2.0, 0.0]
+  var chain =
+    Chain.between(System { cell: [], frozen: [] }, [Vector.zero()], [vec3(4.0, 0.0, 0.0)], 5)
+  chain.evaluate((image, _, edit forces) => {
+    if image == 3 { forces[0].x = real }
+    energies[image]
+  })
+
+  expect Report(chain, [Vector.zero()], Settings { tolerance: 0.5 }, 0).outcome == expected
+}
+
 test "distances along the path take the short way" {
   path = report([0.0, 2.0, 1.0, 3.0, 0.0], 0.0, 0.0).path
   expect path.map(point => point.distance) == [0.0, 1.0, 2.0, 3.0, 4.0]

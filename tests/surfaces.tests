@@ -60,10 +60,13 @@ test "it reports Müller and Brown's middle minimum as a dip" {
   expect dip.backward_barrier.is_near(0.80768 - 0.40665, 0.03)
 }
 
-test "the images are evenly spaced on each side of the pass" {
+test "an image climbs to each of two unequal passes, and the rest are evenly spaced" {
   report = cross_muller_brown(12)
+  lower_pass =
+    report.path.find_where(point => (point.positions[0] - vec3(0.212, 0.293, 0.0)).length() < 1e-3)
+  expect lower_pass is not none
   for at in 1..11 {
-    if at == report.barriers.top { continue }
+    if at == report.barriers.top or lower_pass == at { continue }
     here = report.path[at].positions[0]
     behind = (here - report.path[at - 1].positions[0]).length()
     ahead = (report.path[at + 1].positions[0] - here).length()
