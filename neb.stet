@@ -30,6 +30,7 @@ export fn RelaxError.message(self) -> Text {
 export fn default_settings() -> Settings { Settings {} }
 
 // Spaces `image_count` images evenly along the short way from `start` to `end`, counting those two.
+// A route of n hops needs at least 2n + 1.
 export fn Band.new(system: System, start: [Vector], end: [Vector], image_count: Int) -> Band
     fails BadInput {
   claim if succeeds {

@@ -173,10 +173,19 @@ static void one_hop_takes_few_evaluations(void) {
   neb_drop_Report(&report);
 }
 
+// README.md gives this as its example of what `converged` can mean with too few images.
+static void three_images_miss_both_humps(void) {
+  Ends ends = ends_of(STRAIGHT, false);
+  neb_Report report = relax(&ends, 3, &(int){0});
+  assert(report.outcome == neb_Outcome_converged && fabs(report.barriers.forward - 1e-4) < 5e-5);
+  neb_drop_Report(&report);
+}
+
 // An argument says how many routes to draw.
 int main(int argc, char **argv) {
   routes_of_each_shape_keep_their_dips();
   drawn_routes_keep_their_dips(argc > 1 ? atoi(argv[1]) : 40);
   one_hop_takes_few_evaluations();
+  three_images_miss_both_humps();
   return failures > 0;
 }
