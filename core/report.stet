@@ -57,6 +57,12 @@ fn summit_force(chain: Chain, energies: [F64]) -> F64 {
 
   var most = 0.0
   for at in 1..energies.size - 1 {
+    invariant most.is_nan() or every done in 1..at {
+      if profile.is_summit(energies[done - 1], energies[done], energies[done + 1]) {
+        has_forces_within(chain, done, most)
+      }
+    }
+
     if profile.is_summit(energies[at - 1], energies[at], energies[at + 1]) {
       most = max(most, longest(chain.images[at].known().forces))
     }
