@@ -188,8 +188,29 @@ fn ask(
   is_frozen: [Bool],
   potential: fn(Int, [Vector], edit [Vector]) -> F64?,
 ) -> Sample fails Interruption {
+  // The caller is asked once, about this arrangement, and its forces start at zero.
+  claim call_potential.calls.size == 1
+  claim before call_potential(number, asked, blank) {
+    number == image
+      and identical(asked, positions)
+      and blank.size == positions.size
+      and every force in blank { force == Vector.zero() }
+  }
+
+  // A usable answer is recorded as it was given, and any other is refused.
+  claim every call_potential(forces: given) returned answer {
+    match answer {
+      none => fails :declined(image)
+      some(energy) => if is_usable_answer(energy, given, is_frozen) {
+        succeeds and result.records(energy, given, is_frozen)
+      } else {
+        fails :unusable_answer(image)
+      }
+    }
+  }
+
   var forces = List.filled(positions.size, Vector.zero())
-  energy = potential(image, positions, edit forces) else fail :declined(image)
+  energy = call_potential(image, positions, edit forces, potential) else fail :declined(image)
   for atom in 0..forces.size {
     if is_frozen[atom] { forces[atom] = Vector.zero() }
   }
@@ -199,6 +220,29 @@ fn ask(
   }
 
   Sample { energy, forces }
+}
+
+// A claim can't name a callback, so every call of `potential` has to go through here to be seen.
+fn call_potential(
+  image: Int,
+  positions: [Vector],
+  edit forces: [Vector],
+  potential: fn(Int, [Vector], edit [Vector]) -> F64?,
+) -> F64? {
+  potential(image, positions, edit forces)
+}
+
+spec fn is_usable_answer(energy: F64, forces: [Vector], is_frozen: [Bool]) -> Bool {
+  energy.abs() <= 1e50 and every atom, force in forces {
+    is_frozen.get(atom) == true
+      or (force.x.abs() <= 1e50 and force.y.abs() <= 1e50 and force.z.abs() <= 1e50)
+  }
+}
+
+spec fn Sample.records(self, energy: F64, forces: [Vector], is_frozen: [Bool]) -> Bool {
+  identical(@energy, energy) and @forces.size == forces.size and every atom, force in @forces {
+    identical(force, if is_frozen.get(atom) == true { Vector.zero() } else { forces[atom] })
+  }
 }
 
 // Says that the two chains have the same ends and the same frozen atoms, bit for bit.
