@@ -1,7 +1,7 @@
 // Finds a low-energy route between two arrangements of atoms by the nudged elastic band method.
 // The caller keeps the physics, and is asked for energies and forces.
 
-import ./core/chain { Chain, Interruption }
+import ./core/chain { Chain, Interruption, has_left, is_sample_accounted_for }
 import ./core/geometry { Vector }
 import ./core/nudge
 import ./core/optimizer { Optimizer }
@@ -44,6 +44,8 @@ export fn Band.new(system: System, start: [Vector], end: [Vector], image_count: 
       }
   }
 
+  claim if succeeds { result.has_no_answers() }
+
   Band { chain: Chain.between(system, start, end, image_count), optimizer: Optimizer() }
 }
 
@@ -56,11 +58,17 @@ export fn Band.from_path(system: System, path: [[Vector]]) -> Band fails BadInpu
       and every at, image in images { identical(image.positions, path[at]) }
   }
 
+  claim if succeeds { result.has_no_answers() }
+
   Band { chain: Chain.along(system, path), optimizer: Optimizer() }
 }
 
 spec fn Band.freezes(self, atoms: [Int]) -> Bool {
   every atom, is_frozen in @chain.space.is_frozen { is_frozen == atoms.has(atom) }
+}
+
+spec fn Band.has_no_answers(self) -> Bool {
+  every image in @chain.images { image.sample is none }
 }
 
 // Relaxes the band until its forces meet the tolerance or its steps run out. Another call goes on
@@ -73,8 +81,33 @@ export fn Band.relax(
   settings: Settings,
   potential: fn(Int, [Vector], edit [Vector]) -> F64?,
 ) -> Report fails RelaxError {
-  // The ends and the frozen atoms never move.
+  // The ends and the frozen atoms never move, even in what the caller is shown along the way.
   claim @chain.is_anchored_like(old @chain)
+  claim before chain.ask(at, asked) { (old @chain).allows(at, asked) }
+
+  // Every answer on record is one that the caller gave for that arrangement.
+  claim every image in @chain.images { is_sample_accounted_for(image, old @chain.images) }
+  claim never uses chain.call_potential except [chain.ask]
+
+  // An image keeps its answer until it moves, even if the call fails.
+  claim every at, image in old @chain.images {
+    image.sample is none or identical(@chain.images[at], image) or has_left(at, image.positions)
+  }
+
+  claim after chain.ask(at, asked) returned answer {
+    @chain.holds(at, asked, answer) or has_left(at, asked)
+  }
+
+  // The caller isn't asked again about an arrangement until the image that had it has moved.
+  claim before chain.ask(positions: asked) {
+    every at, image in old @chain.images {
+      image.sample is none or image.positions != asked or has_left(at, image.positions)
+    }
+  }
+
+  claim before chain.ask(positions: asked) {
+    after chain.ask(at, earlier) returned _ { earlier != asked or has_left(at, earlier) }
+  }
 
   // The report is about the band as it now stands, and the forces there bear out its outcome.
   claim if succeeds { result.describes(@chain) }
@@ -95,6 +128,14 @@ export fn Band.relax(
   var steps = 0
   loop {
     invariant @chain.is_anchored_like(old @chain) and steps <= settings.max_steps
+    invariant every image in @chain.images { is_sample_accounted_for(image, old @chain.images) }
+    invariant every at, image in old @chain.images {
+      image.sample is none or identical(@chain.images[at], image) or has_left(at, image.positions)
+    }
+
+    invariant after chain.ask(at, asked) returned answer {
+      @chain.holds(at, asked, answer) or has_left(at, asked)
+    }
 
     @chain.evaluate(potential) catch reason { fail :interrupted(reason) }
     forces = nudge.forces(@chain, settings.spring)

@@ -146,12 +146,14 @@ pub fn Chain.evaluate(edit self, potential: fn(Int, [Vector], edit [Vector]) -> 
     every ask(positions: earlier) returned _ { earlier != asked }
   }
 
+  claim every ask(at, asked) returned answer { @holds(at, asked, answer) }
+
   // Each sample is for its image's own arrangement.
   claim every image in @images { is_sample_accounted_for(image, old @images) }
 
   for at in 0..@images.size {
-    invariant every ask(image: index, positions: asked) returned _ {
-      0 <= index < at and identical(@images[index].positions, asked)
+    invariant every ask(index, asked) returned answer {
+      index < at and @holds(index, asked, answer)
     }
 
     invariant every done in 0..at { @images[done].sample is not none }
@@ -162,7 +164,7 @@ pub fn Chain.evaluate(edit self, potential: fn(Int, [Vector], edit [Vector]) -> 
   }
 }
 
-spec fn is_sample_accounted_for(image: Image, known: [Image]) -> Bool {
+pub spec fn is_sample_accounted_for(image: Image, known: [Image]) -> Bool {
   if image.sample is some(sample) {
     (any twin in known {
       is_same(twin.positions, image.positions) and identical(twin.sample, image.sample)
@@ -171,6 +173,22 @@ spec fn is_sample_accounted_for(image: Image, known: [Image]) -> Bool {
         is_same(asked, image.positions) and identical(answer, sample)
       })
   }
+}
+
+// Says that some step has left image number `image` in another arrangement than this one.
+pub spec fn has_left(image: Int, positions: [Vector]) -> Bool {
+  any Chain.advance(moved) returned _ { moved.is_away(image, positions) }
+}
+
+spec fn Chain.is_away(self, image: Int, positions: [Vector]) -> Bool {
+  0 <= image < @images.size and @images[image].positions != positions
+}
+
+pub spec fn Chain.holds(self, image: Int, positions: [Vector], answer: Sample) -> Bool {
+  0 <= image < @images.size
+    and identical(@images[image].positions, positions)
+    and @images[image].sample is some(sample)
+    and identical(sample, answer)
 }
 
 // Unlike `==`, this is true of an arrangement and itself even if it holds a NaN.
@@ -255,4 +273,11 @@ pub spec fn Chain.is_anchored_like(self, other: Chain) -> Bool {
     and every image in 0..@images.size {
       keeps_frozen(@space.is_frozen, other.images[image].positions, @images[image].positions)
     }
+}
+
+// Says that image number `image` could take this arrangement, and no end or frozen atom would move.
+pub spec fn Chain.allows(self, image: Int, positions: [Vector]) -> Bool {
+  0 <= image < @images.size
+    and keeps_frozen(@space.is_frozen, @images[image].positions, positions)
+    and (0 < image < @images.size - 1 or identical(positions, @images[image].positions))
 }
