@@ -48,3 +48,27 @@ test "a valley that's deep enough always has a dip, and a dip is always in one" 
 
   expect in_valleys == Set.of(found)
 }
+
+// Fills a dip with water, a level at a time, and returns its depth when it first runs off the end
+// of the path or into `is_drain`. The dip is the first of the levels.
+fn spilling_depth(levels: [Level], is_drain: fn(Level) -> Bool) -> F64 {
+  var water: Int = levels[0]
+  while levels.find_where(level => level > water) is some(shore) {
+    if levels[1..shore].any(level => is_drain(level)) { break }
+    water += 1
+  }
+
+  F64(water - levels[0])
+}
+
+test "a dip's barriers are the depths at which water would spill out of it" (
+  levels: List<Level>,
+  depth: Level,
+) {
+  for dip in dips(levels.map(level => F64(level)), F64(depth) / 2.0) {
+    floor = levels[dip.image]
+    expect dip.forward_barrier == spilling_depth(levels[dip.image..], level => level < floor)
+    expect dip.backward_barrier
+      == spilling_depth(levels[..dip.image + 1].reversed(), level => level <= floor)
+  }
+}
