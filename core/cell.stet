@@ -56,8 +56,9 @@ fn Cell.is_plainly_shortest(self, displacement: Vector) -> Bool {
 }
 
 fn Cell.shortest_copy(self, displacement: Vector) -> Vector {
-  // From very far away, one rounding leaves an error of many cells, which is too many to walk.
-  var best = displacement, next = @rounded(displacement)
+  // The first rounding is kept even if it's longer, since a short displacement can still span
+  // millions of a thin cell. From very far away, one rounding also leaves too many cells to walk.
+  var best = @rounded(displacement), next = @rounded(best)
   while is_shorter(next, best) { (best, next) = (next, @rounded(next)) }
 
   loop {

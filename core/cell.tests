@@ -79,6 +79,21 @@ test "a skewed cell agrees with a search of the nearby copies" (seed: u32) {
   }
 }
 
+test "two vectors that are nearly the same don't leave the way unfinished" {
+  a = vec3(0.0, 1.0, 0.0)
+  cell = Cell([a, a + vec3(each(1e-3, 1e-8, 1e-11), 0.0, 0.0), vec3(0.0, -0.5, 0.9)])
+  expect cell.short_way(origin, vec3(0.4, 0.0, 0.46)).length().is_near(0.46, 1e-13)
+}
+
+test "a very thin cell agrees with a search of its plane" (seed: u32) {
+  var rng = random.new(seed)
+  thin = vec3(10.0.powi(-rng.between(6, 20)), 0.0, 0.0)
+  plane = [vec3(0.0, 1.0, 0.0), vec3(0.0, -0.5, 0.75.sqrt())]
+  to = random_vector(edit rng) * 0.3
+  way = Cell(plane + [thin]).short_way(origin, to)
+  expect way.length().is_near(nearest_distance(plane, vec3(0.0, to.y, to.z), 5), 1e-8)
+}
+
 test "a bad cell is refused" {
   expect Cell(cube + [vec3(1.0, 1.0, 1.0)]) fails :too_many_vectors
   expect Cell([vec3(each(F64.nan(), F64.infinity(), 1e60), 0.0, 0.0)]) fails :unusable_number
