@@ -31,6 +31,9 @@ pub type Cell {
   // The translations to the cells that touch this one.
   neighbors: List<Vector>,
 }
+  claim every edge in @edges {
+    not edge.vector.length_squared() < @edges[0].vector.length_squared()
+  }
 
 // `vectors` has one vector for each direction that repeats, so a slab has two, and a molecule none.
 pub fn Cell.new(vectors: [Vector]) -> Cell fails BadCell {
@@ -43,6 +46,16 @@ pub fn Cell.new(vectors: [Vector]) -> Cell fails BadCell {
 // Returns the shortest displacement that takes `from` to any periodic copy of `to`. If `to` itself
 // is as near as any copy, it's the one chosen, so a hop of half a cell goes the way it was given.
 pub fn Cell.short_way(self, from: Vector, to: Vector) -> Vector {
+  // It leaves the direct way only for a shorter one, which no step to a touching cell shortens.
+  claim identical(result, to - from) or (beats(result, to - from) and @is_locally_shortest(result))
+
+  // It does as well as the search, which it skips only within half of every edge.
+  claim (every edge in @edges {
+    not edge.vector.length_squared() < 4.0 * (to - from).length_squared()
+  })
+    or identical(result, @shortest_copy(to - from))
+    or not beats(@shortest_copy(to - from), result)
+
   direct = to - from
   if @is_plainly_shortest(direct) { return direct }
   shortest = @shortest_copy(direct)
@@ -56,6 +69,8 @@ fn Cell.is_plainly_shortest(self, displacement: Vector) -> Bool {
 }
 
 fn Cell.shortest_copy(self, displacement: Vector) -> Vector {
+  claim @is_locally_shortest(result)
+
   // The first rounding is kept even if it's longer, since a short displacement can still span
   // millions of a thin cell. From very far away, one rounding also leaves too many cells to walk.
   var best = @rounded(displacement), next = @rounded(best)
@@ -65,6 +80,16 @@ fn Cell.shortest_copy(self, displacement: Vector) -> Vector {
     step = @neighbors.first_where(neighbor => is_shorter(best + neighbor, best)) else return best
     best += step
   }
+}
+
+spec fn Cell.is_locally_shortest(self, way: Vector) -> Bool {
+  every step in @neighbors { not beats(way + step, way) }
+}
+
+// Says that `a` is shorter than `b` by more than rounding. It's kept apart from `is_shorter`, so
+// that a slip there can't change the claims.
+spec fn beats(a: Vector, b: Vector) -> Bool {
+  a.length_squared() < b.length_squared() * (1.0 - 1e-12)
 }
 
 // Returns a copy of the displacement that's within a cell or two of the shortest.
@@ -93,6 +118,8 @@ fn reduced(vectors: [Vector]) -> Cell {
 }
 
 fn spanned_by(basis: [Vector]) -> Cell {
+  proved require every vector in basis { not vector.length_squared() < basis[0].length_squared() }
+
   var translations: List<Vector> = [Vector.zero()]
   for vector in basis {
     translations = translations.flat_map(from => [from, from + vector, from - vector])
@@ -102,6 +129,8 @@ fn spanned_by(basis: [Vector]) -> Cell {
 }
 
 fn edges_of(basis: [Vector]) -> List<Edge> {
+  claim result.size == basis.size and every at, edge in result { identical(edge.vector, basis[at]) }
+
   var edges = List<Edge>()
   for vector in basis {
     var height = vector

@@ -45,6 +45,17 @@ pub fn Chain.between(system: System, start: [Vector], end: [Vector], image_count
     }
   }
 
+  // The inner images lie along the short way.
+  claim if succeeds {
+    way = result.space.way(start, end)
+    every image in 1..image_count - 1 {
+      identical(
+        result.images[image].positions,
+        result.space.moved(start, way, F64(image) / F64(image_count - 1)),
+      )
+    }
+  }
+
   if image_count < 3 { fail :too_few_images }
   space = Space(system, start.size)
   last = image_count - 1
@@ -89,12 +100,22 @@ pub fn Chain.way_after(self, image: Int) -> List<Vector> {
 
 // Returns the length of the path from the start to each image.
 pub fn Chain.distances(self) -> List<F64> {
+  claim @is_measured_by(result)
+
   var distances: List<F64> = [0.0]
   for at in 0..@images.size - 1 {
     distances.push(distances[at] + geometry.length(@way_after(at)))
   }
 
   distances
+}
+
+// Says that the distances start at zero, and grow by the short way from each image to the next.
+pub spec fn Chain.is_measured_by(self, distances: [F64]) -> Bool {
+  distances.size == @images.size and distances[0] == 0.0 and every at in 1..distances.size {
+    way = @space.way(@images[at - 1].positions, @images[at].positions)
+    identical(distances[at], distances[at - 1] + geometry.length(way))
+  }
 }
 
 pub fn Chain.mean_spacing(self) -> F64 {

@@ -60,6 +60,8 @@ pub fn Space.new(system: System, atom_count: Size) -> Space fails BadInput {
       and every atom in 0..atom_count { result.is_frozen[atom] == system.frozen.has(atom) }
   }
 
+  claim if succeeds { identical(result.cell, Cell(system.cell)) }
+
   cell = Cell(system.cell) catch problem { fail BadInput.bad_cell(problem) }
   var is_frozen = List.filled(atom_count, false)
   for atom in system.frozen {
@@ -72,6 +74,13 @@ pub fn Space.new(system: System, atom_count: Size) -> Space fails BadInput {
 
 // Returns each atom's short way from one arrangement to another, which is zero for a frozen atom.
 pub fn Space.way(self, from: [Vector], to: [Vector]) -> List<Vector> {
+  claim result.size == from.size and every atom, way in result {
+    identical(
+      way,
+      if @is_frozen[atom] { Vector.zero() } else { @cell.short_way(from[atom], to[atom]) },
+    )
+  }
+
   List.filled_by(from.size, atom => {
     if @is_frozen[atom] { Vector.zero() } else { @cell.short_way(from[atom], to[atom]) }
   })
@@ -80,6 +89,9 @@ pub fn Space.way(self, from: [Vector], to: [Vector]) -> List<Vector> {
 // Returns the arrangement with each free atom moved by its part of `way`, times `scale`.
 pub fn Space.moved(self, from: [Vector], way: [Vector], scale: F64) -> List<Vector> {
   claim keeps_frozen(@is_frozen, from, result)
+  claim every atom, position in result {
+    @is_frozen[atom] or identical(position, from[atom] + way[atom] * scale)
+  }
 
   List.filled_by(from.size, atom => {
     if @is_frozen[atom] { from[atom] } else { from[atom] + way[atom] * scale }
