@@ -110,7 +110,7 @@ export fn Band.relax(
   }
 
   // The report is about the band as it now stands, and the forces there bear out its outcome.
-  claim if succeeds { result.describes(@chain) }
+  claim if succeeds { result.describes(@chain, settings.min_dip_depth) }
   claim if succeeds {
     result.is_justified(@chain, nudge.forces(@chain, settings.spring), settings.tolerance)
   }

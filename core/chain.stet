@@ -91,7 +91,13 @@ pub fn Chain.along(system: System, path: [[Vector]]) -> Chain fails BadInput {
 }
 
 // The chain has to be evaluated.
-pub fn Chain.energies(self) -> List<F64> { @images.map(image => image.known().energy) }
+pub fn Chain.energies(self) -> List<F64> {
+  claim result.size == @images.size and every at, image in @images {
+    image.sample is some(sample) and identical(result[at], sample.energy)
+  }
+
+  @images.map(image => image.known().energy)
+}
 
 // Returns the short way from an image to the next.
 pub fn Chain.way_after(self, image: Int) -> List<Vector> {

@@ -38,9 +38,17 @@ pub fn scaled(take vectors: List<Vector>, scale: F64) -> List<Vector> {
 // Returns the length of the longest vector, or NaN if any has a NaN.
 pub fn longest(vectors: [Vector]) -> F64 {
   claim result.is_nan() or every vector in vectors { vector.length() <= result }
+  claim result == 0.0 or has_length(vectors, result)
 
   var most = 0.0
   for vector in vectors { most = max(most, vector.length()) }
 
   most
+}
+
+// Says that one of the vectors has this length, which may be NaN.
+pub spec fn has_length(vectors: [Vector], size: F64) -> Bool {
+  any vector in vectors {
+    vector.length() == size or (vector.length().is_nan() and size.is_nan())
+  }
 }

@@ -41,6 +41,7 @@ fn highest(energies: [F64]) -> Int {
 
 // Returns the highest image, if it's above both ends.
 pub fn pass(energies: [F64]) -> Int? {
+  claim (result is not none) == has_pass(energies)
   claim every image in 0..energies.size { (result == image) == is_pass_at(energies, image) }
 
   top = highest(energies)
@@ -48,6 +49,12 @@ pub fn pass(energies: [F64]) -> Int? {
     top
   } else {
     none
+  }
+}
+
+pub spec fn has_pass(energies: [F64]) -> Bool {
+  any energy in energies {
+    energy > energies[0] and energy > energies[energies.size - 1]
   }
 }
 

@@ -1,8 +1,8 @@
 // Judges an evaluated chain, and describes it for the caller.
 
 import ./chain { Chain }
-import ./geometry { Vector, longest }
-import ./profile { Barriers, Dip }
+import ./geometry { Vector, has_length, longest }
+import ./profile { Barriers, Dip, is_pass_at, is_summit_at }
 import ./settings { Settings }
 
 pub type Outcome =
@@ -40,10 +40,7 @@ pub data Report {
 // each summit. Climbing spreads a force among the atoms, so the nudged ones alone could hide a
 // larger real one.
 pub fn remaining_force(chain: Chain, nudged: [Vector]) -> F64 {
-  claim result.is_nan() or every force in nudged { force.length() <= result }
-  claim if not result.is_nan() and profile.pass(chain.energies()) is some(top) {
-    has_forces_within(chain, top, result) and has_summits_within(chain, chain.energies(), result)
-  }
+  claim is_remaining_force(result, chain, chain.energies(), nudged)
 
   energies = chain.energies()
   pass = profile.pass(energies) else return longest(nudged)
@@ -54,13 +51,18 @@ pub fn remaining_force(chain: Chain, nudged: [Vector]) -> F64 {
 // Returns the largest real force on any atom at a summit.
 fn summit_force(chain: Chain, energies: [F64]) -> F64 {
   claim result.is_nan() or has_summits_within(chain, energies, result)
+  claim result == 0.0 or any at in 0..energies.size {
+    is_summit_at(energies, at) and has_real_force(chain, at, result)
+  }
 
   var most = 0.0
   for at in 1..energies.size - 1 {
     invariant most.is_nan() or every done in 1..at {
-      if profile.is_summit(energies[done - 1], energies[done], energies[done + 1]) {
-        has_forces_within(chain, done, most)
-      }
+      if is_summit_at(energies, done) { has_forces_within(chain, done, most) }
+    }
+
+    invariant most == 0.0 or any done in 0..energies.size {
+      is_summit_at(energies, done) and has_real_force(chain, done, most)
     }
 
     if profile.is_summit(energies[at - 1], energies[at], energies[at + 1]) {
@@ -73,7 +75,7 @@ fn summit_force(chain: Chain, energies: [F64]) -> F64 {
 
 // `nudged` has the chain's nudged forces.
 pub fn Report.new(chain: Chain, nudged: [Vector], settings: Settings, steps: Int) -> Report {
-  claim result.describes(chain) and result.steps == steps
+  claim result.describes(chain, settings.min_dip_depth) and result.steps == steps
   claim result.is_justified(chain, nudged, settings.tolerance)
   claim (result.outcome is not :out_of_steps)
     == (remaining_force(chain, nudged) <= settings.tolerance)
@@ -101,8 +103,9 @@ table outcome(meets_tolerance: Bool, has_pass: Bool) -> Outcome {
   true  | false => :no_pass
 }
 
-// Says that the path is the chain's, with its energies, and that the barriers are that path's.
-pub spec fn Report.describes(self, chain: Chain) -> Bool {
+// Says that the path is the chain's, with its energies and distances, and that the barriers and the
+// dips are that path's.
+pub spec fn Report.describes(self, chain: Chain, min_dip_depth: F64) -> Bool {
   top = @barriers.top
   @path.size == chain.images.size
     and (every at, point in @path {
@@ -114,27 +117,53 @@ pub spec fn Report.describes(self, chain: Chain) -> Bool {
     and (every point in @path { point.energy <= @path[top].energy })
     and identical(@barriers.forward, @path[top].energy - @path[0].energy)
     and identical(@barriers.backward, @path[top].energy - @path[@path.size - 1].energy)
+    and chain.is_measured_by(@path.map(point => point.distance))
+    and profile.are_dips_of(@dips, chain.energies(), min_dip_depth)
 }
 
-// Says that the forces bear out the outcome. The second part doesn't rely on how forces are nudged:
+// Says that the forces bear out the outcome. The last part doesn't rely on how forces are nudged:
 // a converged top is above both ends, and the caller's own forces meet the tolerance there and at
 // every summit.
 pub spec fn Report.is_justified(self, chain: Chain, nudged: [Vector], tolerance: F64) -> Bool {
-  (@outcome is :out_of_steps or every force in nudged { force.length() <= tolerance })
-    and if @outcome is :converged {
-      @barriers.forward > 0.0
+  energies = chain.energies()
+  is_remaining_force(@remaining_force, chain, energies, nudged)
+    and (@outcome is not :out_of_steps) == (@remaining_force <= tolerance)
+    and (@outcome is :out_of_steps or every force in nudged { force.length() <= tolerance })
+    and match @outcome {
+      :out_of_steps => true
+      :no_pass => not profile.has_pass(energies)
+      :converged => profile.has_pass(energies)
+        and @barriers.forward > 0.0
         and @barriers.backward > 0.0
         and has_forces_within(chain, @barriers.top, tolerance)
-        and has_summits_within(chain, chain.energies(), tolerance)
+        and has_summits_within(chain, energies, tolerance)
     }
+}
+
+// Says that `size` is the length of one of the forces that count, and that none of them is longer.
+spec fn is_remaining_force(size: F64, chain: Chain, energies: [F64], nudged: [Vector]) -> Bool {
+  is_reached = size == 0.0
+    or has_length(nudged, size)
+    or any at in 0..energies.size { is_peak_at(energies, at) and has_real_force(chain, at, size) }
+  is_limit = (every force in nudged { force.length() <= size }) and every at in 0..energies.size {
+    if is_peak_at(energies, at) { has_forces_within(chain, at, size) }
+  }
+
+  is_reached and (is_limit or size.is_nan())
+}
+
+spec fn is_peak_at(energies: [F64], image: Int) -> Bool {
+  is_pass_at(energies, image) or (profile.has_pass(energies) and is_summit_at(energies, image))
 }
 
 spec fn has_summits_within(chain: Chain, energies: [F64], limit: F64) -> Bool {
   every at in 1..energies.size - 1 {
-    if profile.is_summit(energies[at - 1], energies[at], energies[at + 1]) {
-      has_forces_within(chain, at, limit)
-    }
+    if is_summit_at(energies, at) { has_forces_within(chain, at, limit) }
   }
+}
+
+spec fn has_real_force(chain: Chain, image: Int, size: F64) -> Bool {
+  chain.images.get(image)?.sample is some(sample) and has_length(sample.forces, size)
 }
 
 spec fn has_forces_within(chain: Chain, image: Int, limit: F64) -> Bool {
