@@ -26,13 +26,25 @@ pub fn length(vectors: [Vector]) -> F64 { dot(vectors, vectors).sqrt() }
 pub fn add_scaled(take a: List<Vector>, b: [Vector], scale: F64) -> List<Vector> {
   require a.size == b.size
 
+  claim identical(result, plus(old a, b, scale))
+
   for atom in 0..a.size { a[atom] += b[atom] * scale }
   a
 }
 
 pub fn scaled(take vectors: List<Vector>, scale: F64) -> List<Vector> {
+  claim identical(result, times(old vectors, scale))
+
   for edit vector in vectors { vector *= scale }
   vectors
+}
+
+pub spec fn plus(a: [Vector], b: [Vector], scale: F64) -> [Vector] {
+  range_list(0, min(a.size, b.size)).map(atom => a[atom] + b[atom] * scale)
+}
+
+pub spec fn times(vectors: [Vector], scale: F64) -> [Vector] {
+  vectors.map(vector => vector * scale)
 }
 
 // Returns the length of the longest vector, or NaN if any has a NaN.

@@ -3,11 +3,12 @@
 // 9901.
 
 import ./chain { Chain }
+import ./formulas
 import ./geometry { Vector, add_scaled, dot, length, longest, scaled }
 import ./profile
 
 // The way from one image to the next, and how much the energy rises along it.
-data Segment { way: List<Vector>, rise: F64 }
+pub data Segment { way: List<Vector>, rise: F64 }
 
 // Returns the force on each atom of each image between the ends, one image after another. The chain
 // has to be evaluated.
@@ -16,20 +17,59 @@ data Segment { way: List<Vector>, rise: F64 }
 // could slide off a hump and make up their spacing in some way that costs little energy, such as by
 // shifting the whole crystal.
 pub fn forces(chain: Chain, spring: F64) -> List<Vector> {
+  claim identical(
+    result,
+    formulas.forces(chain, segments_of(chain), spring).flat_map(image => image),
+  )
+
+  joined(forces_by_image(chain, segments_of(chain), spring))
+}
+
+// This stands in for `join`, which a proof can only follow on text.
+fn joined(images: [List<Vector>]) -> List<Vector> {
+  claim identical(result, images.flat_map(image => image))
+
+  var all = List<Vector>()
+  all.reserve(images.sum(image => image.size))
+  for image in images { all.extend(image) }
+  all
+}
+
+fn forces_by_image(chain: Chain, segments: [Segment], spring: F64) -> List<List<Vector>> {
+  require segments.size == chain.images.size - 1
+
+  claim identical(result, formulas.forces(chain, segments, spring))
+
   images = chain.images
   energies = chain.energies()
-  segments = List.filled_by(images.size - 1, at => Segment {
-    way: chain.way_after(at),
-    rise: energies[at + 1] - energies[at],
-  })
-
   var nudged = List.filled_by(images.size - 2, inner => {
     spaced(images[inner + 1].known().forces, segments[inner], segments[inner + 1], spring)
   })
 
-  pass = profile.pass(energies) else return nudged.join([])
+  prove every inner, force in nudged {
+    identical(
+      force,
+      formulas.sprung(
+        formulas.real_force_on(chain, inner + 1),
+        segments[inner],
+        segments[inner + 1],
+        spring,
+      ),
+    )
+  }
+
+  pass = profile.pass(energies) else return nudged
   may_climb = is_in_valley(energies, segments, nudged)
+  prove may_climb == formulas.is_in_valley(chain, energies, segments, spring)
+  spec sprung = nudged
   for at in 1..images.size - 1 {
+    invariant nudged.size == sprung.size
+    invariant every inner in 0..at - 1 {
+      identical(nudged[inner], formulas.force_on(chain, energies, segments, spring, inner + 1))
+    }
+
+    invariant every inner in at - 1..nudged.size { identical(nudged[inner], sprung[inner]) }
+
     (behind, ahead) = (segments[at - 1], segments[at])
     real = images[at].known().forces
     if at == pass {
@@ -39,16 +79,53 @@ pub fn forces(chain: Chain, spring: F64) -> List<Vector> {
     }
   }
 
-  nudged.join([])
+  nudged
+}
+
+fn segments_of(chain: Chain) -> List<Segment> {
+  claim result.size == chain.images.size - 1 and every at, segment in result {
+    (from, to) = (chain.images[at], chain.images[at + 1])
+    identical(segment.way, chain.space.way(from.positions, to.positions))
+      and identical(segment.rise, chain.energies()[at + 1] - chain.energies()[at])
+  }
+
+  energies = chain.energies()
+  List.filled_by(energies.size - 1, at => Segment {
+    way: chain.way_after(at),
+    rise: energies[at + 1] - energies[at],
+  })
 }
 
 // Says whether the sideways forces are small beside the path's own ups and downs. No image can get
 // past one that climbs, so until then the springs are left to share the images out among the humps.
 fn is_in_valley(energies: [F64], segments: [Segment], nudged: [List<Vector>]) -> Bool {
+  require segments.size == nudged.size + 1
+
+  claim result == every inner, force in nudged {
+    not formulas.is_pushed_aside(
+      force,
+      segments[inner],
+      segments[inner + 1],
+      formulas.mean_spacing(segments),
+      formulas.range_of(energies),
+    )
+  }
+
   lowest = energies.min() else panic("a chain has images")
-  range = energies[profile.barriers(energies).top] - lowest
-  spacing = segments.sum(segment => length(segment.way)) / F64(segments.size)
+  highest = energies.max() else panic("a chain has images")
+  range = highest - lowest
+  spacing = segments.map(segment => length(segment.way)).sum() / F64(segments.size)
+  prove identical(range, formulas.range_of(energies))
+  prove identical(
+    segments.map(segment => length(segment.way)),
+    segments.map(segment => formulas.norm(segment.way)),
+  )
+  prove identical(spacing, formulas.mean_spacing(segments))
   for inner, force in nudged {
+    invariant every done in 0..inner {
+      not formulas.is_pushed_aside(nudged[done], segments[done], segments[done + 1], spacing, range)
+    }
+
     along = tangent(segments[inner], segments[inner + 1])
     sideways = add_scaled(force, along, -dot(force, along))
     if longest(sideways) * spacing > range { return false }
@@ -59,6 +136,8 @@ fn is_in_valley(energies: [F64], segments: [Segment], nudged: [List<Vector>]) ->
 
 // An ordinary image feels the real force across the path, and only its springs along it.
 fn spaced(real: [Vector], behind: Segment, ahead: Segment, spring: F64) -> List<Vector> {
+  claim identical(result, formulas.sprung(real, behind, ahead, spring))
+
   along = tangent(behind, ahead)
   stretch = length(ahead.way) - length(behind.way)
   add_scaled(real, along, spring * stretch - dot(real, along))
@@ -66,6 +145,8 @@ fn spaced(real: [Vector], behind: Segment, ahead: Segment, spring: F64) -> List<
 
 // A climbing image has no springs, and the real force along the path is reversed.
 fn climbing(real: [Vector], behind: Segment, ahead: Segment) -> List<Vector> {
+  claim identical(result, formulas.climbing(real, behind, ahead))
+
   // At a hairpin, the usual tangent can point out of the bend, and the image would drag the band
   // uphill forever. A tangent across the bend lets the real force pull it back.
   along = if is_hairpin(behind, ahead) { across(behind, ahead) } else { tangent(behind, ahead) }
@@ -75,22 +156,30 @@ fn climbing(real: [Vector], behind: Segment, ahead: Segment) -> List<Vector> {
 fn is_hairpin(behind: Segment, ahead: Segment) -> Bool { dot(behind.way, ahead.way) < 0.0 }
 
 fn reversed_along(real: [Vector], along: [Vector]) -> List<Vector> {
+  claim identical(result, formulas.reflected(real, along))
+
   add_scaled(real, along, -2.0 * dot(real, along))
 }
 
 // Returns the path's direction at the image between two segments.
 fn tangent(behind: Segment, ahead: Segment) -> List<Vector> {
+  claim identical(result, formulas.tangent(behind, ahead))
+
   share = share_ahead(behind.rise, ahead.rise)
   unit(add_scaled(scaled(behind.way, 1.0 - share), ahead.way, share))
 }
 
 fn across(behind: Segment, ahead: Segment) -> List<Vector> {
+  claim identical(result, formulas.mean_direction(behind, ahead))
+
   unit(add_scaled(unit(behind.way), unit(ahead.way), 1.0))
 }
 
 // A direction of zero stays zero, so where the path has no tangent, none of the real force is
 // hidden.
 fn unit(take direction: List<Vector>) -> List<Vector> {
+  claim identical(result, formulas.normalized(old direction))
+
   size = length(direction)
   if size == 0.0 { direction } else { scaled(direction, 1.0 / size) }
 }

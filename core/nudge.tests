@@ -1,3 +1,4 @@
+import random
 import vectors { vec3 }
 import ./space { System }
 
@@ -69,4 +70,22 @@ test "a path that doubles back exactly leaves the whole real force" {
   out = Segment { way: [vec3(1.0, 0.0, 0.0)], rise: 1.0 }
   back = Segment { way: [vec3(-1.0, 0.0, 0.0)], rise: -1.0 }
   expect climbing([vec3(3.0, 5.0, 7.0)], out, back) == [vec3(3.0, 5.0, 7.0)]
+}
+
+// This doesn't rely on the formulas. Whatever the tangent is, it lies in the plane of the two
+// segments.
+test "no force across the path is ever hidden" (seed: u32) {
+  var rng = random.new(seed)
+  size = rng.between(3, 8)
+  path = List.filled_by(size, _ => [vec3(rng.normal(), rng.normal(), rng.normal())])
+  var chain = Chain.along(System { cell: [], frozen: [] }, path.map(positions => positions[..]))
+  chain.evaluate((_, _, edit real) => {
+    real[0] = vec3(rng.normal(), rng.normal(), rng.normal())
+    F64(rng.below(6))
+  })
+
+  for inner, nudged in forces(chain, 10.0) {
+    normal = (path[inner + 1][0] - path[inner][0]).cross(path[inner + 2][0] - path[inner + 1][0])
+    expect nudged.dot(normal).is_near(chain.images[inner + 1].known().forces[0].dot(normal), 1e-10)
+  }
 }

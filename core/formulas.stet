@@ -1,0 +1,134 @@
+// The nudged forces as the papers and NOTES.md give them, one image at a time. None of this is
+// built. `nudge.forces` is proved to match it bit for bit, so keep the two apart: if they shared a
+// helper, a slip in it would change both. They share only `geometry.dot` and
+// `geometry.longest`.
+//
+// A proof's lists can be longer than `Size.max_items()`, so it's tested for here. The code's can't.
+
+import ./chain { Chain }
+import ./geometry { Vector, plus, times }
+import ./nudge { Segment }
+import ./profile { has_pass, is_pass_at, is_summit_at }
+
+pub spec fn forces(chain: Chain, segments: [Segment], spring: F64) -> [[Vector]] {
+  energies = chain.energies()
+  range_list(1, segments.size).map(image => force_on(chain, energies, segments, spring, image))
+}
+
+pub spec fn force_on(
+  chain: Chain,
+  energies: [F64],
+  segments: [Segment],
+  spring: F64,
+  image: Int,
+) -> [Vector] {
+  if not 0 < image < segments.size { return [] }
+  (real, behind, ahead) = (real_force_on(chain, image), segments[image - 1], segments[image])
+  may_climb = has_pass(energies) and is_in_valley(chain, energies, segments, spring)
+  if is_pass_at(energies, image) and (may_climb or turns_back(behind, ahead)) {
+    climbing(real, behind, ahead)
+  } else if is_summit_at(energies, image) and may_climb {
+    reflected(real, mean_direction(behind, ahead))
+  } else {
+    sprung(real, behind, ahead, spring)
+  }
+}
+
+pub spec fn real_force_on(chain: Chain, image: Int) -> [Vector] {
+  if chain.images.get(image)?.sample is some(sample) { sample.forces } else { [] }
+}
+
+// No sideways force, times the images' mean spacing, is over the range of the energies.
+pub spec fn is_in_valley(chain: Chain, energies: [F64], segments: [Segment], spring: F64) -> Bool {
+  every inner in 0..segments.size - 1 {
+    (behind, ahead) = (segments[inner], segments[inner + 1])
+    force = sprung(real_force_on(chain, inner + 1), behind, ahead, spring)
+    not is_pushed_aside(force, behind, ahead, mean_spacing(segments), range_of(energies))
+  }
+}
+
+pub spec fn is_pushed_aside(
+  force: [Vector],
+  behind: Segment,
+  ahead: Segment,
+  spacing: F64,
+  range: F64,
+) -> Bool {
+  opaque
+  along = tangent(behind, ahead)
+  sideways = plus(force, along, -dot(force, along))
+  sideways.size <= Size.max_items() and geometry.longest(sideways) * spacing > range
+}
+
+pub spec fn mean_spacing(segments: [Segment]) -> F64 {
+  if segments.size > Size.max_items() { return F64.nan() }
+  segments.map(segment => norm(segment.way)).sum() / F64(segments.size)
+}
+
+pub spec fn range_of(energies: [F64]) -> F64 {
+  if energies.size > Size.max_items() { return F64.nan() }
+  (energies.max() else 0.0) - (energies.min() else 0.0)
+}
+
+// F - (F·t) t + k (|ahead| - |behind|) t
+pub spec fn sprung(real: [Vector], behind: Segment, ahead: Segment, spring: F64) -> [Vector] {
+  opaque
+  along = tangent(behind, ahead)
+  plus(real, along, spring * (norm(ahead.way) - norm(behind.way)) - dot(real, along))
+}
+
+pub spec fn climbing(real: [Vector], behind: Segment, ahead: Segment) -> [Vector] {
+  opaque
+  reflected(
+    real,
+    if turns_back(behind, ahead) { mean_direction(behind, ahead) } else { tangent(behind, ahead) },
+  )
+}
+
+spec fn turns_back(behind: Segment, ahead: Segment) -> Bool { dot(behind.way, ahead.way) < 0.0 }
+
+// F - 2 (F·t) t
+pub spec fn reflected(real: [Vector], along: [Vector]) -> [Vector] {
+  opaque
+  plus(real, along, -2.0 * dot(real, along))
+}
+
+pub spec fn tangent(behind: Segment, ahead: Segment) -> [Vector] {
+  opaque
+  weight = weight_ahead(behind.rise, ahead.rise)
+  normalized(plus(times(behind.way, 1.0 - weight), ahead.way, weight))
+}
+
+// The segment toward the higher neighbor has all the weight on a slope. Elsewhere it has the larger
+// of the two changes in energy, as a share of both.
+pub spec fn weight_ahead(rise_behind: F64, rise_ahead: F64) -> F64 {
+  both = rise_behind.abs() + rise_ahead.abs()
+  larger = max(rise_behind.abs(), rise_ahead.abs())
+  if rise_behind > 0.0 and rise_ahead > 0.0 {
+    1.0
+  } else if rise_behind < 0.0 and rise_ahead < 0.0 {
+    0.0
+  } else if both == 0.0 {
+    0.5
+  } else if rise_behind + rise_ahead > 0.0 {
+    larger / both
+  } else {
+    1.0 - larger / both
+  }
+}
+
+pub spec fn mean_direction(behind: Segment, ahead: Segment) -> [Vector] {
+  opaque
+  normalized(plus(normalized(behind.way), normalized(ahead.way), 1.0))
+}
+
+pub spec fn normalized(a: [Vector]) -> [Vector] {
+  opaque
+  if norm(a) == 0.0 { a } else { times(a, 1.0 / norm(a)) }
+}
+
+pub spec fn norm(a: [Vector]) -> F64 { dot(a, a).sqrt() }
+
+spec fn dot(a: [Vector], b: [Vector]) -> F64 {
+  if a.size == b.size and a.size <= Size.max_items() { geometry.dot(a, b) } else { F64.nan() }
+}
