@@ -11,12 +11,51 @@ const atom_count = 4
 
 type ImageCount = Int where 3 <= it <= 8
 
-data Hop { start: List<Vector>, end: List<Vector>, frozen: List<Int> }
+// `repeats` counts the directions that repeat. All but the cube are sheared.
+table Shape | repeats: Int {
+  cube      | 3
+  crystal   | 3
+  slab      | 2
+  wire      | 1
+  molecule  | 0
+}
+
+// Leans y along x, and z along both. It's often enough to make rounding miss the short way.
+data Shear { xy: F64 = 0.0, xz: F64 = 0.0, yz: F64 = 0.0 }
+
+fn Shear.apply(self, at: Vector) -> Vector {
+  vec3(at.x + @xy * at.y + @xz * at.z, at.y + @yz * at.z, at.z)
+}
+
+fn Shear.undo(self, at: Vector) -> Vector {
+  y = at.y - @yz * at.z
+  vec3(at.x - @xy * y - @xz * at.z, y, at.z)
+}
+
+fn Shear.apply_to_force(self, force: Vector) -> Vector {
+  y = force.y - @xy * force.x
+  vec3(force.x, y, force.z - @xz * force.x - @yz * y)
+}
+
+data Hop {
+  shear: Shear,
+  cell: List<Vector>,
+  start: List<Vector> = [],
+  end: List<Vector> = [],
+  frozen: List<Int> = [],
+}
+
+fn drawn_shear(seed: u32) -> Shear {
+  var rng = random.stream(seed, 1)
+  Shear { xy: 4.0 * rng.float() - 2.0, xz: 4.0 * rng.float() - 2.0, yz: 4.0 * rng.float() - 2.0 }
+}
 
 // The first atom hops to the next hollow of the egg crate, and each of the others may hop, stay or
 // be frozen. Both ends are at rest, and any atom may be given a cell away at the end.
-fn Hop.new(seed: u32) -> Hop {
-  var rng = random.new(seed), hop = Hop { start: [], end: [], frozen: [] }
+fn Hop.new(seed: u32, shape: Shape = :cube) -> Hop {
+  shear = if shape is :cube { Shear {} } else { drawn_shear(seed) }
+  var rng = random.new(seed)
+  var hop = Hop { shear, cell: cube[..shape.repeats].map(edge => shear.apply(edge)) }
   for atom in 0..atom_count {
     start =
       (cube[rng.below(3)] + cube[rng.below(3)] + vec3(rng.float(), rng.float(), rng.float())) / 2.0
@@ -28,7 +67,12 @@ fn Hop.new(seed: u32) -> Hop {
 
   settle(edit hop.start, hop.frozen)
   settle(edit hop.end, hop.frozen)
-  for edit position in hop.end { position += cube[rng.below(3)] * F64(rng.between(-1, 1)) }
+  for edit position in hop.start { position = shear.apply(position) }
+  for edit position in hop.end {
+    edge = hop.cell.get(rng.below(3)) else Vector.zero()
+    position = shear.apply(position) + edge * F64(rng.between(-1, 1))
+  }
+
   hop
 }
 
@@ -43,7 +87,7 @@ fn settle(edit positions: [Vector], frozen: [Int]) {
 }
 
 fn Hop.band(self, image_count: Int) -> Band {
-  Band(System { cell: cube, frozen: @frozen }, @start, @end, image_count)
+  Band(System { cell: @cell, frozen: @frozen }, @start, @end, image_count)
 }
 
 // Each atom sits in an egg crate, and is drawn to the others. It all repeats with the cell.
@@ -65,12 +109,20 @@ fn wave(at: Vector, cycles: F64, height: F64, edit force: Vector) -> F64 {
   -height * (at * rate).map(F64.cos).dot(vec3(1.0, 1.0, 1.0))
 }
 
-fn Band.run(edit self, max_steps: Int) -> Report {
-  @relax(Settings { max_steps }, (_, positions, edit forces) => egg_crate(positions, edit forces))
+fn Hop.potential(self, positions: [Vector], edit forces: [Vector]) -> F64 {
+  energy = egg_crate(positions.map(position => @shear.undo(position)), edit forces)
+  for edit force in forces { force = @shear.apply_to_force(force) }
+  energy
 }
 
-fn watch_evaluations(seed: u32, image_count: Int) {
-  hop = Hop(seed)
+fn Band.run(edit self, hop: Hop, max_steps: Int) -> Report {
+  @relax(
+    Settings { max_steps },
+    (_, positions, edit forces) => hop.potential(positions, edit forces),
+  )
+}
+
+fn watch_evaluations(hop: Hop, image_count: Int) {
   var band = hop.band(image_count), asked = List<List<Vector>>()
   for max_steps in [0, 0, 1, 20, 0, 20] {
     path = band.relax(Settings { max_steps }, (image, positions, edit forces) => {
@@ -78,7 +130,7 @@ fn watch_evaluations(seed: u32, image_count: Int) {
       anchor = if image == image_count - 1 { hop.end } else { hop.start }
       expect hop.frozen.all(atom => positions[atom] == anchor[atom])
       asked.push(positions)
-      egg_crate(positions, edit forces)
+      hop.potential(positions, edit forces)
     }).path
 
     expect path[0].positions == hop.start and path[image_count - 1].positions == hop.end
@@ -88,20 +140,35 @@ fn watch_evaluations(seed: u32, image_count: Int) {
 test "the ends and the frozen atoms never move, and nothing is evaluated twice" (
   seed: u32,
   image_count: ImageCount,
+  shape: Shape,
 ) {
-  watch_evaluations(seed, image_count)
+  watch_evaluations(Hop(seed, shape), image_count)
 }
 
 test "an image at rest isn't shaken back and forth by rounding errors" {
-  watch_evaluations(1020, 8)
+  watch_evaluations(Hop(1020), 8)
 }
 
 // This model follows the papers and NOTES.md, and shares no code with the library.
-fn plain_way(from: [Vector], to: [Vector], frozen: [Int]) -> List<Vector> {
+fn plain_way(from: [Vector], to: [Vector], hop: Hop) -> List<Vector> {
   List.filled_by(atom_count, atom => {
-    way = (to[atom] - from[atom]).map(part => part - side * (part / side).round())
-    if frozen.has(atom) { Vector.zero() } else { way }
+    if hop.frozen.has(atom) { Vector.zero() } else { nearest_copy(to[atom] - from[atom], hop.cell) }
   })
+}
+
+// Only the last vector of a sheared cube leads out of the plane or the line of the others. So the
+// nearest copy is in one of the layers that lie nearest along that axis.
+fn nearest_copy(way: Vector, cell: [Vector]) -> Vector {
+  edge = cell.last() else return way
+  axis = cell.size - 1
+  layer = ([way.x, way.y, way.z][axis] / side).round()
+  copies = [-1.0, 0.0, 1.0].map(shift => nearest_copy(way - edge * (layer + shift), cell[..axis]))
+  copies.min_by(found => found.length()) else panic("there are three")
+}
+
+fn plain_distance(from: [Vector], to: [Vector], hop: Hop) -> F64 {
+  way = plain_way(from, to, hop)
+  plain_dot(way, way).sqrt()
 }
 
 fn plain_dot(a: [Vector], b: [Vector]) -> F64 {
@@ -127,13 +194,13 @@ data PlainImage {
   is_summit: Bool,
 }
 
-fn PlainImage.new(previous: Point, here: Point, next: Point, frozen: [Int]) -> PlainImage {
+fn PlainImage.new(previous: Point, here: Point, next: Point, hop: Hop) -> PlainImage {
   var real = List.filled(atom_count, Vector.zero())
-  expect egg_crate(here.positions, edit real) == here.energy
-  for atom in frozen { real[atom] = Vector.zero() }
+  expect hop.potential(here.positions, edit real) == here.energy
+  for atom in hop.frozen { real[atom] = Vector.zero() }
 
-  behind = plain_way(previous.positions, here.positions, frozen)
-  ahead = plain_way(here.positions, next.positions, frozen)
+  behind = plain_way(previous.positions, here.positions, hop)
+  ahead = plain_way(here.positions, next.positions, hop)
   (length_behind, length_ahead) = (plain_dot(behind, behind).sqrt(), plain_dot(ahead, ahead).sqrt())
   (rise, fall) = (here.energy - previous.energy, here.energy - next.energy)
   PlainImage {
@@ -155,10 +222,10 @@ fn PlainImage.sideways(self) -> List<Vector> {
   List.filled_by(atom_count, atom => @real[atom] - @tangent[atom] * plain_dot(@real, @tangent))
 }
 
-fn plain_remaining_force(found: Report, frozen: [Int], spring: F64) -> F64 {
+fn plain_remaining_force(found: Report, hop: Hop, spring: F64) -> F64 {
   (path, top) = (found.path, found.barriers.top)
   images =
-    List.filled_by(path.size - 2, at => PlainImage(path[at], path[at + 1], path[at + 2], frozen))
+    List.filled_by(path.size - 2, at => PlainImage(path[at], path[at + 1], path[at + 2], hop))
   has_pass = found.barriers.forward > 0.0 and found.barriers.backward > 0.0
   spacing = path[path.size - 1].distance / F64(path.size - 1)
   range = path.map(point => path[top].energy - point.energy).max() else panic("a path has images")
@@ -189,40 +256,65 @@ fn plain_remaining_force(found: Report, frozen: [Int], spring: F64) -> F64 {
 test "the outcome agrees with forces worked out afresh from the path" (
   seed: u32,
   image_count: ImageCount,
+  shape: Shape,
 ) {
-  hop = Hop(seed)
+  hop = Hop(seed, shape)
   var band = hop.band(image_count)
   for max_steps in [0, 5, 200] {
-    found = band.run(max_steps)
-    remaining = plain_remaining_force(found, hop.frozen, 5.0)
+    found = band.run(hop, max_steps)
+    remaining = plain_remaining_force(found, hop, 5.0)
     expect found.remaining_force.is_near(remaining, 1e-10)
     expect (found.outcome is :out_of_steps) == (remaining > 0.01)
     if found.outcome is :converged { expect 0 < found.barriers.top < image_count - 1 }
   }
 }
 
-test "seven images are enough to converge on each of these hops" {
-  var band = Hop(u32(each(0..50))).band(7)
-  expect band.run(300).outcome == :converged
+test "a new band takes the short way, and so do its distances as it relaxes" (
+  seed: u32,
+  image_count: ImageCount,
+  shape: Shape,
+) {
+  hop = Hop(seed, shape)
+  var band = hop.band(image_count)
+  spacing = plain_distance(hop.start, hop.end, hop) / F64(image_count - 1)
+  for at, point in band.run(hop, 0).path { expect point.distance.is_near(F64(at) * spacing, 1e-12) }
+
+  path = band.run(hop, 20).path
+  for at in 1..image_count {
+    step = plain_distance(path[at - 1].positions, path[at].positions, hop)
+    expect path[at].distance.is_near(path[at - 1].distance + step, 1e-12)
+  }
 }
 
-test "a run in pieces ends where an unbroken one does" (seed: u32, image_count: ImageCount) {
-  var whole = Hop(seed).band(image_count), pieces = Hop(seed).band(image_count)
-  for _ in 0..12 { _ = pieces.run(1) }
-  expect pieces.run(0).path == whole.run(12).path
+test "seven images are enough to converge on each of these hops" {
+  hop = Hop(u32(each(0..50)))
+  var band = hop.band(7)
+  expect band.run(hop, 300).outcome == :converged
+}
+
+test "a run in pieces ends where an unbroken one does" (
+  seed: u32,
+  image_count: ImageCount,
+  shape: Shape,
+) {
+  hop = Hop(seed, shape)
+  var whole = hop.band(image_count), pieces = hop.band(image_count)
+  for _ in 0..12 { _ = pieces.run(hop, 1) }
+  expect pieces.run(hop, 0).path == whole.run(hop, 12).path
 }
 
 test "an interruption at any evaluation loses nothing" {
   (stop_at, answer) = (each(0..20), each(none, some(F64.nan())))
-  var whole = Hop(1).band(5), broken = Hop(1).band(5), calls = 0
+  hop = Hop(1)
+  var whole = hop.band(5), broken = hop.band(5), calls = 0
   expect broken.relax(Settings {}, (_, positions, edit forces) => {
     calls += 1
     energy = egg_crate(positions, edit forces)
     if calls > stop_at { answer } else { energy }
   }) fails :interrupted(_)
 
-  resumed = broken.run(1000)
-  expect resumed.outcome is not :out_of_steps and resumed.path == whole.run(1000).path
+  resumed = broken.run(hop, 1000)
+  expect resumed.outcome is not :out_of_steps and resumed.path == whole.run(hop, 1000).path
 }
 
 test "a bad setting is refused before the caller is asked anything" {

@@ -166,6 +166,59 @@ test "a pass near an end is found exactly, or else reported as not found" {
   }
 }
 
+// Hollows on a triangular lattice of side 1, in layers that are 2 apart. The pass between two
+// neighbors in a layer is halfway, and 4 high.
+fn close_packed(at: Vector, edit force: Vector) -> F64 {
+  (across, up) = (tau, tau / 3.0.sqrt())
+  var energy = 0.0
+  for wave in [
+    vec3(across, up, 0.0),
+    vec3(across, -up, 0.0),
+    vec3(0.0, 2.0 * up, 0.0),
+    vec3(0.0, 0.0, pi),
+  ] {
+    energy -= wave.dot(at).cos()
+    force -= wave * wave.dot(at).sin()
+  }
+
+  energy
+}
+
+fn toward_neighbor(number: Int) -> Vector {
+  angle = F64(number) * tau / 6.0
+  vec3(angle.cos(), angle.sin(), 0.0)
+}
+
+test "a hop across the edge of a skewed slab or crystal finds the nearest pass" (
+  seed: u32,
+  is_slab: Bool,
+) {
+  var rng = random.new(seed)
+  var cell = [0, 2].map(number => toward_neighbor(number) * F64(rng.between(3, 6)))
+  if not is_slab {
+    cell.push(toward_neighbor(rng.below(6)) + vec3(0.0, 0.0, 4.0))
+  }
+
+  for _ in 0..6 {
+    (i, j) = (rng.below(cell.size), rng.below(cell.size))
+    if i != j { cell[i] += cell[j] * F64(rng.between(-3, 3)) }
+  }
+
+  hop = toward_neighbor(rng.below(6))
+  var end = hop
+  for edge in cell { end += edge * F64(rng.between(-2, 2)) }
+
+  var band = Band(System { cell, frozen: [] }, [Vector.zero()], [end], rng.between(3, 10))
+  report = band.relax(
+    Settings { tolerance: 1e-6, spring: 50.0 },
+    (_, at, edit forces) => close_packed(at[0], edit forces[0]),
+  )
+  expect report.outcome == :converged and (top_of(report) - hop / 2.0).length() < 1e-6
+  expect report.barriers.forward.is_near(4.0, 1e-10)
+    and report.barriers.backward.is_near(4.0, 1e-10)
+  expect report.path[report.path.size - 1].distance.is_near(1.0, 1e-9) and report.dips.is_empty()
+}
+
 test "a steady slope has no pass" {
   var band = band_between(Vector.zero(), vec3(2.0, 0.0, 0.0), 5)
   report = band.relax(Settings {}, (_, at, edit forces) => {
