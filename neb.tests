@@ -286,6 +286,40 @@ test "a new band takes the short way, and so do its distances as it relaxes" (
   }
 }
 
+// Takes 30 steps, and returns the farthest that an atom moved in one, as a fraction of its limit.
+fn most_of_limit_used(hop: Hop, image_count: Int, max_move: F64) -> F64 {
+  var band = hop.band(image_count), most = 0.0
+  for _ in 0..30 {
+    before = band.run(hop, 0).path
+    limit = min(max_move, before[image_count - 1].distance / F64(image_count - 1) / 2.0)
+    after = band.relax(
+      Settings { max_move, max_steps: 1 },
+      (_, positions, edit forces) => hop.potential(positions, edit forces),
+    ).path
+    for image, point in after {
+      for atom, position in point.positions {
+        most = max(most, (position - before[image].positions[atom]).length() / limit)
+      }
+    }
+  }
+
+  most
+}
+
+test "no atom moves by more than max_move, or half the spacing, in one step" (
+  seed: u32,
+  image_count: ImageCount,
+  shape: Shape,
+) {
+  for max_move in [0.001, 0.2, 100.0] {
+    expect most_of_limit_used(Hop(seed, shape), image_count, max_move) <= 1.0 + 1e-10
+  }
+}
+
+test "an atom with far to go moves as far as it may" {
+  expect most_of_limit_used(Hop(0, :crystal), 8, each(0.001, 0.05, 100.0)).is_near(1.0, 1e-10)
+}
+
 test "seven images are enough to converge on each of these hops" {
   hop = Hop(u32(each(0..50)))
   var band = hop.band(7)

@@ -34,11 +34,11 @@ fn muller_brown(at: Vector, edit force: Vector) -> F64 {
   energy
 }
 
-fn cross_muller_brown(image_count: Int) -> Report {
+fn cross_muller_brown(image_count: Int, min_dip_depth: F64 = 0.01) -> Report {
   var band =
     band_between(vec3(-0.558224, 1.441726, 0.0), vec3(0.623499, 0.028038, 0.0), image_count)
   band.relax(
-    Settings { tolerance: 1e-6 },
+    Settings { tolerance: 1e-6, min_dip_depth },
     (_, at, edit forces) => muller_brown(at[0], edit forces[0]),
   )
 }
@@ -58,6 +58,13 @@ test "it reports Müller and Brown's middle minimum as a dip" {
   expect (report.path[dip.image].positions[0] - vec3(-0.050, 0.467, 0.0)).length() < 0.1
   expect dip.forward_barrier.is_near(0.80768 - 0.72249, 0.03)
   expect dip.backward_barrier.is_near(0.80768 - 0.40665, 0.03)
+}
+
+test "a dip is reported only if its lower barrier is over the depth that was set" {
+  dips = cross_muller_brown(15).dips
+  lower = dips[0].forward_barrier
+  expect cross_muller_brown(15, each(0.0, lower.nextafter(0.0))).dips == dips
+  expect cross_muller_brown(15, each(lower, F64.infinity())).dips == []
 }
 
 test "an image climbs to each of two unequal passes, and the rest are evenly spaced" {
