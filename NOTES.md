@@ -1,7 +1,7 @@
 # Notes
 
 ## Open questions
-None.
+- **Should a crystal with nothing frozen be kept from sliding?** Rule 7 doesn't always hold there. Of the drawn routes over unequal humps in tests/humps.tests, about 3% drift, wander or fold back over a hump, and some of those say `converged`. More images don't cure it, and freezing one atom does. The library could take the net force away, but that's wrong where the force is real, so it would need a setting. For now README.md says to freeze an atom.
 
 ## Rules that must always hold
 1. **My two endpoints never move.**

@@ -46,7 +46,8 @@ out/neb.h documents every field and failure.
 
 - **The system** has a cell vector for each direction that repeats, at any angles, and a list of frozen atoms.
 - **`neb_Band_new`** strings images along a straight line, the short way. Bring both ends to rest first. If the line would pass through another atom, or you have a saved path, use **`neb_Band_from_path`**.
-- **Use enough images.** About seven suit one hop, counting the ends. Several hops need an inner image for each hump and each dip, so *n* hops need at least 2*n* + 1 images: five for two hops, and seven for three. A few more are safer, above all if a hump is low or a dip is shallow.
+- **Use enough images.** About seven suit one hop, counting the ends. Several hops need an inner image for each hump and each dip, so *n* hops need at least 2*n* + 1 images: five for two hops, and seven for three. If the humps are unequal, use at least 4*n* + 1, and more if one is very low or a dip is shallow.
+- **Freeze an atom far from the route,** if the whole crystal could otherwise slide. With nothing frozen, about 3% of our test routes over unequal humps drift, wander or fold back and report a dip twice, and such a band can say `converged`.
 - **`neb_Band_relax`** can be called again to go on, as with a tighter tolerance. To log or save progress, call it with a small `max_steps`. To interrupt it, return `.is_some = false`. No answer that you gave is lost.
 - **Check the outcome.** `converged` means that the forces meet the tolerance and the top image is above both ends. Given enough images, the barriers are then those of a pass. `out_of_steps` means that some force is still too large, and `no_pass` that the forces are small but no image is above both ends.
 - **With too few images, `converged` needn't mean a pass.** The forces vanish in a resting place too, and say nothing of what lies between images. Two hops in a line through the example's copper, with three images and nothing frozen, are `converged` at 0.0001 eV, with the middle image in the resting place and both humps of 0.747 eV missed. If you don't know how many hops a route has, run it again with more images, and compare.

@@ -15,6 +15,12 @@ const first_move = 0.1
 // A move went wrong if it made the forces this many times larger.
 const max_force_growth = 2.0
 
+// A move is long if it's over this fraction of the longest allowed.
+const long_move = 0.25
+
+// Two lessons can come from one bowl if they're symmetric to within this fraction.
+const max_asymmetry = 0.1
+
 // Two directions agree if the cosine of the angle between them is above this.
 const min_cosine = 0.1
 
@@ -41,7 +47,7 @@ pub fn Optimizer.step(edit self, take forces: List<Vector>, max_move: F64) -> Li
 
   strongest = longest(forces)
   if @last.take() is some(attempt) {
-    @learn(attempt, forces)
+    @learn(attempt, forces, max_move)
   } else {
     @compliance = first_move * max_move / strongest
   }
@@ -61,9 +67,17 @@ pub fn Optimizer.step(edit self, take forces: List<Vector>, max_move: F64) -> Li
   moves
 }
 
-fn Optimizer.learn(edit self, take attempt: Attempt, forces: [Vector]) {
+fn Optimizer.learn(edit self, take attempt: Attempt, forces: [Vector], max_move: F64) {
   relief = add_scaled(attempt.forces, forces, -1.0)
-  if agree(attempt.moves, relief) and length(forces) < max_force_growth * length(attempt.forces) {
+  (before, after) = (length(attempt.forces), length(forces))
+
+  // A few such moves in a row can carry an image past its neighbor, and fold the band. All three
+  // tests are needed: without the first two a band takes more steps, and without the last it's slow
+  // to settle in a narrow bowl, where a good move can raise the forces.
+  is_running_away = after > before
+    and longest(attempt.moves) > long_move * max_move
+    and not @fits_last_lesson(attempt.moves, relief)
+  if agree(attempt.moves, relief) and after < max_force_growth * before and not is_running_away {
     overlap = dot(attempt.moves, relief)
     @compliance = overlap / dot(relief, relief)
     @lessons.push(Lesson { moves: attempt.moves, relief, overlap })
@@ -73,6 +87,13 @@ fn Optimizer.learn(edit self, take attempt: Attempt, forces: [Vector]) {
     @compliance = min(2.0 * @compliance, length(attempt.moves) / length(relief))
     @lessons.clear()
   }
+}
+
+// In a bowl, each of two moves relieves the force along the other by the same amount.
+fn Optimizer.fits_last_lesson(self, moves: [Vector], relief: [Vector]) -> Bool {
+  lesson = @lessons.last() else return true
+  asymmetry = (dot(lesson.moves, relief) - dot(moves, lesson.relief)).abs()
+  asymmetry <= max_asymmetry * (lesson.overlap * dot(moves, relief)).sqrt()
 }
 
 // Returns the move that would cancel the forces if the lessons held everywhere.

@@ -22,6 +22,7 @@ static const Route GENTLE_TURN = {2, {{1, 1, 0}, {2, 1, 1}}};
 static const Route SQUARE_TURN = {2, {{1, 1, 0}, {2, 0, 0}}};
 static const Route SHARP_TURN = {2, {{1, 1, 0}, {1, 0, 1}}};
 static const Route LONG_STRAIGHT = {3, {{1, 1, 0}, {2, 2, 0}, {3, 3, 0}}};
+static const Route WINDING = {4, {{1, 5, 0}, {1, 0, 1}, {0, 5, 1}, {0, 0, 2}}};
 static const Site ORIGIN = {0, 0, 0}, ANCHOR = {2, 3, 3};
 
 // A route's two ends, both at rest.
@@ -122,6 +123,11 @@ static void routes_of_each_shape_keep_their_dips(void) {
   }
 }
 
+static void a_winding_route_does_not_wander(void) {
+  Ends ends = ends_of(WINDING, false);
+  check_route(&ends, 10);
+}
+
 // Returns a number below `limit`, from a sequence that's the same on every machine.
 static int draw(int limit) {
   static unsigned short state[3] = {1, 2, 3};
@@ -184,6 +190,7 @@ static void three_images_miss_both_humps(void) {
 // An argument says how many routes to draw.
 int main(int argc, char **argv) {
   routes_of_each_shape_keep_their_dips();
+  a_winding_route_does_not_wander();
   drawn_routes_keep_their_dips(argc > 1 ? atoi(argv[1]) : 40);
   one_hop_takes_few_evaluations();
   three_images_miss_both_humps();
