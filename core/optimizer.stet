@@ -84,7 +84,14 @@ fn Optimizer.learn(edit self, take attempt: Attempt, forces: [Vector], max_move:
     if @lessons.size > max_lessons { _ = @lessons.remove(0) }
   } else {
     // Where the force hardly changes, the moves double until they reach the limit.
-    @compliance = min(2.0 * @compliance, length(attempt.moves) / length(relief))
+    @compliance *= 2.0
+
+    // A band that has shrunk to a point makes no move and gets no relief, and 0 / 0 is NaN.
+    change = length(relief)
+    if change > 0.0 {
+      @compliance = min(@compliance, length(attempt.moves) / change)
+    }
+
     @lessons.clear()
   }
 }

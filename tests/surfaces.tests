@@ -248,6 +248,18 @@ test "a loop with nothing to hold it open shrinks to its ends" {
   expect report.barriers.forward < 1e-6
 }
 
+test "a loop that shrinks to nothing under a steady force leaves no atom at NaN" {
+  path = [[Vector.zero()], [vec3(1.0, 0.0, 0.0)], [Vector.zero()]]
+  var band = Band.from_path(System { cell: [], frozen: [] }, path.map(positions => positions[..]))
+  report = band.relax(Settings { max_steps: 5000 }, (_, at, edit forces) => {
+    expect at[0].is_finite()
+    forces[0].x = -at[0].x.sign()
+    at[0].x.abs()
+  })
+
+  expect report.outcome == :out_of_steps and report.barriers.forward < 1e-100
+}
+
 type Exponent = Int where -49 <= it <= 49
 
 test "senseless answers of any size never put an atom at NaN" (
