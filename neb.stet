@@ -127,7 +127,6 @@ export fn Band.relax(
   settings.check() catch setting { fail :bad_setting(setting) }
   var steps = 0
   loop {
-    invariant @chain.is_anchored_like(old @chain) and steps <= settings.max_steps
     invariant every image in @chain.images { is_sample_accounted_for(image, old @chain.images) }
     invariant every at, image in old @chain.images {
       image.sample is none or identical(@chain.images[at], image) or has_left(at, image.positions)

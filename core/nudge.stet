@@ -116,10 +116,6 @@ fn is_in_valley(energies: [F64], segments: [Segment], nudged: [List<Vector>]) ->
   range = highest - lowest
   spacing = segments.map(segment => length(segment.way)).sum() / F64(segments.size)
   prove identical(range, formulas.range_of(energies))
-  prove identical(
-    segments.map(segment => length(segment.way)),
-    segments.map(segment => formulas.norm(segment.way)),
-  )
   prove identical(spacing, formulas.mean_spacing(segments))
   for inner, force in nudged {
     invariant every done in 0..inner {

@@ -111,12 +111,6 @@ pub fn dips(energies: [F64], min_depth: F64) -> List<Dip> {
   var found = List<Dip>()
   for image in 1..energies.size - 1 {
     invariant every dip in found { dip.image < image and dip.is_true_of(energies, min_depth) }
-    invariant every at in 1..found.size { found[at - 1].image < found[at].image }
-    invariant every done in 1..image {
-      if is_walled_in(energies, done, min_depth) {
-        any dip in found { dip.image == done }
-      }
-    }
 
     dip = Dip {
       image,

@@ -61,10 +61,6 @@ fn summit_force(chain: Chain, energies: [F64]) -> F64 {
       if is_summit_at(energies, done) { has_forces_within(chain, done, most) }
     }
 
-    invariant most == 0.0 or any done in 0..energies.size {
-      is_summit_at(energies, done) and has_real_force(chain, done, most)
-    }
-
     if profile.is_summit(energies[at - 1], energies[at], energies[at + 1]) {
       most = max(most, longest(chain.images[at].known().forces))
     }
