@@ -61,19 +61,22 @@ out/neb.h documents every field and failure.
 | `min_dip_depth` | 0.01 eV | A dip has to be deeper than this to be reported |
 | `max_steps` | 1000 | The most steps in one call |
 
-Other units work if you convert these. The method finds a pass near its starting path, which needn't be the lowest one, and can miss a hump or a dip that falls between two images. Not every band converges. A band needs up to about 1.3 KB for each atom of each image. Separate bands can run on separate threads.
+Other units work if you convert these. The method finds a pass near its starting path, which needn't be the lowest one, and can miss a hump or a dip that falls between two images. If two images straddle the highest of several humps, the barrier can come out too low. Not every band converges, above all on a rough surface. A band needs up to about 1.3 KB for each atom of each image. Separate bands can run on separate threads.
 
 ## What's proved
 These hold for every call that returns.
 
-- Relaxing never changes a bit of either end, or of a frozen atom.
-- If the outcome is `converged`, the top image is above both ends, the force recorded for each free atom meets the tolerance there and at every lower summit, and so does every nudged force on the path that's returned. Which images count as summits (see NOTES.md), and the formulas for the nudged forces, are only tested.
-- An image that doesn't move keeps its energy and forces, and one that moves loses them. You aren't asked about an arrangement while any image holds an answer for it, and each image holds the answer for its own arrangement. That's proved of each move and each round of evaluations. A whole run, and the recording of your answers, are only tested.
-- The report has the band's own positions and energies. Each barrier is the highest of those energies less that of an end.
+- **Ends and frozen atoms.** Relaxing never changes a bit of either end, or of a frozen atom, in the path or in any arrangement that you're asked about.
+- **Your answers.** Each energy and force on record is one that you gave for that arrangement, bit for bit, except that a frozen atom's force is zero. An answer is refused only if its energy, or a free atom's force, is NaN or beyond 1e50.
+- **Evaluations.** An image keeps its answer until it moves, across steps, calls and interruptions. You aren't asked again about an arrangement until the image that you answered for has moved. These proofs, and those about your answers, see the calls made through `call_potential` in core/chain.stet. That no other code calls you is only tested.
+- **The outcome.** `remaining_force` is the largest of the nudged forces and, if there's a pass, of your own forces there and at each summit (see NOTES.md). The outcome is `out_of_steps` exactly when that doesn't meet the tolerance, and then all of `max_steps` were taken. Otherwise it's `converged` if some image is above both ends, and `no_pass` if none is.
+- **The nudged forces,** and which images climb, match the formulas in core/formulas.stet, bit for bit. Those use the code's dot product and its short way. That they're the formulas of the papers is only tested.
+- **The report** has the band's own positions and energies. Each barrier is the highest of those energies less that of an end. It lists every dip in them that's deeper than `min_dip_depth`, and no other, in order and with its own two barriers.
+- **The short way, in part.** A straight band's images, the springs and the reported distances all use one function for it. That leaves the direct way only for a shorter one, which no step in its list of touching cells shortens. It skips its search only within half of the shortest edge.
 
 ## What's only tested
-- The short way across the cell, against a plain search in skewed cells.
-- The nudged forces and the dips, against separate plain versions.
-- That a band spaces its images and converges on the right pass, on surfaces where the answer is known, such as Müller and Brown's.
-- That a route of two to four hops through the example's copper comes back with its dips, and with the other atoms near their sites. hosts/c/routes.c tries chosen routes and random ones.
+- That the short way ends at a copy of the atom, and at the nearest one. It's compared with a plain search, in skewed and very thin cells.
+- Whole runs in cubes, skewed crystals, slabs, wires and molecules, against forces and distances that are worked out afresh, and that no atom goes beyond `max_move`.
+- That a band spaces its images and converges on the right pass, on surfaces where the answer is known, such as Müller and Brown's, and a close-packed slab.
+- That a route of two to four hops comes back with its dips, and with the other atoms near their sites. hosts/c/routes.c tries equal humps in the example's copper, and tests/humps.tests unequal ones. With nothing frozen, 24 of its 700 routes fail, and the test only keeps that number from growing.
 - That bad input is refused, that an interrupted run resumes exactly, and that calls end without a panic. Indexes and counts that the compiler couldn't prove safe are checked at run time.
