@@ -337,6 +337,21 @@ test "a run in pieces ends where an unbroken one does" (
   expect pieces.run(hop, 0).path == whole.run(hop, 12).path
 }
 
+// Makes a band from a report's path, as a caller does after a restart.
+fn Hop.restored(self, saved: Report) -> Band {
+  Band.from_path(
+    System { cell: @cell, frozen: @frozen },
+    saved.path.map(point => point.positions[..]),
+  )
+}
+
+test "a saved path is taken back though a frozen atom was rounded at one end" {
+  var hop = Hop(1)
+  hop.end[hop.frozen[0]].x += 0.001
+  var band = hop.band(7)
+  expect hop.restored(band.run(hop, 100)) succeeds
+}
+
 test "an interruption at any evaluation loses nothing" {
   (stop_at, answer) = (each(0..20), each(none, some(F64.nan())))
   hop = Hop(1)
