@@ -352,6 +352,25 @@ test "a saved path is taken back though a frozen atom was rounded at one end" {
   expect hop.restored(band.run(hop, 100)) succeeds
 }
 
+test "whatever two ends are accepted, a saved path gives the same report again" (
+  seed: u32,
+  image_count: ImageCount,
+  shape: Shape,
+) {
+  var hop = Hop(seed, shape), rng = random.stream(seed, 2)
+  slack = 1e-3 * plain_distance(hop.start, hop.end, hop)
+  for atom in hop.frozen {
+    hop.end[atom] += vec3(rng.normal(), rng.normal(), 1.0).normalize_or_zero() * slack * rng.float()
+  }
+
+  var band = hop.band(image_count)
+  for max_steps in [0, 3, 30] {
+    saved = band.run(hop, max_steps)
+    var restored = hop.restored(saved)
+    expect restored.run(hop, 0) == Report { ..saved, steps: 0 }
+  }
+}
+
 test "an interruption at any evaluation loses nothing" {
   (stop_at, answer) = (each(0..20), each(none, some(F64.nan())))
   hop = Hop(1)
