@@ -24,7 +24,7 @@
 - An image stays where it is if its move is within 1e-13 of its farthest atom's distance from the origin.
 - Positions are never wrapped into the cell, so the caller can be given atoms that lie outside it.
 - If two ways across the cell are equally short, and the coordinates as given are one of them, that one is taken.
-- A frozen atom may differ between two given arrangements by whole cells, and by a thousandth of the distance between them, as from rounding in a file. More is refused. A straight band's inner images have it where the start does.
+- A frozen atom may be given away from its place at the start by whole cells, and by a thousandth of the given path's length, as from rounding in a file. More is refused. A straight band's inner images have it where the start does.
 - Two given arrangements in a row are refused if no free atom moves between them. So a hop of a whole cell needs a path of the caller's.
 - A dip's barriers run from its lowest image to the highest one before lower ground. No image need be at the very bottom, so they're estimates. A level floor is one dip.
 - A coordinate, an energy or a force that's NaN or beyond 1e50 is refused, so that the arithmetic can't overflow. An answer that was refused or declined is asked for again by the next call.

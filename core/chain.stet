@@ -61,6 +61,7 @@ pub fn Chain.between(system: System, start: [Vector], end: [Vector], image_count
   last = image_count - 1
   space.check_arrangement(start, 0)
   space.check_arrangement(end, last)
+  space.check_frozen(start, end, last, space.distance(start, end))
   space.check_move(start, end, last)
 
   way = space.way(start, end)
@@ -82,9 +83,12 @@ pub fn Chain.along(system: System, path: [[Vector]]) -> Chain fails BadInput {
 
   if path.size < 3 { fail :too_few_images }
   space = Space(system, path[0].size)
-  for image, positions in path {
-    space.check_arrangement(positions, image)
-    if image > 0 { space.check_move(path[image - 1], positions, image) }
+  for image, positions in path { space.check_arrangement(positions, image) }
+
+  length = List.filled_by(path.size - 1, at => space.distance(path[at], path[at + 1])).sum()
+  for image in 1..path.size {
+    space.check_frozen(path[0], path[image], image, length)
+    space.check_move(path[image - 1], path[image], image)
   }
 
   Chain { space, images: path.map(positions => Image { positions }) }

@@ -29,6 +29,27 @@ test "a chain that couldn't be relaxed is refused, with the image at fault" {
   expect Chain.along(wire(), [at(1.0), at(1.0), at(2.0)]) fails :nothing_moves(1)
 }
 
+fn with_frozen_at(frozen: F64, free: F64) -> List<Vector> {
+  [vec3(frozen, 0.0, 0.0), vec3(free, 0.0, 0.0)]
+}
+
+test "a frozen atom may be off by a thousandth of the path's length, and can't creep beyond that" {
+  expect Chain.between(wire(), at(1.0), with_frozen_at(4.0019, 3.0), 5) succeeds
+  expect Chain.between(
+    wire(),
+    at(1.0),
+    with_frozen_at(4.0021, each(1.0, 3.0)),
+    5,
+  ) fails :frozen_atom_moves(space.AtomInImage { image: 4, atom: 0 })
+
+  expect Chain.along(wire(), [at(1.0), with_frozen_at(4.0019, 2.0), at(3.0)]) succeeds
+  expect Chain.along(wire(), [
+    at(1.0),
+    with_frozen_at(4.0019, 2.0),
+    with_frozen_at(4.0021, 3.0),
+  ]) fails :frozen_atom_moves(space.AtomInImage { image: 2, atom: 0 })
+}
+
 test "only the free atoms of the inner images advance" {
   var chain = Chain.between(wire(), at(0.0), at(3.0), 4)
   chain.advance(at(0.25) + at(-0.5))

@@ -25,7 +25,7 @@ pub type BadInput =
   | no_such_atom(Int)
   // A coordinate is NaN, or beyond 1e50.
   | unusable_position(AtomInImage)
-  // A frozen atom isn't where it is in the arrangement before.
+  // A frozen atom isn't where it is at the start.
   | frozen_atom_moves(AtomInImage)
   // This image has every free atom where the arrangement before has it, or whole cells away.
   | nothing_moves(Int)
@@ -45,8 +45,8 @@ export fn BadInput.message(self) -> Text {
   }
 }
 
-// Files round their coordinates, so a frozen atom may differ between two arrangements by this
-// fraction of the distance between them.
+// Files round their coordinates, so a frozen atom may be off by this fraction of the path's length.
+// A limit that shrank with the images' spacing would refuse a band's own saved path.
 const frozen_slack = 1e-3
 
 // Wrapping an atom into the cell may shift it by this fraction of its distance from the origin.
@@ -112,16 +112,27 @@ pub fn Space.check_arrangement(self, positions: [Vector], image: Int) fails BadI
   }
 }
 
-// Checks that only free atoms move, and that some do, on the way to image number `image`.
-pub fn Space.check_move(self, from: [Vector], to: [Vector], image: Int) fails BadInput {
-  distance = geometry.length(@way(from, to))
-  noise = wrapping_error * (geometry.length(from) + geometry.length(to))
+pub fn Space.distance(self, from: [Vector], to: [Vector]) -> F64 { geometry.length(@way(from, to)) }
+
+// Checks that image number `image`, on a path of this length, has its frozen atoms where the start
+// does.
+pub fn Space.check_frozen(self, start: [Vector], positions: [Vector], image: Int, path_length: F64)
+    fails BadInput {
+  slack = frozen_slack * path_length + wrapping_noise(start, positions)
   for atom, is_frozen in @is_frozen {
-    if is_frozen
-        and @cell.short_way(from[atom], to[atom]).length() > frozen_slack * distance + noise {
+    if is_frozen and @cell.short_way(start[atom], positions[atom]).length() > slack {
       fail :frozen_atom_moves(AtomInImage { image, atom })
     }
   }
+}
 
-  if distance < max(noise, geometry.min_magnitude) { fail :nothing_moves(image) }
+// Checks that some free atom moves on the way to image number `image`.
+pub fn Space.check_move(self, from: [Vector], to: [Vector], image: Int) fails BadInput {
+  if @distance(from, to) < max(wrapping_noise(from, to), geometry.min_magnitude) {
+    fail :nothing_moves(image)
+  }
+}
+
+fn wrapping_noise(from: [Vector], to: [Vector]) -> F64 {
+  wrapping_error * (geometry.length(from) + geometry.length(to))
 }

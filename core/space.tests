@@ -31,10 +31,11 @@ test "a bad arrangement is refused" {
 }
 
 test "a frozen atom may be rounded or wrapped, but not moved" {
-  expect wire().check_move(at(2.0, 0.5), at(each(2.0, 2.00001, 6.1), 1.5), 4) succeeds
-  expect wire().check_move(at(2.0, 0.5), at(2.01, each(0.5, 1.5)), 4) fails :frozen_atom_moves(
-    AtomInImage { image: 4, atom: 0 }
-  )
+  expect wire().check_frozen(at(2.0, 0.5), at(each(2.0, 2.00001, 6.1), 1.5), 4, 1.0) succeeds
+  expect wire()
+    .check_frozen(at(2.0, 0.5), at(2.01, 1.5), 4, each(0.0, 1.0)) fails :frozen_atom_moves(
+      AtomInImage { image: 4, atom: 0 }
+    )
 }
 
 test "a move by whole cells is no move" {
