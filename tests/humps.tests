@@ -149,6 +149,11 @@ test "these bands don't fold back over a hump, and report its dip again" {
   expect fault_in_drawn_route(each(6, 30, 90, 114, 172, 197), 5, []) == none
 }
 
+test "with nothing frozen, these bands don't slide, wander or fold" {
+  (seed, images_per_hop) = each((370, 8), (476, 2), (599, 6), (622, 8), (677, 7))
+  expect fault_in_drawn_route(seed, images_per_hop, []) == none
+}
+
 // The count ought to be zero. NOTES.md has this as an open question, and this keeps it from
 // growing.
 test "with nothing frozen, few routes over unequal humps go wrong" {
