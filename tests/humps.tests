@@ -80,11 +80,12 @@ fn Route.potential(self, positions: [Vector], edit forces: [Vector]) -> F64 {
   floor + stiffness * strain / 2.0
 }
 
-fn Route.relax(self, image_count: Int, frozen: [Int]) -> Report {
+// `offset` shifts every atom of the end.
+fn Route.relax(self, image_count: Int, frozen: [Int], offset: Vector = Vector.zero()) -> Report {
   var band = Band(
     System { cell: [], frozen },
     @arrangement(0),
-    @arrangement(@stations.size - 1),
+    @arrangement(@stations.size - 1).map(position => position + offset),
     image_count,
   )
   band.relax(
@@ -138,11 +139,12 @@ fn fault_in_drawn_route(seed: Int, images_per_hop: Int, frozen: [Int]) -> Fault?
 // With fewer, a low hump and its dip can both fall between images.
 type ImagesPerHop = Int where 4 <= it <= 8
 
-test "with an atom frozen, unequal humps keep their dips, and the host stays in place" (
+test "with an atom frozen or none, unequal humps keep their dips, and the host stays in place" (
   seed: u32,
   images_per_hop: ImagesPerHop,
 ) {
   expect fault_in_drawn_route(seed, images_per_hop, [1]) == none
+  expect fault_in_drawn_route(seed, images_per_hop, []) == none
 }
 
 test "these bands don't fold back over a hump, and report its dip again" {
@@ -154,10 +156,24 @@ test "with nothing frozen, these bands don't slide, wander or fold" {
   expect fault_in_drawn_route(seed, images_per_hop, []) == none
 }
 
-// The count ought to be zero. NOTES.md has this as an open question, and this keeps it from
-// growing.
-test "with nothing frozen, few routes over unequal humps go wrong" {
+test "with nothing frozen, none of 700 routes over unequal humps goes wrong" {
   set_time_limit(120s)
   faults = List.filled_by(700, seed => fault_in_drawn_route(seed, 2 + seed % 7, []))
-  expect faults.count(fault => fault is not none) <= 24
+  expect faults.count(fault => fault is not none) == 0
+}
+
+test "if one end is shifted as a whole, the images share the shift out and find the same route" (
+  seed: u32,
+  images_per_hop: ImagesPerHop,
+) {
+  var rng = random.new(seed)
+  route = Route(2, edit rng)
+  offset = vec3(rng.normal(), rng.normal(), rng.normal()) * 0.3
+  last = 2 * images_per_hop
+  var report = route.relax(last + 1, [], offset)
+  for image, edit point in report.path {
+    for edit position in point.positions { position -= offset * (F64(image) / F64(last)) }
+  }
+
+  expect route.fault_in(report) == none
 }
