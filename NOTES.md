@@ -1,7 +1,7 @@
 # Notes
 
 ## Open questions
-- **Should a crystal with nothing frozen be kept from sliding?** Rule 7 doesn't always hold there. Of the drawn routes over unequal humps in tests/humps.tests, about 3% drift, wander or fold back over a hump, and some of those say `converged`. More images don't cure it, and freezing one atom does. The library could take the net force away, but that's wrong where the force is real, so it would need a setting. For now README.md says to freeze an atom.
+- **In rule 4, may "along the path" leave out a slide of the whole crystal?** We say yes, where nothing resists a slide, since rule 7 fails otherwise. None of the caller's force is dropped, and the real force at the pass still meets the tolerance. But someone who works out the sideways forces with a textbook tangent, which counts the slide, finds up to 0.008 eV/Å more in the example's copper with nothing frozen, however tight the tolerance. The alternative is a setting that turns this off.
 
 ## Rules that must always hold
 1. **My two endpoints never move.**
@@ -19,6 +19,7 @@
 - The remaining force is the largest on any one free atom, among the nudged forces of the inner images and, if there's a pass, the real forces there and at each summit. Forces on the ends and on frozen atoms don't count.
 - The highest image climbs, and of several that tie, the first. So does every summit. They climb only while the largest sideways force on any atom, times the images' mean spacing, is within the range of the path's energies.
 - A lower summit climbs along the mean of its two segments' directions. If the path turns by more than a right angle at the highest image, that does too, and doesn't wait for the sideways forces.
+- A slide is a shift of all the atoms together. The tangents and the springs leave it out for as long as no atom is frozen and every image's net force has stayed under a hundredth of the band's largest force. Reported distances count it, and so does the limit on a step. A molecule's turning is never left out.
 - The climbing images divide the path into stretches. Images are evenly spaced in each, but the stretches can differ.
 - No atom moves by more than half the images' mean spacing in one step, whatever `max_move` is.
 - An image stays where it is if its move is within 1e-13 of its farthest atom's distance from the origin.

@@ -47,7 +47,7 @@ out/neb.h documents every field and failure.
 - **The system** has a cell vector for each direction that repeats, at any angles, and a list of frozen atoms.
 - **`neb_Band_new`** strings images along a straight line, the short way. Bring both ends to rest first. If the line would pass through another atom, or you have a saved path, use **`neb_Band_from_path`**.
 - **Use enough images.** About seven suit one hop, counting the ends. Several hops need an inner image for each hump and each dip, so *n* hops need at least 2*n* + 1 images: five for two hops, and seven for three. If the humps are unequal, use at least 4*n* + 1, and more if one is very low or a dip is shallow.
-- **Freeze an atom far from the route,** if the whole crystal could otherwise slide. With nothing frozen, about 3% of our test routes over unequal humps drift, wander or fold back and report a dip twice, and such a band can say `converged`.
+- **A crystal needs no frozen atom,** if your forces add up to zero. The band then doesn't count a shift of all the atoms as progress. If noise leaves a net force of 1% of the largest force or more, subtract it, or freeze an atom far from the route. Otherwise about 3% of our test routes over unequal humps drift or fold back, and such a band can say `converged`.
 - **`neb_Band_relax`** can be called again to go on, as with a tighter tolerance. To log or save progress, call it with a small `max_steps`. To interrupt it, return `.is_some = false`. No answer that you gave is lost.
 - **Check the outcome.** `converged` means that the forces meet the tolerance and the top image is above both ends. Given enough images, the barriers are then those of a pass. `out_of_steps` means that some force is still too large, and `no_pass` that the forces are small but no image is above both ends.
 - **With too few images, `converged` needn't mean a pass.** The forces vanish in a resting place too, and say nothing of what lies between images. Two hops in a line through the example's copper, with three images and nothing frozen, are `converged` at 0.0001 eV, with the middle image in the resting place and both humps of 0.747 eV missed. If you don't know how many hops a route has, run it again with more images, and compare.
@@ -70,7 +70,7 @@ These hold for every call that returns.
 - **Your answers.** Each energy and force on record is one that you gave for that arrangement, bit for bit, except that a frozen atom's force is zero. An answer is refused only if its energy, or a free atom's force, is NaN or beyond 1e50.
 - **Evaluations.** An image keeps its answer until it moves, across steps, calls and interruptions. You aren't asked again about an arrangement until the image that you answered for has moved. These proofs, and those about your answers, see the calls made through `call_potential` in core/chain.stet. That no other code calls you is only tested.
 - **The outcome.** `remaining_force` is the largest of the nudged forces and, if there's a pass, of your own forces there and at each summit (see NOTES.md). The outcome is `out_of_steps` exactly when that doesn't meet the tolerance, and then all of `max_steps` were taken. Otherwise it's `converged` if some image is above both ends, and `no_pass` if none is.
-- **The nudged forces,** and which images climb, match the formulas in core/formulas.stet, bit for bit. Those use the code's dot product and its short way. That they're the formulas of the papers is only tested.
+- **The nudged forces,** and which images climb, match the formulas in core/formulas.stet, bit for bit. Those use the code's sums and its short way. That they're the formulas of the papers is only tested. The outcome ignores a slide of the whole crystal only if no atom is frozen. That the forces have to cancel too is only tested.
 - **The report** has the band's own positions and energies. Each barrier is the highest of those energies less that of an end. It lists every dip in them that's deeper than `min_dip_depth`, and no other, in order and with its own two barriers.
 - **The short way, in part.** A straight band's images, the springs and the reported distances all use one function for it. That leaves the direct way only for a shorter one, which no step in its list of touching cells shortens. It skips its search only within half of the shortest edge.
 
@@ -78,5 +78,5 @@ These hold for every call that returns.
 - That the short way ends at a copy of the atom, and at the nearest one. It's compared with a plain search, in skewed and very thin cells.
 - Whole runs in cubes, skewed crystals, slabs, wires and molecules, against forces and distances that are worked out afresh, and that no atom goes beyond `max_move`.
 - That a band spaces its images and converges on the right pass, on surfaces where the answer is known, such as Müller and Brown's, and a close-packed slab.
-- That a route of two to four hops comes back with its dips, and with the other atoms near their sites. hosts/c/routes.c tries equal humps in the example's copper, and tests/humps.tests unequal ones. With nothing frozen, 24 of its 700 routes fail, and the test only keeps that number from growing.
+- That a route of two to four hops comes back with its dips, and with the other atoms near their sites. hosts/c/routes.c tries equal humps in the example's copper, and tests/humps.tests unequal ones, both with an atom frozen and with none.
 - That bad input is refused, that an interrupted run resumes exactly, and that calls end without a panic. Indexes and counts that the compiler couldn't prove safe are checked at run time.

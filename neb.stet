@@ -7,6 +7,7 @@ import ./core/nudge
 import ./core/optimizer { Optimizer }
 import ./core/report { Report }
 import ./core/settings { BadSetting, Settings }
+import ./core/slide
 import ./core/space { BadInput, System }
 
 // An image that jumped past its neighbor would fold the band, so no atom moves by more than this
@@ -14,7 +15,13 @@ import ./core/space { BadInput, System }
 const max_move_in_spacings = 0.5
 
 // A string of arrangements, called images, between two fixed ends.
-pub type Band { chain: Chain, optimizer: Optimizer }
+pub type Band {
+  chain: Chain,
+  optimizer: Optimizer,
+  // This is true until something resists a slide. It never turns true again, since a band whose
+  // noisy forces kept switching it wouldn't settle.
+  slides_freely: Bool = true,
+}
 
 pub type RelaxError = bad_setting(BadSetting) | interrupted(Interruption)
 
@@ -112,8 +119,15 @@ export fn Band.relax(
   // The report is about the band as it now stands, and the forces there bear out its outcome.
   claim if succeeds { result.describes(@chain, settings.min_dip_depth) }
   claim if succeeds {
-    result.is_justified(@chain, nudge.forces(@chain, settings.spring), settings.tolerance)
+    result.is_justified(
+      @chain,
+      nudge.forces(@chain, settings.spring, @slides_freely),
+      settings.tolerance,
+    )
   }
+
+  // A slide is ignored only if nothing resists it on the path that's returned.
+  claim if succeeds and @slides_freely { slide.is_unresisted(@chain) }
 
   // It doesn't give up early, or go on too long.
   claim if succeeds {
@@ -137,7 +151,8 @@ export fn Band.relax(
     }
 
     @chain.evaluate(potential) catch reason { fail :interrupted(reason) }
-    forces = nudge.forces(@chain, settings.spring)
+    @slides_freely = @slides_freely and slide.is_unresisted(@chain)
+    forces = nudge.forces(@chain, settings.spring, @slides_freely)
     if report.remaining_force(@chain, forces) <= settings.tolerance or steps == settings.max_steps {
       return Report(@chain, forces, settings, steps)
     }

@@ -194,13 +194,36 @@ data PlainImage {
   is_summit: Bool,
 }
 
-fn PlainImage.new(previous: Point, here: Point, next: Point, hop: Hop) -> PlainImage {
+fn plain_forces(point: Point, hop: Hop) -> List<Vector> {
   var real = List.filled(atom_count, Vector.zero())
-  expect hop.potential(here.positions, edit real) == here.energy
+  expect hop.potential(point.positions, edit real) == point.energy
   for atom in hop.frozen { real[atom] = Vector.zero() }
+  real
+}
 
-  behind = plain_way(previous.positions, here.positions, hop)
-  ahead = plain_way(here.positions, next.positions, hop)
+fn plain_total(parts: [Vector]) -> Vector { parts[0] + parts[1] + parts[2] + parts[3] }
+
+// The egg crate resists a slide, but a few images can all lie where its forces happen to cancel.
+fn slides_freely_for(steps: Int, hop: Hop, image_count: Int) -> Bool {
+  var band = hop.band(image_count)
+  for step in 0..=steps {
+    forces = band.run(hop, min(step, 1)).path.map(point => plain_forces(point, hop))
+    net = forces.map(real => plain_total(real).length()).max() else panic("a path has images")
+    if not forces.any(real => real.any(force => force.length() > 100.0 * net)) { return false }
+  }
+
+  hop.frozen.is_empty()
+}
+
+fn plain_segment(from: Point, to: Point, hop: Hop, slides: Bool) -> List<Vector> {
+  way = plain_way(from.positions, to.positions, hop)
+  if slides { way.map(part => part - plain_total(way) / F64(atom_count)) } else { way }
+}
+
+fn PlainImage.new(previous: Point, here: Point, next: Point, hop: Hop, slides: Bool) -> PlainImage {
+  real = plain_forces(here, hop)
+  behind = plain_segment(previous, here, hop, slides)
+  ahead = plain_segment(here, next, hop, slides)
   (length_behind, length_ahead) = (plain_dot(behind, behind).sqrt(), plain_dot(ahead, ahead).sqrt())
   (rise, fall) = (here.energy - previous.energy, here.energy - next.energy)
   PlainImage {
@@ -222,12 +245,15 @@ fn PlainImage.sideways(self) -> List<Vector> {
   List.filled_by(atom_count, atom => @real[atom] - @tangent[atom] * plain_dot(@real, @tangent))
 }
 
-fn plain_remaining_force(found: Report, hop: Hop, spring: F64) -> F64 {
+fn plain_remaining_force(found: Report, hop: Hop, spring: F64, slides: Bool) -> F64 {
   (path, top) = (found.path, found.barriers.top)
-  images =
-    List.filled_by(path.size - 2, at => PlainImage(path[at], path[at + 1], path[at + 2], hop))
+  images = List.filled_by(
+    path.size - 2,
+    at => PlainImage(path[at], path[at + 1], path[at + 2], hop, slides),
+  )
   has_pass = found.barriers.forward > 0.0 and found.barriers.backward > 0.0
-  spacing = path[path.size - 1].distance / F64(path.size - 1)
+  segments = List.filled_by(path.size - 1, at => plain_segment(path[at], path[at + 1], hop, slides))
+  spacing = segments.sum(way => plain_dot(way, way).sqrt()) / F64(segments.size)
   range = path.map(point => path[top].energy - point.energy).max() else panic("a path has images")
   is_in_valley =
     images.all(image => image.sideways().all(force => force.length() * spacing <= range))
@@ -253,20 +279,30 @@ fn plain_remaining_force(found: Report, hop: Hop, spring: F64) -> F64 {
   most
 }
 
+fn check_outcomes(hop: Hop, image_count: Int) {
+  var band = hop.band(image_count), steps = 0
+  for max_steps in [0, 5, 200] {
+    found = band.run(hop, max_steps)
+    steps += found.steps
+    remaining = plain_remaining_force(found, hop, 5.0, slides_freely_for(steps, hop, image_count))
+    expect found.remaining_force.is_near(remaining, 1e-10)
+    expect (found.outcome is :out_of_steps) == (remaining > 0.01)
+    if found.outcome is :converged { expect 0 < found.barriers.top < image_count - 1 }
+  }
+}
+
 test "the outcome agrees with forces worked out afresh from the path" (
   seed: u32,
   image_count: ImageCount,
   shape: Shape,
 ) {
-  hop = Hop(seed, shape)
-  var band = hop.band(image_count)
-  for max_steps in [0, 5, 200] {
-    found = band.run(hop, max_steps)
-    remaining = plain_remaining_force(found, hop, 5.0)
-    expect found.remaining_force.is_near(remaining, 1e-10)
-    expect (found.outcome is :out_of_steps) == (remaining > 0.01)
-    if found.outcome is :converged { expect 0 < found.barriers.top < image_count - 1 }
-  }
+  check_outcomes(Hop(seed, shape), image_count)
+}
+
+test "a band whose forces cancel by chance stops ignoring slides once they don't" {
+  hop = Hop(196436, :slab)
+  expect slides_freely_for(0, hop, 3) and not slides_freely_for(5, hop, 3)
+  check_outcomes(hop, 3)
 }
 
 test "a new band takes the short way, and so do its distances as it relaxes" (

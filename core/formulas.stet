@@ -1,7 +1,7 @@
 // The nudged forces as the papers and NOTES.md give them, one image at a time. None of this is
 // built. `nudge.forces` is proved to match it bit for bit, so keep the two apart: if they shared a
-// helper, a slip in it would change both. They share only `geometry.dot` and
-// `geometry.longest`.
+// helper, a slip in it would change both. They share only `dot`, `longest` and `total`, from
+// geometry.stet.
 //
 // A proof's lists can be longer than `Size.max_items()`, so it's tested for here. The code's can't.
 
@@ -120,6 +120,12 @@ pub spec fn weight_ahead(rise_behind: F64, rise_ahead: F64) -> F64 {
 pub spec fn mean_direction(behind: Segment, ahead: Segment) -> [Vector] {
   opaque
   normalized(plus(normalized(behind.way), normalized(ahead.way), 1.0))
+}
+
+pub spec fn without_slide(way: [Vector]) -> [Vector] {
+  if way.size > Size.max_items() { return [] }
+  mean = geometry.total(way) / F64(way.size)
+  way.map(part => part - mean)
 }
 
 pub spec fn normalized(a: [Vector]) -> [Vector] {

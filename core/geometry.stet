@@ -22,6 +22,12 @@ pub fn dot(a: [Vector], b: [Vector]) -> F64 { math.sum_of_pairs(a, b, (u, v) => 
 
 pub fn length(vectors: [Vector]) -> F64 { dot(vectors, vectors).sqrt() }
 
+pub fn total(vectors: [Vector]) -> Vector {
+  var sum = Vector.zero()
+  for vector in vectors { sum += vector }
+  sum
+}
+
 // Returns `a + b * scale`, atom by atom.
 pub fn add_scaled(take a: List<Vector>, b: [Vector], scale: F64) -> List<Vector> {
   require a.size == b.size

@@ -9,3 +9,4 @@ test "a dot product counts each component of each atom once" {
 }
 
 expect length([vec3(1.0, 2.0, 2.0), vec3(0.0, -4.0, 0.0)]) == 5.0
+expect total([vec3(1.0, 2.0, 2.0), vec3(0.5, -4.0, 0.0)]) == vec3(1.5, -2.0, 2.0)

@@ -6,23 +6,25 @@ import ./chain { Chain }
 import ./formulas
 import ./geometry { Vector, add_scaled, dot, length, longest, scaled }
 import ./profile
+import ./slide
 
 // The way from one image to the next, and how much the energy rises along it.
 pub data Segment { way: List<Vector>, rise: F64 }
 
 // Returns the force on each atom of each image between the ends, one image after another. The chain
-// has to be evaluated.
+// has to be evaluated. With `ignores_slide`, the tangents and the springs leave out any shift of
+// all the atoms together. No part of the caller's force is left out with it.
 //
 // Each hump needs an image that climbs. Springs alone only keep the spacing even, so the images
 // could slide off a hump and make up their spacing in some way that costs little energy, such as by
 // shifting the whole crystal.
-pub fn forces(chain: Chain, spring: F64) -> List<Vector> {
+pub fn forces(chain: Chain, spring: F64, ignores_slide: Bool) -> List<Vector> {
   claim identical(
     result,
-    formulas.forces(chain, segments_of(chain), spring).flat_map(image => image),
+    formulas.forces(chain, segments_of(chain, ignores_slide), spring).flat_map(image => image),
   )
 
-  joined(forces_by_image(chain, segments_of(chain), spring))
+  joined(forces_by_image(chain, segments_of(chain, ignores_slide), spring))
 }
 
 // This stands in for `join`, which a proof can only follow on text.
@@ -82,16 +84,17 @@ fn forces_by_image(chain: Chain, segments: [Segment], spring: F64) -> List<List<
   nudged
 }
 
-fn segments_of(chain: Chain) -> List<Segment> {
+fn segments_of(chain: Chain, ignores_slide: Bool) -> List<Segment> {
   claim result.size == chain.images.size - 1 and every at, segment in result {
     (from, to) = (chain.images[at], chain.images[at + 1])
-    identical(segment.way, chain.space.way(from.positions, to.positions))
+    way = chain.space.way(from.positions, to.positions)
+    identical(segment.way, if ignores_slide { formulas.without_slide(way) } else { way })
       and identical(segment.rise, chain.energies()[at + 1] - chain.energies()[at])
   }
 
   energies = chain.energies()
   List.filled_by(energies.size - 1, at => Segment {
-    way: chain.way_after(at),
+    way: if ignores_slide { slide.removed_from(chain.way_after(at)) } else { chain.way_after(at) },
     rise: energies[at + 1] - energies[at],
   })
 }

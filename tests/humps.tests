@@ -162,6 +162,23 @@ test "with nothing frozen, none of 700 routes over unequal humps goes wrong" {
   expect faults.count(fault => fault is not none) == 0
 }
 
+test "a band converges whether or not noise hides that its forces cancel" {
+  (noise, seed) = (each(1e-5, 1e-3, 1.5e-3, 2e-3), each(0..10))
+  var rng = random.new(seed)
+  route = Route(2, edit rng)
+  var band = Band(System { cell: [], frozen: [] }, route.arrangement(0), route.arrangement(4), 11)
+  report = band.relax(Settings {}, (_, positions, edit forces) => {
+    energy = route.potential(positions, edit forces)
+    for edit force in forces {
+      force += vec3(rng.normal(), rng.normal(), rng.normal()) * noise
+    }
+
+    energy
+  })
+
+  expect report.outcome == :converged
+}
+
 test "if one end is shifted as a whole, the images share the shift out and find the same route" (
   seed: u32,
   images_per_hop: ImagesPerHop,
