@@ -147,6 +147,13 @@ test "with an atom frozen or none, unequal humps keep their dips, and the host s
   expect fault_in_drawn_route(seed, images_per_hop, []) == none
 }
 
+test "the highest of three humps is found though two level images straddle it" {
+  energies = [0.0, 0.9, 0.0, 1.0, 0.0, 0.9, 0.0]
+  stations = List.filled_by(energies.size, at => Station { x: F64(at), energy: energies[at] })
+  report = Route { stations, bend: 0.0 }.relax(each(7..20), [])
+  expect report.outcome == :converged and report.barriers.forward.is_near(1.0, 1e-5)
+}
+
 test "these bands don't fold back over a hump, and report its dip again" {
   expect fault_in_drawn_route(each(6, 30, 90, 114, 172, 197), 5, []) == none
 }
