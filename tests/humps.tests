@@ -94,11 +94,13 @@ fn Route.relax(self, image_count: Int, frozen: [Int], offset: Vector = Vector.ze
   )
 }
 
-type Fault = not_converged | wrong_dips | host_strays | short_of_pass
+type Fault = not_converged | wrong_barrier | wrong_dips | host_strays | short_of_pass
 
 // Returns the first way in which a report is untrue to the route.
 fn Route.fault_in(self, report: Report) -> Fault? {
   if report.outcome is not :converged { return :not_converged }
+  highest = @stations.map(station => station.energy).max() else panic("a route has stations")
+  if not report.barriers.forward.is_near(highest, 1e-5) { return :wrong_barrier }
   xs = report.path.map(point => (point.positions[0] - shift_of(point.positions)).x)
   energies = report.path.map(point => point.energy)
   hops = @stations.size / 2
@@ -139,7 +141,7 @@ fn fault_in_drawn_route(seed: Int, images_per_hop: Int, frozen: [Int]) -> Fault?
 // With fewer, a low hump and its dip can both fall between images.
 type ImagesPerHop = Int where 4 <= it <= 8
 
-test "with an atom frozen or none, unequal humps keep their dips, and the host stays in place" (
+test "with an atom frozen or none, unequal humps keep their barrier and dips, and the host stays" (
   seed: u32,
   images_per_hop: ImagesPerHop,
 ) {
