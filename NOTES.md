@@ -16,9 +16,10 @@
 - A path with no image above both ends is `no_pass` and not `converged`, since a pass could be hiding between two images. Its barriers are still reported, and no image climbs.
 - Only the answers for the band's present arrangements are kept, so an image that moves away and comes back exactly is evaluated again. A band that's made from a saved path evaluates each arrangement afresh, once.
 - A summit is an image that's above both its neighbors, and whose drop to one is at least a fifth of its drop to the other.
+- A rival is an image that's above the one before, isn't below the one after, and might be on a higher hump than the highest image. That's judged by its energy, plus its lesser drop, plus a third of the rise that its force predicts at the neighbor where that's greater.
 - The remaining force is the largest on any one free atom, among the nudged forces of the inner images and, if there's a pass, the real forces there and at each summit. Forces on the ends and on frozen atoms don't count.
-- The highest image climbs, and of several that tie, the first. So does every summit. They climb only while the largest sideways force on any atom, times the images' mean spacing, is within the range of the path's energies.
-- A lower summit climbs along the mean of its two segments' directions. If the path turns by more than a right angle at the highest image, that does too, and doesn't wait for the sideways forces.
+- The highest image climbs, and of several that tie, the first. So does every summit and every rival. They climb only while the largest sideways force on any atom, times the images' mean spacing, is within the range of the path's energies.
+- A lower summit or a rival climbs along the mean of its two segments' directions. If the path turns by more than a right angle at the highest image, that does too, and doesn't wait for the sideways forces.
 - A slide is a shift of all the atoms together. The tangents and the springs leave it out for as long as no atom is frozen and every image's net force has stayed under a hundredth of the band's largest force. Reported distances count it, and so does the limit on a step. A molecule's turning is never left out.
 - The climbing images divide the path into stretches. Images are evenly spaced in each, but the stretches can differ.
 - No atom moves by more than half the images' mean spacing in one step, whatever `max_move` is.

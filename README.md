@@ -61,7 +61,7 @@ out/neb.h documents every field and failure.
 | `min_dip_depth` | 0.01 eV | A dip has to be deeper than this to be reported |
 | `max_steps` | 1000 | The most steps in one call |
 
-Other units work if you convert these. The method finds a pass near its starting path, which needn't be the lowest one, and can miss a hump or a dip that falls between two images. If two images straddle the highest of several humps, the barrier can come out too low. Not every band converges, above all on a rough surface. A band needs up to about 1.3 KB for each atom of each image. Separate bands can run on separate threads.
+Other units work if you convert these. The method finds a pass near its starting path, which needn't be the lowest one, and can miss a hump or a dip that falls between two images. Not every band converges, above all on a rough surface. A band needs up to about 1.3 KB for each atom of each image. Separate bands can run on separate threads.
 
 ## What's proved
 These hold for every call that returns.
@@ -78,5 +78,5 @@ These hold for every call that returns.
 - That the short way ends at a copy of the atom, and at the nearest one. It's compared with a plain search, in skewed and very thin cells.
 - Whole runs in cubes, skewed crystals, slabs, wires and molecules, against forces and distances that are worked out afresh, and that no atom goes beyond `max_move`.
 - That a band spaces its images and converges on the right pass, on surfaces where the answer is known, such as Müller and Brown's, and a close-packed slab.
-- That a route of two to four hops comes back with its dips, and with the other atoms near their sites. hosts/c/routes.c tries equal humps in the example's copper, and tests/humps.tests unequal ones, both with an atom frozen and with none.
+- That a route of two to four hops comes back with the barrier of its highest hump, with its dips, and with the other atoms near their sites. hosts/c/routes.c tries equal humps in the example's copper, and tests/humps.tests unequal ones, both with an atom frozen and with none.
 - That bad input is refused, that an interrupted run resumes exactly, and that calls end without a panic. Indexes and counts that the compiler couldn't prove safe are checked at run time.

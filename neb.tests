@@ -192,6 +192,8 @@ data PlainImage {
   stretch: F64,
   is_hairpin: Bool,
   is_summit: Bool,
+  // How high its hump might reach, if it's the first of a hump's highest images.
+  reach: F64?,
 }
 
 fn plain_forces(point: Point, hop: Hop) -> List<Vector> {
@@ -226,6 +228,7 @@ fn PlainImage.new(previous: Point, here: Point, next: Point, hop: Hop, slides: B
   ahead = plain_segment(here, next, hop, slides)
   (length_behind, length_ahead) = (plain_dot(behind, behind).sqrt(), plain_dot(ahead, ahead).sqrt())
   (rise, fall) = (here.energy - previous.energy, here.energy - next.energy)
+  slope = max(plain_dot(real, behind), -plain_dot(real, ahead))
   PlainImage {
     real,
     tangent: plain_mix(behind, ahead, plain_weights(previous.energy, here.energy, next.energy)),
@@ -233,6 +236,11 @@ fn PlainImage.new(previous: Point, here: Point, next: Point, hop: Hop, slides: B
     stretch: length_ahead - length_behind,
     is_hairpin: plain_dot(behind, ahead) < 0.0,
     is_summit: rise > 0.0 and rise / 5.0 <= fall <= rise * 5.0,
+    reach: if rise > 0.0 and fall >= 0.0 {
+      here.energy + min(rise, fall) + slope / 3.0
+    } else {
+      none
+    },
   }
 }
 
@@ -262,7 +270,8 @@ fn plain_remaining_force(found: Report, hop: Hop, spring: F64, slides: Bool) -> 
   for inner, image in images {
     is_top = inner + 1 == top
     is_peak = has_pass and (is_top or image.is_summit)
-    climbs = is_peak and (is_in_valley or (is_top and image.is_hairpin))
+    is_rival = has_pass and image.reach is some(reach) and reach > path[top].energy
+    climbs = (is_peak or is_rival) and (is_in_valley or (is_top and image.is_hairpin))
     uphill = if is_top and not image.is_hairpin { image.tangent } else { image.mean_direction }
     for atom, real in image.real {
       nudged = if climbs {

@@ -27,11 +27,33 @@ pub spec fn force_on(
   may_climb = has_pass(energies) and is_in_valley(chain, energies, segments, spring)
   if is_pass_at(energies, image) and (may_climb or turns_back(behind, ahead)) {
     climbing(real, behind, ahead)
-  } else if is_summit_at(energies, image) and may_climb {
+  } else if may_climb
+      and (is_summit_at(energies, image) or rivals_pass(energies, image, real, behind, ahead)) {
     reflected(real, mean_direction(behind, ahead))
   } else {
     sprung(real, behind, ahead, spring)
   }
+}
+
+spec fn rivals_pass(
+  energies: [F64],
+  image: Int,
+  real: [Vector],
+  behind: Segment,
+  ahead: Segment,
+) -> Bool {
+  0 <= image < energies.size and any pass in 0..energies.size {
+    is_pass_at(energies, pass)
+      and could_rise_by(energies[pass] - energies[image], real, behind, ahead)
+  }
+}
+
+pub spec fn could_rise_by(height: F64, real: [Vector], behind: Segment, ahead: Segment) -> Bool {
+  opaque
+  behind.rise > 0.0
+    and ahead.rise <= 0.0
+    and max(dot(real, behind.way), -dot(real, ahead.way)) / 3.0 + min(behind.rise, -ahead.rise)
+      > height
 }
 
 pub spec fn real_force_on(chain: Chain, image: Int) -> [Vector] {

@@ -76,7 +76,9 @@ fn forces_by_image(chain: Chain, segments: [Segment], spring: F64) -> List<List<
     real = images[at].known().forces
     if at == pass {
       if may_climb or is_hairpin(behind, ahead) { nudged[at - 1] = climbing(real, behind, ahead) }
-    } else if may_climb and profile.is_summit(energies[at - 1], energies[at], energies[at + 1]) {
+    } else if may_climb
+        and (profile.is_summit(energies[at - 1], energies[at], energies[at + 1])
+          or is_rival(real, behind, ahead, energies[pass] - energies[at])) {
       nudged[at - 1] = reversed_along(real, across(behind, ahead))
     }
   }
@@ -97,6 +99,21 @@ fn segments_of(chain: Chain, ignores_slide: Bool) -> List<Segment> {
     way: if ignores_slide { slide.removed_from(chain.way_after(at)) } else { chain.way_after(at) },
     rise: energies[at + 1] - energies[at],
   })
+}
+
+// Says whether an image that's `shortfall` below the pass may be on a higher hump. Two nearly level
+// images can straddle one, and then neither is a summit, but their forces show that the ground
+// rises between them.
+fn is_rival(real: [Vector], behind: Segment, ahead: Segment, shortfall: F64) -> Bool {
+  claim result == formulas.could_rise_by(shortfall, real, behind, ahead)
+
+  if not (behind.rise > 0.0 and ahead.rise <= 0.0) { return false }
+
+  // Between two level images, a parabola rises by a quarter of its slope times their distance, and
+  // a cosine by under a third. Adding the lesser drop makes the estimate grow as the image climbs,
+  // so that it doesn't stop before it's a summit, and slip back.
+  slope = max(dot(real, behind.way), -dot(real, ahead.way))
+  slope / 3.0 + min(behind.rise, -ahead.rise) > shortfall
 }
 
 // Says whether the sideways forces are small beside the path's own ups and downs. No image can get

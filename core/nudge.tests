@@ -51,6 +51,12 @@ test "an image that's barely above a neighbor doesn't climb" {
   expect forces_along_line([0.0, 4.0, each(1.7, 2.0), 2.0, 0.0], 0.0) == [-1.0, 0.0, 0.0]
 }
 
+test "such an image does climb if its hump could be higher than the pass" {
+  // A slope of 1 could hide a third more, and the drop to the nearer neighbor is added to that.
+  expect forces_along_line([0.0, 4.0, 3.5, 3.6, 0.0], 0.0) == [-1.0, 0.0, -1.0]
+  expect forces_along_line([0.0, 4.0, 3.5, 3.55, 0.0], 0.0) == [-1.0, 0.0, 0.0]
+}
+
 test "no summit climbs on a path that has no pass" {
   expect forces_along_line([5.0, 4.0, 1.0, 2.0, 0.0], 0.0) == [0.0, 0.0, 0.0]
 }
