@@ -67,16 +67,16 @@ Other units work if you convert these. The method finds a pass near its starting
 These hold for every call that returns.
 
 - **Ends and frozen atoms.** Relaxing never changes a bit of either end, or of a frozen atom, in the path or in any arrangement that you're asked about.
-- **Your answers.** Each energy and force on record is one that you gave for that arrangement, bit for bit, except that a frozen atom's force is zero. An answer is refused only if its energy, or a free atom's force, is NaN or beyond 1e50.
-- **Evaluations.** An image keeps its answer until it moves, across steps, calls and interruptions. You aren't asked again about an arrangement until the image that you answered for has moved. These proofs, and those about your answers, see the calls made through `call_potential` in core/chain.stet. That no other code calls you is only tested.
+- **Your answers.** Each energy and force on record is one that you gave for that arrangement, bit for bit, except that a frozen atom's force is zero. An answer is refused only if its energy, or a free atom's force, is NaN or beyond 1e50. Relaxing fails only for an answer that's refused or declined, or a setting that's out of range.
+- **Evaluations.** An image keeps its answer until it moves, across steps, calls and interruptions. You aren't asked again about an arrangement until the image that you answered for has moved. These proofs, and those about your answers, stop at `call_potential` in core/chain.stet. That its one line passes your question and answer on unchanged, and that no other code calls you, are only tested.
 - **The outcome.** `remaining_force` is the largest of the nudged forces and, if there's a pass, of your own forces there and at each summit (see NOTES.md). The outcome is `out_of_steps` exactly when that doesn't meet the tolerance, and then all of `max_steps` were taken. Otherwise it's `converged` if some image is above both ends, and `no_pass` if none is.
 - **The nudged forces,** and which images climb, match the formulas in core/formulas.stet, bit for bit. Those use the code's sums and its short way. That they're the formulas of the papers is only tested. The outcome ignores a slide of the whole crystal only if no atom is frozen. That the forces have to cancel too is only tested.
 - **The report** has the band's own positions and energies. Each barrier is the highest of those energies less that of an end. It lists every dip in them that's deeper than `min_dip_depth`, and no other, in order and with its own two barriers.
-- **The short way, in part.** A straight band's images, the springs and the reported distances all use one function for it. That leaves the direct way only for a shorter one, which no step in its list of touching cells shortens. It skips its search only within half of the shortest edge.
+- **The short way, in part.** A straight band's images, the springs and the reported distances all use one function for it, and the cell that was made from your vectors. That leaves the direct way only for a shorter one, which no step in its list of touching cells shortens. It skips its search only within half of the shortest edge.
 
 ## What's only tested
 - That the short way ends at a copy of the atom, and at the nearest one. It's compared with a plain search, in skewed and very thin cells.
 - Whole runs in cubes, skewed crystals, slabs, wires and molecules, against forces and distances that are worked out afresh, and that no atom goes beyond `max_move`.
 - That a band spaces its images and converges on the right pass, on surfaces where the answer is known, such as Müller and Brown's, and a close-packed slab.
 - That a route of two to four hops comes back with the barrier of its highest hump, with its dips, and with the other atoms near their sites. hosts/c/routes.c tries equal humps in the example's copper, and tests/humps.tests unequal ones, both with an atom frozen and with none.
-- That bad input is refused, that an interrupted run resumes exactly, and that calls end without a panic. Indexes and counts that the compiler couldn't prove safe are checked at run time.
+- That a band is made from good input and refused for bad, that a saved path is taken back, that an interrupted run resumes exactly, and that calls end without a panic. Indexes and counts that the compiler couldn't prove safe are checked at run time.

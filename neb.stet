@@ -51,7 +51,9 @@ export fn Band.new(system: System, start: [Vector], end: [Vector], image_count: 
       }
   }
 
-  claim if succeeds { result.has_no_answers() }
+  claim if succeeds {
+    result.chain.space.has_cell(system.cell) and result.has_no_answers()
+  }
 
   Band { chain: Chain.between(system, start, end, image_count), optimizer: Optimizer() }
 }
@@ -65,7 +67,9 @@ export fn Band.from_path(system: System, path: [[Vector]]) -> Band fails BadInpu
       and every at, image in images { identical(image.positions, path[at]) }
   }
 
-  claim if succeeds { result.has_no_answers() }
+  claim if succeeds {
+    result.chain.space.has_cell(system.cell) and result.has_no_answers()
+  }
 
   Band { chain: Chain.along(system, path), optimizer: Optimizer() }
 }
@@ -95,6 +99,9 @@ export fn Band.relax(
   // Every answer on record is one that the caller gave for that arrangement.
   claim every image in @chain.images { is_sample_accounted_for(image, old @chain.images) }
   claim never uses chain.call_potential except [chain.ask]
+
+  // Only the forces on the caller's frozen atoms are dropped.
+  claim before chain.ask(is_frozen: dropped) { identical(dropped, old @chain.space.is_frozen) }
 
   // An image keeps its answer until it moves, even if the call fails.
   claim every at, image in old @chain.images {
@@ -130,6 +137,7 @@ export fn Band.relax(
   claim if succeeds and @slides_freely { slide.is_unresisted(@chain) }
 
   // It doesn't give up early, or go on too long.
+  claim if succeeds { Chain.advance.calls.size == result.steps }
   claim if succeeds {
     if result.outcome is :out_of_steps {
       result.steps == settings.max_steps
@@ -138,9 +146,13 @@ export fn Band.relax(
     }
   }
 
+  // It fails only for a setting that's out of range, or an answer that was declined or refused.
+  claim fails == (not settings.is_in_range() or chain.ask failed _)
+
   settings.check() catch setting { fail :bad_setting(setting) }
   var steps = 0
   loop {
+    invariant Chain.advance.calls.size == steps
     invariant every image in @chain.images { is_sample_accounted_for(image, old @chain.images) }
     invariant every at, image in old @chain.images {
       image.sample is none or identical(@chain.images[at], image) or has_left(at, image.positions)

@@ -25,11 +25,19 @@ BadSetting is Shown {
 }
 
 pub fn Settings.check(self) fails BadSetting {
+  claim succeeds == @is_in_range()
+
   if not is_positive(@tolerance) { fail :tolerance }
   if not is_positive(@spring) { fail :spring }
   if not is_positive(@max_move) { fail :max_move }
   if @min_dip_depth.is_nan() or @min_dip_depth < 0.0 { fail :min_dip_depth }
   if @max_steps < 0 { fail :max_steps }
+}
+
+pub spec fn Settings.is_in_range(self) -> Bool {
+  (every number in [@tolerance, @spring, @max_move] { 1e-50 <= number <= 1e50 })
+    and @min_dip_depth >= 0.0
+    and @max_steps >= 0
 }
 
 fn is_positive(number: F64) -> Bool { min_magnitude <= number <= max_magnitude }

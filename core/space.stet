@@ -72,6 +72,11 @@ pub fn Space.new(system: System, atom_count: Size) -> Space fails BadInput {
   Space { cell, is_frozen }
 }
 
+pub spec fn Space.has_cell(self, vectors: [Vector]) -> Bool {
+  wanted = Cell(vectors) catch _ { return false }
+  identical(@cell, wanted)
+}
+
 // Returns each atom's short way from one arrangement to another, which is zero for a frozen atom.
 pub fn Space.way(self, from: [Vector], to: [Vector]) -> List<Vector> {
   claim result.size == from.size and every atom, way in result {
