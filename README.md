@@ -48,9 +48,10 @@ out/neb.h documents every field and failure.
 - **`neb_Band_new`** strings images along a straight line, the short way. Bring both ends to rest first. If the line would pass through another atom, or you have a saved path, use **`neb_Band_from_path`**.
 - **Use enough images.** About seven suit one hop, counting the ends. Several hops need an inner image for each hump and each dip, so *n* hops need at least 2*n* + 1 images: five for two hops, and seven for three. If the humps are unequal, use at least 4*n* + 1, and more if one is very low or a dip is shallow.
 - **A crystal needs no frozen atom,** if your forces add up to zero. The band then doesn't count a shift of all the atoms as progress. If noise leaves a net force of 1% of the largest force or more, subtract it, or freeze an atom far from the route. Otherwise about 3% of our test routes over unequal humps drift or fold back, and such a band can say `converged`.
-- **`neb_Band_relax`** can be called again to go on, as with a tighter tolerance. To log or save progress, call it with a small `max_steps`. To interrupt it, return `.is_some = false`. No answer that you gave is lost.
-- **Check the outcome.** `converged` means that the forces meet the tolerance and the top image is above both ends. Given enough images, the barriers are then those of a pass. `out_of_steps` means that some force is still too large, and `no_pass` that the forces are small but no image is above both ends.
+- **`neb_Band_relax`** can be called again to go on, as with a tighter tolerance. To log or save progress, call it with a small `max_steps`, since a call that fails returns no path. To interrupt it, return `.is_some = false`. No answer that you gave is lost.
+- **Check the outcome.** `converged` means that the forces meet the tolerance and the top image is above both ends. Given enough images, the barriers are then those of a pass, unless symmetry holds the path on a hilltop. `out_of_steps` means that some force is still too large, and `no_pass` that the forces are small but no image is above both ends.
 - **With too few images, `converged` needn't mean a pass.** The forces vanish in a resting place too, and say nothing of what lies between images. Two hops in a line through the example's copper, with three images and nothing frozen, are `converged` at 0.0001 eV, with the middle image in the resting place and both humps of 0.747 eV missed. If you don't know how many hops a route has, run it again with more images, and compare.
+- **A symmetric path stays symmetric.** If the straight line lies in a mirror plane or along an axis, nothing pushes the images off it, so they can be `converged` on a hilltop that a bent path would avoid. To check, move the inner images a little aside, and start from those with `neb_Band_from_path`.
 - **On a failure,** `neb_BadInput_message` and `neb_RelaxError_message` say what was wrong.
 
 | Setting | Default | What it is |

@@ -9,8 +9,9 @@ pub type Outcome =
   // Some force is still over the tolerance, so the barriers are only those of the path so far.
   | out_of_steps
   // The forces meet the tolerance, and the highest image is above both ends. Given enough images,
-  // it's at a pass. With too few, it may be in a resting place, or a higher pass may lie unseen
-  // between two images. A route needs at least an inner image for each hump and each dip.
+  // it's at a pass, unless a symmetric path holds it on a hilltop. With too few, it may be in a
+  // resting place, or a higher pass may lie unseen between two images. A route needs at least an
+  // inner image for each hump and each dip.
   | converged
   // The forces meet the tolerance, but no image is above both ends. Either the path has no pass, or
   // it needs more images to show one.

@@ -98,6 +98,25 @@ test "a coarse band doesn't climb out of a sharp bend" {
   expect report.outcome == :converged and report.barriers.forward.is_near(1.0, 1e-10)
 }
 
+// A ring-shaped valley with its minima at x = ±1 and its passes, 7/16 high, on the y axis. The hill
+// in the middle is 1 high.
+fn cross_ring(offset: F64) -> Report {
+  path = [-1.0, -0.5, 0.0, 0.5, 1.0].map(x => [vec3(x, offset * (1.0 - x * x), 0.0)])
+  var band = Band.from_path(System { cell: [], frozen: [] }, path.map(positions => positions[..]))
+  band.relax(Settings { tolerance: 1e-6 }, (_, at, edit forces) => {
+    well = at[0].length_squared() - 1.0
+    forces[0] = at[0] * (-4.0 * well) - vec3(0.0, at[0].y, 0.0)
+    well * well + at[0].y * at[0].y / 2.0
+  })
+}
+
+// README.md warns of this.
+test "a symmetric path stays on a hilltop, and one that's a little aside finds the pass" {
+  (offset, barrier) = each((0.0, 1.0), (0.05, 7.0 / 16.0))
+  report = cross_ring(offset)
+  expect report.outcome == :converged and report.barriers.forward.is_near(barrier, 1e-10)
+}
+
 test "a force on the whole system counts, even in a repeating cell with nothing frozen" {
   cube = [vec3(10.0, 0.0, 0.0), vec3(0.0, 10.0, 0.0), vec3(0.0, 0.0, 10.0)]
   var band =
