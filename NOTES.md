@@ -1,7 +1,7 @@
 # Notes
 
 ## Open questions
-- **In rule 4, may "along the path" leave out a slide of the whole crystal?** We say yes, where nothing resists a slide, since rule 7 fails otherwise. None of the caller's force is dropped, and the real force at the pass still meets the tolerance. But someone who works out the sideways forces with a textbook tangent, which counts the slide, finds up to 0.008 eV/Å more in the example's copper with nothing frozen, however tight the tolerance. The alternative is a setting that turns this off.
+- **In rule 4, may "along the path" leave out a slide of the whole crystal?** We say yes, where nothing resists a slide, since rule 7 fails otherwise. None of the caller's force is dropped, and the real force at the pass still meets the tolerance. But someone who works out the sideways forces with a textbook tangent, which counts the slide, finds about 0.008 eV/Å more in the example's copper with nothing frozen, however tight the tolerance. The alternative is a setting that turns this off.
 - **Should a straight band start a little off its line?** We say no. So a symmetric path over a hilltop is `converged` there, at 1 in place of 0.44 in tests/surfaces.tests, and README.md says how to check. A small push would find the pass, but would cost evaluations on every symmetric hop.
 - **Should a band step back from an arrangement that the caller can't evaluate?** We say no, and ask again. So if the caller's physics always fails there, the band can't go on, and a failed call returns no path. The alternative is to retry with a shorter move.
 - **Should a dip's barrier be that of the next hump alone?** We say no, and measure it up to lower ground. So with energies of 0, 0.7, 0.1, 0.7, 0.11, 1.2 and 0, the first dip's forward barrier is 1.1, though its next hop takes 0.6.
