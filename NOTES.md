@@ -1,10 +1,7 @@
 # Notes
 
 ## Open questions
-- **In rule 4, may "along the path" leave out a slide of the whole crystal?** We say yes, where nothing resists a slide, since rule 7 fails otherwise. None of the caller's force is dropped, and the real force at the pass still meets the tolerance. But someone who works out the sideways forces with a textbook tangent, which counts the slide, finds about 0.008 eV/Å more in the example's copper with nothing frozen, however tight the tolerance. The alternative is a setting that turns this off.
-- **Should a straight band start a little off its line?** We say no. So a symmetric path over a hilltop is `converged` there, at 1 in place of 0.44 in tests/surfaces.tests, and README.md says how to check. A small push would find the pass, but would cost evaluations on every symmetric hop.
-- **Should a band step back from an arrangement that the caller can't evaluate?** We say no, and ask again. So if the caller's physics always fails there, the band can't go on, and a failed call returns no path. The alternative is to retry with a shorter move.
-- **Should a dip's barrier be that of the next hump alone?** We say no, and measure it up to lower ground. So with energies of 0, 0.7, 0.1, 0.7, 0.11, 1.2 and 0, the first dip's forward barrier is 1.1, though its next hop takes 0.6.
+There are none.
 
 ## Rules that must always hold
 1. **My two endpoints never move.**
@@ -14,6 +11,10 @@
 5. **I never pay to evaluate an arrangement that hasn't changed.**
 6. **The energies, barriers and dips that I get belong to the path that I get,** and not to an earlier one.
 7. **A route through a resting place, given enough images, comes back with its dip, and atoms that take no part stay near their sites.**
+8. **A route is converged only when, on the path that I get, every hop has a pass, and my own forces meet the tolerance at every pass and resting place.**
+9. **The hops cover that path end to end, and their barriers come from its energies.**
+
+The first seven hold when images are added, too.
 
 ## Other rules
 - A path with no image above both ends is `no_pass` and not `converged`, since a pass could be hiding between two images. Its barriers are still reported, and no image climbs.
@@ -24,6 +25,8 @@
 - The highest image climbs, and of several that tie, the first. So does every summit and every rival. They climb only while the largest sideways force on any atom, times the images' mean spacing, is within the range of the path's energies.
 - A lower summit or a rival climbs along the mean of its two segments' directions. If the path turns by more than a right angle at the highest image, that does too, and doesn't wait for the sideways forces.
 - A slide is a shift of all the atoms together. The tangents and the springs leave it out for as long as no atom is frozen and every image's net force has stayed under a hundredth of the band's largest force. Reported distances count it, and so does the limit on a step. A molecule's turning is never left out.
+- None of the caller's force is dropped with a slide. But a recheck with a textbook tangent, which counts the slide, finds about 0.008 eV/Å more in the example's copper with nothing frozen, however tight the tolerance.
+- A straight band starts exactly on its line, with no push to the side.
 - The climbing images divide the path into stretches. Images are evenly spaced in each, but the stretches can differ.
 - No atom moves by more than half the images' mean spacing in one step, whatever `max_move` is.
 - An image stays where it is if its move is within 1e-13 of its farthest atom's distance from the origin.
@@ -31,5 +34,18 @@
 - If two ways across the cell are equally short, and the coordinates as given are one of them, that one is taken.
 - A frozen atom may be given away from its place at the start by whole cells, and by a thousandth of the given path's length, as from rounding in a file. More is refused. A straight band's inner images have it where the start does.
 - Two given arrangements in a row are refused if no free atom moves between them. So a hop of a whole cell needs a path of the caller's.
-- A dip's barriers run from its lowest image to the highest one before lower ground. No image need be at the very bottom, so they're estimates. A level floor is one dip.
+- A dip's barriers run from its lowest image to the highest one before lower ground. No image need be at the very bottom, so they're estimates. A level floor is one dip. With energies of 0, 0.7, 0.1, 0.7, 0.11, 1.2 and 0, the first dip's forward barrier is 1.1, though its next hop takes 0.6.
 - A coordinate, an energy or a force that's NaN or beyond 1e50 is refused, so that the arithmetic can't overflow. An answer that was refused or declined is asked for again by the next call.
+- A band doesn't step back from an arrangement that the caller can't evaluate. If the physics always fails there, the band can't go on.
+
+## Rules for resolving a band into hops
+- The dips of the path as it stands divide it into hops, so a dip that appears divides its hop, and one that vanishes joins two. A path without a dip is one hop.
+- Each dip's image is a resting place, and follows the caller's own force until that meets the tolerance on every free atom.
+- A hop's other images relax as a band of their own, so the rules above about the pass, climbing and spacing apply to each hop. Whether a slide is left out is decided for the whole band.
+- A hop's remaining force is that band's, or the caller's force at one of its resting places if that's larger. The route's is the largest of its hops'. The forces at the band's two ends are reported, and affect no outcome.
+- A hop with fewer images than the caller's minimum, counting its ends, gets more along its path until it has just enough. A band at or over the caller's limit gets none, and relaxes with those it has. Either number is refused below 3, before anything is evaluated.
+- No image is ever removed, and adding one costs no other its answer. An added image has its frozen atoms where the image before it does. The number that the caller is given is the image's place in the band at that time.
+- A hop is `out_of_steps` if its force is over the tolerance, or it's short of images and the band has room. Otherwise it's `out_of_images` if it's short, `no_pass` if no image is above both its ends, or else `converged`. The route's outcome is the first of those that any hop has.
+- A hop isn't moved while it's converged.
+- The step limit is for the whole call, and a route is `out_of_steps` only when all were taken. With no steps allowed, nothing is moved or added. Short or interrupted calls end exactly where one long call would.
+- The two ways of relaxing can be mixed on one band.
