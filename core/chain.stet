@@ -103,6 +103,16 @@ pub fn Chain.energies(self) -> List<F64> {
   @images.map(image => image.known().energy)
 }
 
+// Returns a copy of the images from `first` to `last`, as a chain of their own.
+pub fn Chain.section(self, first: Int, last: Int) -> Chain {
+  require 0 <= first, first + 2 <= last, last < @images.size
+
+  Chain { space: @space, images: @images[first..last + 1] }
+}
+
+// Returns the caller's largest force on a free atom of an image, which has to be evaluated.
+pub fn Chain.force_at(self, image: Int) -> F64 { geometry.longest(@images[image].known().forces) }
+
 // Returns the short way from an image to the next.
 pub fn Chain.way_after(self, image: Int) -> List<Vector> {
   @space.way(@images[image].positions, @images[image + 1].positions)

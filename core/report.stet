@@ -78,20 +78,25 @@ pub fn Report.new(chain: Chain, nudged: [Vector], settings: Settings, steps: Int
     == (remaining_force(chain, nudged) <= settings.tolerance)
 
   energies = chain.energies()
-  distances = chain.distances()
   remaining = remaining_force(chain, nudged)
   Report {
     outcome: outcome(remaining <= settings.tolerance, profile.pass(energies) is not none),
-    path: List.filled_by(chain.images.size, at => Point {
-      positions: chain.images[at].positions,
-      energy: energies[at],
-      distance: distances[at],
-    }),
+    path: path_of(chain),
     barriers: profile.barriers(energies),
     dips: profile.dips(energies, settings.min_dip_depth),
     remaining_force: remaining,
     steps,
   }
+}
+
+pub fn path_of(chain: Chain) -> List<Point> {
+  energies = chain.energies()
+  distances = chain.distances()
+  List.filled_by(chain.images.size, at => Point {
+    positions: chain.images[at].positions,
+    energy: energies[at],
+    distance: distances[at],
+  })
 }
 
 table outcome(meets_tolerance: Bool, has_pass: Bool) -> Outcome {

@@ -16,9 +16,24 @@ pub data Settings {
   max_steps: Int = 1000,
 }
 
-// A setting that's out of range. The last two can't be negative, and the rest run from 1e-50 to
-// 1e50.
-pub type BadSetting = tolerance | spring | max_move | min_dip_depth | max_steps
+// How many images a band may have when it's resolved into hops.
+pub data ImageLimits {
+  // A hop with fewer than this, counting its ends, gets more.
+  min_per_hop: Int = 7,
+  // A band with this many gets no more.
+  max_in_band: Int = 100,
+}
+
+// A setting that's out of range. The first three run from 1e-50 to 1e50, the next two can't be
+// negative, and the limits on images are at least 3.
+pub type BadSetting =
+  | tolerance
+  | spring
+  | max_move
+  | min_dip_depth
+  | max_steps
+  | min_per_hop
+  | max_in_band
 
 BadSetting is Shown {
   fn text(self) -> Text { "the setting {@name} is out of range" }
@@ -38,6 +53,11 @@ pub spec fn Settings.is_in_range(self) -> Bool {
   (every number in [@tolerance, @spring, @max_move] { 1e-50 <= number <= 1e50 })
     and @min_dip_depth >= 0.0
     and @max_steps >= 0
+}
+
+pub fn ImageLimits.check(self) fails BadSetting {
+  if @min_per_hop < 3 { fail :min_per_hop }
+  if @max_in_band < 3 { fail :max_in_band }
 }
 
 fn is_positive(number: F64) -> Bool { min_magnitude <= number <= max_magnitude }
