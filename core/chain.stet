@@ -168,6 +168,18 @@ spec fn is_kept_or_forgotten(before: Image, after: Image) -> Bool {
   identical(after, before) or (after.positions != before.positions and after.sample is none)
 }
 
+// Adds `count` images, evenly spaced along the short way from an image to the next.
+pub fn Chain.insert_after(edit self, image: Int, count: Int) {
+  require 0 <= image < @images.size - 1, count >= 0
+
+  way = @way_after(image)
+  added = List.filled_by(count, at => Image {
+    positions: @space.moved(@images[image].positions, way, F64(at + 1) / F64(count + 1)),
+  })
+
+  for at, new in take added { @images.insert(image + 1 + at, new) }
+}
+
 // Gives a sample to each image that has none. If it's interrupted, it keeps those that it got.
 pub fn Chain.evaluate(edit self, potential: fn(Int, [Vector], edit [Vector]) -> F64?)
     fails Interruption {

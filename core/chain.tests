@@ -78,6 +78,17 @@ test "only the images that moved are evaluated again" {
   expect chain.images.all(image => image.sample?.energy == image.positions[1].x)
 }
 
+test "images are added the short way, and only they are evaluated" {
+  end = with_frozen_at(-4.0, 5.0)
+  var chain = Chain.along(wire(), [at(1.0), at(0.0), end])
+  expect chain.asked() == [0, 1, 2]
+
+  chain.insert_after(1, 2)
+  chain.insert_after(0, 0)
+  expect chain.path() == [at(1.0), at(0.0), at(-1.0), at(-2.0), end]
+  expect chain.asked() == [2, 3]
+}
+
 test "images with the same arrangement share one evaluation" {
   var chain = Chain.along(wire(), [at(1.0), at(3.0), at(6.0), at(1.0)])
   expect chain.asked() == [0, 1, 2]

@@ -1,0 +1,31 @@
+// Decides where a band gets more images.
+
+import ./route { Hop }
+import ./settings { ImageLimits }
+
+// Returns how many images to add after each image but the last. `distances` has the length of the
+// path up to each image.
+//
+// If there isn't room for all that's needed, the hops with the fewest come first, since a hop needs
+// a few images to show its pass at all.
+pub fn additions(hops: [Hop], distances: [F64], limits: ImageLimits) -> List<Int> {
+  var added = List.filled(distances.size - 1, 0), counts = hops.map(hop => hop.image_count())
+  for _ in distances.size..limits.max_in_band {
+    neediest = counts.find_min_by(count => count) else panic("a path has a hop")
+    if counts[neediest] >= limits.min_per_hop { break }
+    added[widest_gap(hops[neediest], distances, added)] += 1
+    counts[neediest] += 1
+  }
+
+  added
+}
+
+// Returns the image of a hop after which the spacing would be widest, with those added so far.
+fn widest_gap(hop: Hop, distances: [F64], added: [Int]) -> Int {
+  spacings = List.filled_by(hop.last - hop.first, gap => {
+    at = hop.first + gap
+    (distances[at + 1] - distances[at]) / F64(added[at] + 1)
+  })
+
+  hop.first + (spacings.find_max_by(spacing => spacing) else panic("a hop has two ends"))
+}
