@@ -6,18 +6,18 @@ import ./core/geometry { Vector }
 import ./core/nudge
 import ./core/optimizer { Optimizer }
 import ./core/report { Report }
-import ./core/settings { BadSetting, Settings }
+import ./core/route { RouteReport }
+import ./core/settings { BadSetting, ImageLimits, Settings }
 import ./core/slide
 import ./core/space { BadInput, System }
-
-// An image that jumped past its neighbor would fold the band, so no atom moves by more than this
-// fraction of the images' mean spacing in one step.
-const max_move_in_spacings = 0.5
+import ./core/stepper { Stepper }
 
 // A string of arrangements, called images, between two fixed ends.
 pub type Band {
   chain: Chain,
+  // These are for `relax` and `resolve`. What one has learned is stale once the other takes a step.
   optimizer: Optimizer,
+  stepper: Stepper = Stepper(),
   // This is true until something resists a slide. It never turns true again, since a band whose
   // noisy forces kept switching it wouldn't settle.
   slides_freely: Bool = true,
@@ -35,6 +35,9 @@ export fn RelaxError.message(self) -> Text {
 
 // Returns settings that suit electronvolts and angstroms.
 export fn default_settings() -> Settings { Settings {} }
+
+// Returns limits of at least 7 images in a hop, and at most 100 in the band.
+export fn default_image_limits() -> ImageLimits { ImageLimits {} }
 
 // Spaces `image_count` images evenly along the short way from `start` to `end`, counting those two.
 // A route of n hops needs at least 2n + 1.
@@ -169,10 +172,39 @@ export fn Band.relax(
       return Report(@chain, forces, settings, steps)
     }
 
-    max_move = min(settings.max_move, max_move_in_spacings * @chain.mean_spacing())
+    max_move = settings.move_limit(@chain.mean_spacing())
 
     // allow(slow-guard): it adds one pass over the forces to the dozens that a step makes
     @chain.advance(@optimizer.step(forces, max_move))
+    @stepper = Stepper()
+    steps += 1
+  }
+}
+
+// Relaxes the band as a route of single hops. It brings each dip to rest, adds images to each hop
+// that has too few, and finds each hop's own pass. A step either adds images or moves them.
+//
+// `potential` is called as it is by `relax`, and an image's number is its place in the band at that
+// time. Another call of either goes on from where this one stopped, even if this one failed.
+export fn Band.resolve(
+  edit self,
+  settings: Settings,
+  limits: ImageLimits,
+  potential: fn(Int, [Vector], edit [Vector]) -> F64?,
+) -> RouteReport fails RelaxError {
+  settings.check() catch setting { fail :bad_setting(setting) }
+  limits.check() catch setting { fail :bad_setting(setting) }
+  var steps = 0
+  loop {
+    @chain.evaluate(potential) catch reason { fail :interrupted(reason) }
+    @slides_freely = @slides_freely and slide.is_unresisted(@chain)
+    hops = route.hops_of(@chain, settings, limits, @slides_freely)
+    if route.outcome_of(hops) is not :out_of_steps or steps == settings.max_steps {
+      return RouteReport(@chain, hops, settings.min_dip_depth, steps)
+    }
+
+    @stepper.step(edit @chain, hops, settings, limits, @slides_freely)
+    @optimizer = Optimizer()
     steps += 1
   }
 }

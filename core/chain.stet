@@ -150,8 +150,15 @@ pub fn Chain.advance(edit self, moves: [Vector]) {
   // An image keeps its sample if it stays where it was, and otherwise loses it.
   claim every image in 0..@images.size { is_kept_or_forgotten(old @images[image], @images[image]) }
 
-  for image in 1..@images.size - 1 {
-    way = moves.chunk(image - 1, @space.is_frozen.size)
+  @advance_between(0, @images.size - 1, moves)
+}
+
+// Does the same for just the images between `first` and `last`.
+pub fn Chain.advance_between(edit self, first: Int, last: Int, moves: [Vector]) {
+  require 0 <= first < last < @images.size
+
+  for image in first + 1..last {
+    way = moves.chunk(image - first - 1, @space.is_frozen.size)
     if is_rounding_noise(way, @images[image].positions) { continue }
     positions = @space.moved(@images[image].positions, way, 1.0)
     if positions != @images[image].positions { @images[image] = Image { positions } }

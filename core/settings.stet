@@ -16,6 +16,15 @@ pub data Settings {
   max_steps: Int = 1000,
 }
 
+// An image that jumped past its neighbor would fold the band, so no atom moves by more than this
+// fraction of the images' mean spacing in one step.
+const max_move_in_spacings = 0.5
+
+// Returns the farthest that an atom may move in one step, among images that are this far apart.
+pub fn Settings.move_limit(self, mean_spacing: F64) -> F64 {
+  min(@max_move, max_move_in_spacings * mean_spacing)
+}
+
 // How many images a band may have when it's resolved into hops.
 pub data ImageLimits {
   // A hop with fewer than this, counting its ends, gets more.

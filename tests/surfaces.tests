@@ -6,7 +6,7 @@ import vectors { vec3 }
 import /core/geometry { Vector }
 import /core/profile { Barriers }
 import /core/report { Outcome, Report }
-import /core/settings { Settings }
+import /core/settings { ImageLimits, Settings }
 import /core/space { System }
 import /neb { Band }
 
@@ -79,6 +79,23 @@ test "an image climbs to each of two unequal passes, and the rest are evenly spa
     ahead = (report.path[at + 1].positions[0] - here).length()
     expect behind.is_near(ahead, 1e-6)
   }
+}
+
+test "Müller and Brown's route resolves into two hops, in the surface's usual units" {
+  var band = band_between(vec3(-0.558224, 1.441726, 0.0), vec3(0.623499, 0.028038, 0.0), 7)
+  found = band.resolve(Settings { spring: 500.0 }, ImageLimits {}, (_, at, edit forces) => {
+    energy = muller_brown(at[0], edit forces[0])
+    forces[0] *= 100.0
+    energy * 100.0
+  })
+
+  expect found.outcome == :converged and found.hops.size == 2
+  for at, (forward, backward) in [(106.035, 40.103), (8.519, 35.918)] {
+    expect (found.hops[at].barriers.forward - forward).abs() <= 0.002
+    expect (found.hops[at].barriers.backward - backward).abs() <= 0.002
+  }
+
+  expect (found.path[found.hops[0].last].positions[0] - vec3(-0.050, 0.467, 0.0)).length() <= 0.002
 }
 
 // A valley along y = bend * (1 - x²), with minima at x = ±1 and a pass of height 1 between them.

@@ -1,0 +1,77 @@
+// Takes one step toward resolving a chain into hops. Each hop's inner images have an optimizer of
+// their own, and so does each resting place, so that one can stop while the others go on.
+
+import ./chain { Chain }
+import ./geometry { Vector }
+import ./growth
+import ./nudge
+import ./optimizer { Optimizer }
+import ./report
+import ./route { Hop }
+import ./settings { ImageLimits, Settings }
+
+// The images between `first` and `last`, which move together.
+data Group { first: Int, last: Int, is_resting_place: Bool }
+
+data Push { group: Group, forces: List<Vector>, mean_spacing: F64 }
+
+// It only keeps the optimizers of the groups that moved in the last step.
+pub type Stepper { optimizers: Map<Group, Optimizer> }
+
+pub fn Stepper.new() -> Stepper { Stepper { optimizers: Map() } }
+
+// `hops` has the chain's hops.
+pub fn Stepper.step(
+  edit self,
+  edit chain: Chain,
+  hops: [Hop],
+  settings: Settings,
+  limits: ImageLimits,
+  ignores_slide: Bool,
+) {
+  var earlier = replace(edit @optimizers, Map())
+  added = growth.additions(hops, chain.distances(), limits)
+  if added.any(count => count > 0) {
+    for image, count in reverse added { chain.insert_after(image, count) }
+    return
+  }
+
+  for push in take pushes(chain, hops, settings, ignores_slide) {
+    var optimizer = earlier.swap_remove(push.group) else Optimizer()
+
+    // allow(slow-guard): it adds one pass over the forces to the dozens that a step makes
+    moves = optimizer.step(push.forces, settings.move_limit(push.mean_spacing))
+    chain.advance_between(push.group.first, push.group.last, moves)
+    @optimizers[push.group] = optimizer
+  }
+}
+
+// Returns the forces on each group that doesn't meet the tolerance.
+fn pushes(chain: Chain, hops: [Hop], settings: Settings, ignores_slide: Bool) -> List<Push> {
+  var found = List<Push>()
+  distances = chain.distances()
+  spacings =
+    hops.map(hop => (distances[hop.last] - distances[hop.first]) / F64(hop.last - hop.first))
+  for at, hop in hops {
+    if at > 0 and chain.force_at(hop.first) > settings.tolerance {
+      found.push(Push {
+        group: Group { first: hop.first - 1, last: hop.first + 1, is_resting_place: true },
+        forces: chain.images[hop.first].known().forces,
+        mean_spacing: min(spacings[at - 1], spacings[at]),
+      })
+    }
+
+    if hop.remaining_force <= settings.tolerance or hop.image_count() < 3 { continue }
+    section = chain.section(hop.first, hop.last)
+    forces = nudge.forces(section, settings.spring, ignores_slide)
+    if report.remaining_force(section, forces) > settings.tolerance {
+      found.push(Push {
+        group: Group { first: hop.first, last: hop.last, is_resting_place: false },
+        forces,
+        mean_spacing: spacings[at],
+      })
+    }
+  }
+
+  found
+}
