@@ -3,15 +3,15 @@
 import ./route { Hop }
 import ./settings { ImageLimits }
 
-// Returns how many images to add after each image but the last. `distances` has the length of the
-// path up to each image.
+// Returns how many images to add after each image but the last, for these hops to have enough.
+// `distances` has the length of the path up to each image.
 //
 // If there isn't room for all that's needed, the hops with the fewest come first, since a hop needs
 // a few images to show its pass at all.
 pub fn additions(hops: [Hop], distances: [F64], limits: ImageLimits) -> List<Int> {
   var added = List.filled(distances.size - 1, 0), counts = hops.map(hop => hop.image_count())
   for _ in distances.size..limits.max_in_band {
-    neediest = counts.find_min_by(count => count) else panic("a path has a hop")
+    neediest = counts.find_min_by(count => count) else break
     if counts[neediest] >= limits.min_per_hop { break }
     added[widest_gap(hops[neediest], distances, added)] += 1
     counts[neediest] += 1

@@ -77,7 +77,7 @@ fn Hop.new(
   barriers = profile.barriers(energies)
   remaining_force = max(
     inner_force(chain, first, last, settings.spring, ignores_slide),
-    max(resting_force(chain, first), resting_force(chain, last)),
+    resting_force(chain, first, last),
   )
   Hop {
     first,
@@ -101,9 +101,12 @@ fn inner_force(chain: Chain, first: Int, last: Int, spring: F64, ignores_slide: 
   report.remaining_force(section, nudge.forces(section, spring, ignores_slide))
 }
 
-// Returns the force that counts at one end of a hop. The ends of the band aren't resting places.
-fn resting_force(chain: Chain, image: Int) -> F64 {
-  if 0 < image < chain.images.size - 1 { chain.force_at(image) } else { 0.0 }
+// Returns the largest force at a hop's resting places. The ends of the band aren't among those.
+pub fn resting_force(chain: Chain, first: Int, last: Int) -> F64 {
+  max(
+    if first > 0 { chain.force_at(first) } else { 0.0 },
+    if last < chain.images.size - 1 { chain.force_at(last) } else { 0.0 },
+  )
 }
 
 table outcome(meets_tolerance: Bool, is_short: Bool, has_room: Bool, has_pass: Bool) -> HopOutcome {

@@ -10,17 +10,27 @@ import ./report
 import ./route { Hop }
 import ./settings { ImageLimits, Settings }
 
+// A short hop waits for its images until its resting places are at rest, or for this many steps.
+// Many dips of an unrelaxed path soon vanish, and images that were added for one would have to be
+// paid for at every step after that. They also make more such dips.
+const max_steps_waiting = 20
+
 // The images between `first` and `last`, which move together.
 data Group { first: Int, last: Int, is_resting_place: Bool }
 
 data Push { group: Group, forces: List<Vector>, mean_spacing: F64 }
 
-// It only keeps the optimizers of the groups that moved in the last step.
-pub type Stepper { optimizers: Map<Group, Optimizer> }
+pub type Stepper {
+  // It only keeps those of the groups that moved in the last step.
+  optimizers: Map<Group, Optimizer> = Map(),
+  // The steps in a row that have added no image, though some hop was short.
+  steps_waiting: Int = 0,
+}
 
-pub fn Stepper.new() -> Stepper { Stepper { optimizers: Map() } }
+pub fn Stepper.new() -> Stepper { Stepper {} }
 
-// `hops` has the chain's hops.
+// Adds the images that are due, or else moves what doesn't meet the tolerance. `hops` has the
+// chain's hops.
 pub fn Stepper.step(
   edit self,
   edit chain: Chain,
@@ -29,13 +39,20 @@ pub fn Stepper.step(
   limits: ImageLimits,
   ignores_slide: Bool,
 ) {
-  var earlier = replace(edit @optimizers, Map())
-  added = growth.additions(hops, chain.distances(), limits)
+  due = hops.filter(
+    hop => @steps_waiting >= max_steps_waiting
+      or route.resting_force(chain, hop.first, hop.last) <= settings.tolerance
+  )
+  added = growth.additions(due, chain.distances(), limits)
   if added.any(count => count > 0) {
     for image, count in reverse added { chain.insert_after(image, count) }
+    self = Stepper()
     return
   }
 
+  is_waiting = hops.any(hop => hop.image_count() < limits.min_per_hop)
+  @steps_waiting = if is_waiting { @steps_waiting + 1 } else { 0 }
+  var earlier = replace(edit @optimizers, Map())
   for push in take pushes(chain, hops, settings, ignores_slide) {
     var optimizer = earlier.swap_remove(push.group) else Optimizer()
 

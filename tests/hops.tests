@@ -81,6 +81,12 @@ test "a band gets images only as its steps and its limit allow" {
   expect roomy.outcome == :converged and roomy.path.size == 19
 }
 
+test "a short hop gets its images even if its resting place can't meet the tolerance" {
+  var ridge = Ridge(three_humps, 8)
+  found = ridge.resolve(Settings { tolerance: 1e-50, max_steps: 21 })
+  expect found.outcome == :out_of_steps and found.hops.map(hop => hop.image_count()) == [7, 7, 7]
+}
+
 test "a bad setting or limit is refused before anything is evaluated" {
   var ridge = Ridge(three_humps, 7)
   expect ridge.resolve(limits: ImageLimits { max_in_band: 2 }) fails :bad_setting(:max_in_band)

@@ -6,6 +6,7 @@ import vectors { vec3 }
 import /core/geometry { Vector }
 import /core/profile { Barriers }
 import /core/report { Outcome, Report }
+import /core/route { RouteReport }
 import /core/settings { ImageLimits, Settings }
 import /core/space { System }
 import /neb { Band }
@@ -81,14 +82,19 @@ test "an image climbs to each of two unequal passes, and the rest are evenly spa
   }
 }
 
-test "Müller and Brown's route resolves into two hops, in the surface's usual units" {
-  var band = band_between(vec3(-0.558224, 1.441726, 0.0), vec3(0.623499, 0.028038, 0.0), 7)
-  found = band.resolve(Settings { spring: 500.0 }, ImageLimits {}, (_, at, edit forces) => {
+// This uses the surface's usual units.
+fn resolve_muller_brown(image_count: Int, spring: F64) -> RouteReport {
+  var band =
+    band_between(vec3(-0.558224, 1.441726, 0.0), vec3(0.623499, 0.028038, 0.0), image_count)
+  band.resolve(Settings { spring }, ImageLimits {}, (_, at, edit forces) => {
     energy = muller_brown(at[0], edit forces[0])
     forces[0] *= 100.0
     energy * 100.0
   })
+}
 
+test "Müller and Brown's route resolves into two hops" {
+  found = resolve_muller_brown(7, 500.0)
   expect found.outcome == :converged and found.hops.size == 2
   for at, (forward, backward) in [(106.035, 40.103), (8.519, 35.918)] {
     expect (found.hops[at].barriers.forward - forward).abs() <= 0.002
@@ -96,6 +102,13 @@ test "Müller and Brown's route resolves into two hops, in the surface's usual u
   }
 
   expect (found.path[found.hops[0].last].positions[0] - vec3(-0.050, 0.467, 0.0)).length() <= 0.002
+}
+
+test "the dips that come and go on Müller and Brown's surface don't fill the band with images" {
+  image_count = each(13..20)
+  found = resolve_muller_brown(image_count, 500.0)
+  expect found.outcome == :converged and found.hops.size == 2
+  expect found.path.size <= image_count + 4
 }
 
 // A valley along y = bend * (1 - x²), with minima at x = ±1 and a pass of height 1 between them.
