@@ -44,7 +44,7 @@ The first seven hold when images are added, too.
 - A hop's other images relax as a band of their own, so the rules above about the pass, climbing and spacing apply to each hop. Whether a slide is left out is decided for the whole band.
 - A hop's remaining force is that band's, or the caller's force at one of its resting places if that's larger. The route's is the largest of its hops'. The forces at the band's two ends are reported, and affect no outcome.
 - A hop with fewer images than the caller's minimum, counting its ends, gets more along its path until it has just enough. A band at or over the caller's limit gets none, and relaxes with those it has. Either number is refused below 3, before anything is evaluated.
-- A step either adds images or moves them. A short hop gets its images once its resting places are at rest, or after 20 steps of waiting, since many dips of an unrelaxed path soon vanish.
+- A step either adds images or moves them. A short hop gets its images once its resting places are at rest, or after at most 20 steps of waiting, since many dips of an unrelaxed path soon vanish.
 - New images go where the hop's spacing is widest. If the band lacks room for them all, the hops with the fewest come first.
 - No image is ever removed, and adding one costs no other its answer. An added image has its frozen atoms where the image before it does. The number that the caller is given is the image's place in the band at that time.
 - A hop is `out_of_steps` if its force is over the tolerance, or it's short of images and the band has room. Otherwise it's `out_of_images` if it's short, `no_pass` if no image is above both its ends, or else `converged`. The route's outcome is the first of those that any hop has.

@@ -23,7 +23,7 @@ data Push { group: Group, forces: List<Vector>, mean_spacing: F64 }
 pub type Stepper {
   // It only keeps those of the groups that moved in the last step.
   optimizers: Map<Group, Optimizer> = Map(),
-  // The steps in a row that have added no image, though some hop was short.
+  // The steps in a row that have found some hop short, since the last wait ran out.
   steps_waiting: Int = 0,
 }
 
@@ -39,20 +39,20 @@ pub fn Stepper.step(
   limits: ImageLimits,
   ignores_slide: Bool,
 ) {
+  is_overdue = @steps_waiting == max_steps_waiting
+  is_waiting = not is_overdue and hops.any(hop => hop.image_count() < limits.min_per_hop)
+  @steps_waiting = if is_waiting { @steps_waiting + 1 } else { 0 }
+  var earlier = replace(edit @optimizers, Map())
+
   due = hops.filter(
-    hop => @steps_waiting >= max_steps_waiting
-      or route.resting_force(chain, hop.first, hop.last) <= settings.tolerance
+    hop => is_overdue or route.resting_force(chain, hop.first, hop.last) <= settings.tolerance
   )
   added = growth.additions(due, chain.distances(), limits)
   if added.any(count => count > 0) {
     for image, count in reverse added { chain.insert_after(image, count) }
-    self = Stepper()
     return
   }
 
-  is_waiting = hops.any(hop => hop.image_count() < limits.min_per_hop)
-  @steps_waiting = if is_waiting { @steps_waiting + 1 } else { 0 }
-  var earlier = replace(edit @optimizers, Map())
   for push in take pushes(chain, hops, settings, ignores_slide) {
     var optimizer = earlier.swap_remove(push.group) else Optimizer()
 

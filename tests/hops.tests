@@ -82,7 +82,7 @@ test "a band gets images only as its steps and its limit allow" {
 }
 
 test "a short hop gets its images even if its resting place can't meet the tolerance" {
-  var ridge = Ridge(three_humps, 8)
+  var ridge = Ridge(three_humps, each(8..12))
   found = ridge.resolve(Settings { tolerance: 1e-50, max_steps: 21 })
   expect found.outcome == :out_of_steps and found.hops.map(hop => hop.image_count()) == [7, 7, 7]
 }
