@@ -40,7 +40,7 @@ The first seven hold when images are added, too.
 
 ## Rules for resolving a band into hops
 - The dips of the path as it stands divide it into hops, so a dip that appears divides its hop, and one that vanishes joins two. A path without a dip is one hop.
-- Each dip's image is a resting place, and follows the caller's own force until that meets the tolerance on every free atom.
+- Each dip's image is a resting place, and follows the caller's own force until that meets the tolerance on every free atom. In one step, its atoms move by at most a fifth of the mean spacing in either of its hops.
 - A hop's other images relax as a band of their own, so the rules above about the pass, climbing and spacing apply to each hop. Whether a slide is left out is decided for the whole band.
 - A hop's remaining force is that band's, or the caller's force at one of its resting places if that's larger. The route's is the largest of its hops'. The forces at the band's two ends are reported, and affect no outcome.
 - A hop with fewer images than the caller's minimum, counting its ends, gets more along its path until it has just enough. A band at or over the caller's limit gets none, and relaxes with those it has. Either number is refused below 3, before anything is evaluated.

@@ -15,10 +15,15 @@ import ./settings { ImageLimits, Settings }
 // paid for at every step after that. They also make more such dips.
 const max_steps_waiting = 20
 
+// A resting place's moves are limited as if the images were only this fraction as far apart. No
+// spring holds it, so at full speed it would outrun its neighbors, and end in the same hollow as
+// another dip with a loop of images between them.
+const resting_pace = 0.4
+
 // The images between `first` and `last`, which move together.
 data Group { first: Int, last: Int, is_resting_place: Bool }
 
-data Push { group: Group, forces: List<Vector>, mean_spacing: F64 }
+data Push { group: Group, forces: List<Vector>, max_move: F64 }
 
 pub type Stepper {
   // It only keeps those of the groups that moved in the last step.
@@ -57,7 +62,7 @@ pub fn Stepper.step(
     var optimizer = earlier.swap_remove(push.group) else Optimizer()
 
     // allow(slow-guard): it adds one pass over the forces to the dozens that a step makes
-    moves = optimizer.step(push.forces, settings.move_limit(push.mean_spacing))
+    moves = optimizer.step(push.forces, push.max_move)
     chain.advance_between(push.group.first, push.group.last, moves)
     @optimizers[push.group] = optimizer
   }
@@ -74,7 +79,7 @@ fn pushes(chain: Chain, hops: [Hop], settings: Settings, ignores_slide: Bool) ->
       found.push(Push {
         group: Group { first: hop.first - 1, last: hop.first + 1, is_resting_place: true },
         forces: chain.images[hop.first].known().forces,
-        mean_spacing: min(spacings[at - 1], spacings[at]),
+        max_move: settings.move_limit(resting_pace * min(spacings[at - 1], spacings[at])),
       })
     }
 
@@ -85,7 +90,7 @@ fn pushes(chain: Chain, hops: [Hop], settings: Settings, ignores_slide: Bool) ->
       found.push(Push {
         group: Group { first: hop.first, last: hop.last, is_resting_place: false },
         forces,
-        mean_spacing: spacings[at],
+        max_move: settings.move_limit(spacings[at]),
       })
     }
   }

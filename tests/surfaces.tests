@@ -105,8 +105,8 @@ test "Müller and Brown's route resolves into two hops" {
 }
 
 test "the dips that come and go on Müller and Brown's surface don't fill the band with images" {
-  image_count = each(13..20)
-  found = resolve_muller_brown(image_count, 500.0)
+  image_count = each(13..32)
+  found = resolve_muller_brown(image_count, each(500.0, 1000.0))
   expect found.outcome == :converged and found.hops.size == 2
   expect found.path.size <= image_count + 4
 }
