@@ -18,6 +18,7 @@ typedef struct { int hops; Site sites[MAX_HOPS]; } Route;
 
 static const Route ONE_HOP = {1, {{5, 5, 0}}};
 static const Route STRAIGHT = {2, {{1, 1, 0}, {2, 2, 0}}};
+static const Route ACROSS_EDGE = {2, {{5, 5, 0}, {4, 4, 0}}};
 static const Route GENTLE_TURN = {2, {{1, 1, 0}, {2, 1, 1}}};
 static const Route SQUARE_TURN = {2, {{1, 1, 0}, {2, 0, 0}}};
 static const Route SHARP_TURN = {2, {{1, 1, 0}, {1, 0, 1}}};
@@ -61,27 +62,35 @@ static Ends ends_of(Route route, bool is_anchored) {
   return ends;
 }
 
-static neb_Report relax(const Ends *ends, int images, int *evaluations) {
-  Vector cell[] = {{SIDE, 0, 0}, {0, SIDE, 0}, {0, 0, SIDE}};
-  neb_System system = {.cell = {cell, 3}, .frozen = {&ends->frozen, ends->frozen != NO_ATOM}};
+static neb_System system_of(const Ends *ends) {
+  static const Vector cell[] = {{SIDE, 0, 0}, {0, SIDE, 0}, {0, 0, SIDE}};
+  return (neb_System){.cell = {cell, 3}, .frozen = {&ends->frozen, ends->frozen != NO_ATOM}};
+}
+
+static neb_Band band_of(const Ends *ends, int images) {
+  neb_System system = system_of(ends);
   neb_BandOrBadInput band = neb_Band_new(&system, (neb_Vec3F64Slice){ends->start, ATOMS},
                                          (neb_Vec3F64Slice){ends->end, ATOMS}, images);
   assert(band.kind == neb_BandOrBadInput_ok);
+  return band.ok;
+}
 
+static neb_Report relax(const Ends *ends, int images, int *evaluations) {
+  neb_Band band = band_of(ends, images);
   neb_Settings settings = neb_default_settings();
-  neb_ReportOrRelaxError report = neb_Band_relax(&band.ok, &settings, evaluate, evaluations);
-  neb_drop_Band(&band.ok);
+  neb_ReportOrRelaxError report = neb_Band_relax(&band, &settings, evaluate, evaluations);
+  neb_drop_Band(&band);
   assert(report.kind == neb_ReportOrRelaxError_ok);
   return report.ok;
 }
 
 // Returns the farthest that any atom but a hopper gets from where it starts.
-static double farthest_stray(const Ends *ends, const neb_Report *report) {
+static double farthest_stray(const Ends *ends, neb_PointList path) {
   double farthest = 0;
-  for (size_t image = 0; image < report->path.size; image++) {
+  for (size_t image = 0; image < path.size; image++) {
     for (int atom = 0; atom < ATOMS; atom++) {
       if (ends->is_hopper[atom]) continue;
-      Vector way = add_scaled(report->path.data[image].positions.data[atom], ends->start[atom], -1);
+      Vector way = add_scaled(path.data[image].positions.data[atom], ends->start[atom], -1);
       farthest = fmax(farthest, length_of(way));
     }
   }
@@ -92,7 +101,7 @@ static double farthest_stray(const Ends *ends, const neb_Report *report) {
 static void check_route(const Ends *ends, int images) {
   neb_Report report = relax(ends, images, &(int){0});
   int hops = ends->route.hops, dips = (int)report.dips.size;
-  double length = report.path.data[images - 1].distance, stray = farthest_stray(ends, &report);
+  double length = report.path.data[images - 1].distance, stray = farthest_stray(ends, report.path);
   bool is_converged = report.outcome == neb_Outcome_converged;
   bool is_right = is_converged && fabs(report.barriers.forward - BARRIER) <= 0.015 &&
                   fabs(report.barriers.backward - BARRIER) <= 0.015 && dips == hops - 1 &&
@@ -187,12 +196,151 @@ static void three_images_miss_both_humps(void) {
   neb_drop_Report(&report);
 }
 
+// Counts its answers, and declines every `period`th request. With a period of 0, it declines none.
+typedef struct { int answers, requests, period; } Physics;
+
+static neb_F64OrNone answer(void *context, int64_t image, neb_Vec3F64Slice positions,
+                            neb_MutableVec3F64Slice forces) {
+  Physics *physics = context;
+  physics->requests++;
+  if (physics->period && physics->requests % physics->period == 0) return (neb_F64OrNone){0};
+  return evaluate(&physics->answers, image, positions, forces);
+}
+
+// Repeats the call for as long as the physics declines.
+static neb_RouteReport resolve(neb_Band *band, int max_steps, Physics *physics) {
+  neb_Settings settings = neb_default_settings();
+  neb_ImageLimits limits = neb_default_image_limits();
+  settings.max_steps = max_steps;
+  for (;;) {
+    neb_RouteReportOrRelaxError report = neb_Band_resolve(band, &settings, &limits, answer, physics);
+    if (report.kind == neb_RouteReportOrRelaxError_ok) return report.ok;
+    assert(report.failed.kind == neb_RelaxError_interrupted && physics->period);
+  }
+}
+
+static bool is_same_bits(const void *a, const void *b, size_t size) { return !memcmp(a, b, size); }
+
+// Expects each of the route's hops within `margin`, on a short path with the other atoms in place.
+static void check_hops(const Ends *ends, const neb_RouteReport *report, double margin) {
+  assert(report->outcome == neb_HopOutcome_converged && (int)report->hops.size == ends->route.hops);
+  for (size_t i = 0; i < report->hops.size; i++) {
+    const neb_Hop *hop = &report->hops.data[i];
+    assert(hop->outcome == neb_HopOutcome_converged && hop->last - hop->first + 1 >= 7);
+    assert(fabs(hop->barriers.forward - BARRIER) <= margin);
+    assert(fabs(hop->barriers.backward - BARRIER) <= margin);
+  }
+
+  const neb_Point *first = report->path.data, *last = first + report->path.size - 1;
+  assert(last->distance < 2 + 3 * ends->route.hops && farthest_stray(ends, report->path) <= 0.4);
+  assert(is_same_bits(first->positions.data, ends->start, sizeof ends->start));
+  assert(is_same_bits(last->positions.data, ends->end, sizeof ends->end));
+  if (ends->frozen == NO_ATOM) return;
+  for (const neb_Point *point = first; point <= last; point++) {
+    assert(is_same_bits(&point->positions.data[ends->frozen], &ends->start[ends->frozen], sizeof(Vector)));
+  }
+}
+
+static void check_resolved(const Ends *ends, int images, double margin) {
+  neb_Band band = band_of(ends, images);
+  neb_RouteReport report = resolve(&band, 1000, &(Physics){0});
+  check_hops(ends, &report, margin);
+  neb_drop_RouteReport(&report);
+  neb_drop_Band(&band);
+}
+
+// Frees `found`.
+static void expect_same_route(neb_RouteReport found, const neb_RouteReport *expected) {
+  assert(found.path.size == expected->path.size && found.hops.size == expected->hops.size);
+  for (size_t i = 0; i < found.path.size; i++) {
+    const neb_Point *a = &found.path.data[i], *b = &expected->path.data[i];
+    assert(is_same_bits(a->positions.data, b->positions.data, ATOMS * sizeof(Vector)));
+    assert(a->energy == b->energy && a->distance == b->distance);
+  }
+  for (size_t i = 0; i < found.hops.size; i++) {
+    const neb_Hop *a = &found.hops.data[i], *b = &expected->hops.data[i];
+    assert(a->first == b->first && a->last == b->last && a->outcome == b->outcome);
+    assert(is_same_bits(&a->barriers, &b->barriers, sizeof a->barriers));
+    assert(a->remaining_force == b->remaining_force);
+  }
+  neb_drop_RouteReport(&found);
+}
+
+static void a_square_turn_resolves_cheaply_and_stays_resolved(void) {
+  Ends ends = ends_of(SQUARE_TURN, false);
+  neb_Band band = band_of(&ends, 10);
+  Physics physics = {0};
+  neb_RouteReport report = resolve(&band, 1000, &physics);
+  check_hops(&ends, &report, 0.005);
+  assert(physics.answers <= 500);
+
+  physics.answers = 0;
+  neb_RouteReport again = resolve(&band, 1000, &physics);
+  assert(again.steps == 0 && physics.answers == 0);
+  expect_same_route(again, &report);
+  neb_drop_Band(&band);
+
+  size_t images = report.path.size;
+  neb_Vec3F64Slice path[images];
+  for (size_t i = 0; i < images; i++) path[i] = (neb_Vec3F64Slice){report.path.data[i].positions.data, ATOMS};
+  neb_System system = system_of(&ends);
+  neb_BandOrBadInput restored = neb_Band_from_path(&system, (neb_Vec3F64SliceSlice){path, images});
+  assert(restored.kind == neb_BandOrBadInput_ok);
+  again = resolve(&restored.ok, 1000, &physics);
+  assert(again.steps == 0 && physics.answers == (int)images);
+  expect_same_route(again, &report);
+  neb_drop_Band(&restored.ok);
+  neb_drop_RouteReport(&report);
+}
+
+static void short_or_interrupted_calls_end_where_a_long_one_does(int max_steps, int period) {
+  Ends ends = ends_of(SQUARE_TURN, false);
+  neb_Band whole = band_of(&ends, 10), broken = band_of(&ends, 10);
+  Physics steady = {0}, fitful = {.period = period};
+  neb_RouteReport expected = resolve(&whole, 1000, &steady), found = resolve(&broken, max_steps, &fitful);
+  for (int calls = 1; found.outcome == neb_HopOutcome_out_of_steps; calls++) {
+    assert(found.steps == max_steps && calls < expected.steps);
+    neb_drop_RouteReport(&found);
+    found = resolve(&broken, max_steps, &fitful);
+  }
+  assert(fitful.answers == steady.answers);
+  expect_same_route(found, &expected);
+  neb_drop_RouteReport(&expected);
+  neb_drop_Band(&whole);
+  neb_drop_Band(&broken);
+}
+
+static void resolving_finds_the_humps_that_too_few_images_miss(void) {
+  Ends ends = ends_of(ACROSS_EDGE, false);
+  neb_Report missed = relax(&ends, 3, &(int){0});
+  assert(missed.outcome == neb_Outcome_converged && missed.barriers.forward < 0.001);
+  neb_drop_Report(&missed);
+  check_resolved(&ends, 3, 0.005);
+
+  ends = ends_of(LONG_STRAIGHT, true);
+  check_resolved(&ends, 5, 0.015);
+}
+
+static void drawn_routes_resolve_into_their_hops(int count) {
+  for (int i = 0; i < count; i++) {
+    Route route = draw_route(1 + draw(MAX_HOPS));
+    Ends ends = ends_of(route, draw(2) && is_clear_of_anchor(route));
+    check_resolved(&ends, 3 + draw(14), 0.015);
+  }
+}
+
 // An argument says how many routes to draw.
 int main(int argc, char **argv) {
+  int count = argc > 1 ? atoi(argv[1]) : 40;
   routes_of_each_shape_keep_their_dips();
   a_winding_route_does_not_wander();
-  drawn_routes_keep_their_dips(argc > 1 ? atoi(argv[1]) : 40);
+  drawn_routes_keep_their_dips(count);
   one_hop_takes_few_evaluations();
   three_images_miss_both_humps();
+  a_square_turn_resolves_cheaply_and_stays_resolved();
+  short_or_interrupted_calls_end_where_a_long_one_does(1, 0);
+  short_or_interrupted_calls_end_where_a_long_one_does(1000, 7);
+  resolving_finds_the_humps_that_too_few_images_miss();
+  drawn_routes_resolve_into_their_hops(count);
   return failures > 0;
 }
