@@ -3,7 +3,9 @@
 import math { tau }
 import random
 import vectors { vec3 }
+import ./core/profile { Barriers }
 import ./core/report { Point }
+import ./core/route { HopOutcome }
 
 const side = 4.0
 const cube = [vec3(side, 0.0, 0.0), vec3(0.0, side, 0.0), vec3(0.0, 0.0, side)]
@@ -209,12 +211,16 @@ fn plain_total(parts: [Vector]) -> Vector { parts[0] + parts[1] + parts[2] + par
 fn slides_freely_for(steps: Int, hop: Hop, image_count: Int) -> Bool {
   var band = hop.band(image_count)
   for step in 0..=steps {
-    forces = band.run(hop, min(step, 1)).path.map(point => plain_forces(point, hop))
-    net = forces.map(real => plain_total(real).length()).max() else panic("a path has images")
-    if not forces.any(real => real.any(force => force.length() > 100.0 * net)) { return false }
+    if not forces_cancel(band.run(hop, min(step, 1)).path, hop) { return false }
   }
 
   hop.frozen.is_empty()
+}
+
+fn forces_cancel(path: [Point], hop: Hop) -> Bool {
+  forces = path.map(point => plain_forces(point, hop))
+  net = forces.map(real => plain_total(real).length()).max() else panic("a path has images")
+  forces.any(real => real.any(force => force.length() > 100.0 * net))
 }
 
 fn plain_segment(from: Point, to: Point, hop: Hop, slides: Bool) -> List<Vector> {
@@ -253,13 +259,19 @@ fn PlainImage.sideways(self) -> List<Vector> {
   List.filled_by(atom_count, atom => @real[atom] - @tangent[atom] * plain_dot(@real, @tangent))
 }
 
-fn plain_remaining_force(found: Report, hop: Hop, spring: F64, slides: Bool) -> F64 {
-  (path, top) = (found.path, found.barriers.top)
+fn plain_remaining_force(
+  path: [Point],
+  barriers: Barriers,
+  hop: Hop,
+  spring: F64,
+  slides: Bool,
+) -> F64 {
+  top = barriers.top
   images = List.filled_by(
     path.size - 2,
     at => PlainImage(path[at], path[at + 1], path[at + 2], hop, slides),
   )
-  has_pass = found.barriers.forward > 0.0 and found.barriers.backward > 0.0
+  has_pass = barriers.forward > 0.0 and barriers.backward > 0.0
   segments = List.filled_by(path.size - 1, at => plain_segment(path[at], path[at + 1], hop, slides))
   spacing = segments.sum(way => plain_dot(way, way).sqrt()) / F64(segments.size)
   range = path.map(point => path[top].energy - point.energy).max() else panic("a path has images")
@@ -293,7 +305,8 @@ fn check_outcomes(hop: Hop, image_count: Int) {
   for max_steps in [0, 5, 200] {
     found = band.run(hop, max_steps)
     steps += found.steps
-    remaining = plain_remaining_force(found, hop, 5.0, slides_freely_for(steps, hop, image_count))
+    slides = slides_freely_for(steps, hop, image_count)
+    remaining = plain_remaining_force(found.path, found.barriers, hop, 5.0, slides)
     expect found.remaining_force.is_near(remaining, 1e-10)
     expect (found.outcome is :out_of_steps) == (remaining > 0.01)
     if found.outcome is :converged { expect 0 < found.barriers.top < image_count - 1 }
@@ -428,6 +441,228 @@ test "an interruption at any evaluation loses nothing" {
 
   resumed = broken.run(hop, 1000)
   expect resumed.outcome is not :out_of_steps and resumed.path == whole.run(hop, 1000).path
+}
+
+// The first atom goes on through further hollows, and the path is given, since it can be longer
+// than half the cell. Some of its images are a cell away.
+fn Hop.winding_band(self, seed: u32, image_count: Int) -> Band {
+  var rng = random.stream(seed, 3), straight = @band(image_count)
+  further = @shear.apply((cube[rng.below(3)] + cube[rng.below(3)]) / 2.0)
+  var path = straight.run(self, 0).path.map(point => point.positions)
+  for image, edit positions in path {
+    positions[0] += further * (F64(image) / F64(image_count - 1))
+    positions[rng.below(atom_count)] += @cell.get(rng.below(6)) else Vector.zero()
+  }
+
+  // Otherwise two images can be just half a cell apart, and then either way is the short one.
+  for edit positions in path[1..image_count - 1] {
+    positions[0] += vec3(rng.normal(), rng.normal(), rng.normal()) * 0.01
+  }
+
+  Band.from_path(System { cell: @cell, frozen: @frozen }, path.map(positions => positions[..]))
+}
+
+fn Band.run_hops(
+  edit self,
+  hop: Hop,
+  max_steps: Int,
+  limits: ImageLimits = ImageLimits {},
+) -> RouteReport {
+  @resolve(
+    Settings { max_steps },
+    limits,
+    (_, positions, edit forces) => hop.potential(positions, edit forces),
+  )
+}
+
+fn plain_largest_force(point: Point, hop: Hop) -> F64 {
+  plain_forces(point, hop).map(force => force.length()).max() else panic("there are atoms")
+}
+
+// Works out each hop afresh from the path and its dips.
+fn check_hops(found: RouteReport, hop: Hop, limits: ImageLimits, slides: Bool) {
+  (path, resting) = (found.path, found.dips.map(dip => dip.image))
+  expect found.hops.map(part => part.first) == [0] + resting
+  expect found.hops.map(part => part.last) == resting + [path.size - 1]
+  for part in found.hops {
+    own = path[part.first..part.last + 1]
+    top = own.find_where(point => own.all(other => other.energy <= point.energy))
+      else panic("one is highest")
+    barriers = Barriers {
+      top,
+      forward: own[top].energy - own[0].energy,
+      backward: own[top].energy - own[own.size - 1].energy,
+    }
+
+    expect part.barriers == Barriers { ..barriers, top: part.first + top }
+
+    var remaining = plain_remaining_force(own, barriers, hop, 5.0, slides)
+    for end in [part.first, part.last] {
+      if resting.has(end) {
+        remaining = max(remaining, plain_largest_force(path[end], hop))
+      }
+    }
+
+    is_short = own.size < limits.min_per_hop
+    expect part.remaining_force.is_near(remaining, 1e-10)
+    expect part.outcome
+      == if remaining > 0.01 or (is_short and path.size < limits.max_in_band) {
+        :out_of_steps
+      } else if is_short {
+        :out_of_images
+      } else if barriers.forward == 0.0 or barriers.backward == 0.0 {
+        :no_pass
+      } else {
+        :converged
+      }
+  }
+
+  order: List<HopOutcome> = [:out_of_steps, :out_of_images, :no_pass, :converged]
+  expect found.outcome
+    == order.first_where(outcome => found.hops.any(part => part.outcome == outcome))
+  expect found.remaining_force == found.hops.map(part => part.remaining_force).max()
+  expect found.start_force == plain_largest_force(path[0], hop)
+  expect found.end_force == plain_largest_force(path[path.size - 1], hop)
+}
+
+// `asked` has each image that the step evaluated, with the number that the caller was given.
+fn check_step(
+  before: RouteReport,
+  after: RouteReport,
+  asked: [(Int, List<Vector>)],
+  hop: Hop,
+  limits: ImageLimits,
+) {
+  expect after.steps == if before.outcome is :out_of_steps { 1 } else { 0 }
+  (earlier, later) =
+    (before.path.map(point => point.positions), after.path.map(point => point.positions))
+  expect later[0] == earlier[0] and later.last() == earlier.last()
+  expect asked.all(((image, positions)) => later[image] == positions and not earlier.has(positions))
+
+  if later.size == earlier.size {
+    for part in before.hops {
+      spacing = (before.path[part.last].distance - before.path[part.first].distance)
+        / F64(part.last - part.first)
+      limit = if part.outcome is :out_of_steps { min(0.2, spacing / 2.0) + 1e-12 } else { 0.0 }
+      for image in part.first..=part.last {
+        for atom, position in later[image] {
+          expect (position - earlier[image][atom]).length()
+            <= if hop.frozen.has(atom) { 0.0 } else { limit }
+        }
+      }
+    }
+
+    return
+  }
+
+  // The old images are all still there, and the new ones leave the path as long as it was.
+  expect later.filter(positions => earlier.has(positions)) == earlier
+  expect later.size <= limits.max_in_band
+  expect after.path[later.size - 1].distance.is_near(before.path[earlier.size - 1].distance, 1e-10)
+  for image in 1..later.size {
+    expect earlier.has(later[image])
+      or hop.frozen.all(atom => later[image][atom] == later[image - 1][atom])
+  }
+
+  for part in before.hops {
+    [first, last] = [part.first, part.last].map(
+      end => later.find(earlier[end]) else panic("it's kept")
+    ) else panic("there are two")
+    count = last - first + 1
+    expect count == part.image_count()
+      or count == limits.min_per_hop > part.image_count()
+      or (count < limits.min_per_hop and later.size == limits.max_in_band)
+  }
+}
+
+type BandLimit = Int where 3 <= it <= 24
+
+test "each step toward a route's hops keeps the rules, and its report agrees with the path" (
+  seed: u32,
+  image_count: ImageCount,
+  shape: Shape,
+  min_per_hop: ImageCount,
+  max_in_band: BandLimit,
+) {
+  (hop, limits) = (Hop(seed, shape), ImageLimits { min_per_hop, max_in_band })
+  var band = hop.winding_band(seed, image_count), slides = hop.frozen.is_empty()
+  var before = band.run_hops(hop, 0, limits)
+  expect before.path.size == image_count
+  for _ in 0..40 {
+    slides = slides and forces_cancel(before.path, hop)
+    check_hops(before, hop, limits, slides)
+
+    var asked = List<(Int, List<Vector>)>()
+    after = band.resolve(Settings { max_steps: 1 }, limits, (image, positions, edit forces) => {
+      asked.push((image, positions))
+      hop.potential(positions, edit forces)
+    })
+
+    check_step(before, after, asked, hop, limits)
+    before = after
+  }
+}
+
+test "a route in pieces, with interruptions and looks by `relax`, ends where an unbroken one does" (
+  seed: u32,
+  image_count: ImageCount,
+  shape: Shape,
+) {
+  hop = Hop(seed, shape)
+  var whole = hop.winding_band(seed, image_count), pieces = hop.winding_band(seed, image_count)
+  var rng = random.stream(seed, 4)
+  _ = pieces.run(hop, 0)
+  for _ in 0..30 {
+    _ = pieces.resolve(Settings { max_steps: 1 }, ImageLimits {}, (_, positions, edit forces) => {
+      if rng.chance(0.1) { none } else { hop.potential(positions, edit forces) }
+    }) catch :interrupted(_) {}
+
+    _ = pieces.run(hop, 0)
+  }
+
+  expect pieces.run_hops(hop, 0) == RouteReport { ..whole.run_hops(hop, 30), steps: 0 }
+}
+
+test "a look by `resolve` doesn't disturb `relax`" (seed: u32, image_count: ImageCount) {
+  hop = Hop(seed)
+  var whole = hop.band(image_count), pieces = hop.band(image_count)
+  for _ in 0..12 {
+    _ = pieces.run(hop, 1)
+    _ = pieces.run_hops(hop, 0)
+  }
+
+  expect pieces.run(hop, 0).path == whole.run(hop, 12).path
+}
+
+test "the two ways take turns on one band, and neither evaluates what the other has" (
+  seed: u32,
+  image_count: ImageCount,
+  shape: Shape,
+) {
+  hop = Hop(seed, shape)
+  var band = hop.winding_band(seed, image_count), asked = List<List<Vector>>()
+  for max_steps in [0, 1, 5, 25, 2] {
+    _ = band.relax(
+      Settings { max_steps },
+      (_, at, edit forces) => hop.answer_once(edit asked, at, edit forces),
+    )
+    _ = band.resolve(
+      Settings { max_steps },
+      ImageLimits {},
+      (_, at, edit forces) => hop.answer_once(edit asked, at, edit forces),
+    )
+  }
+}
+
+fn Hop.answer_once(
+  self,
+  edit asked: List<List<Vector>>,
+  positions: [Vector],
+  edit forces: [Vector],
+) -> F64 {
+  expect not asked.any(earlier => earlier == positions)
+  asked.push(positions)
+  @potential(positions, edit forces)
 }
 
 test "a bad setting is refused before the caller is asked anything" {

@@ -3,7 +3,8 @@
 import math { pi }
 import vectors { vec3 }
 import /core/geometry { Vector }
-import /core/route { Hop, RouteReport }
+import /core/report { Report }
+import /core/route { RouteReport }
 import /core/settings { ImageLimits, Settings }
 import /core/space { System }
 import /neb { Band }
@@ -36,6 +37,13 @@ fn Ridge.resolve(
     @evaluations += 1
     ridge_energy(@energies, at[0], edit forces[0])
   })
+}
+
+fn Ridge.relax(edit self, max_steps: Int) -> Report {
+  @band.relax(
+    Settings { max_steps },
+    (_, at, edit forces) => ridge_energy(@energies, at[0], edit forces[0]),
+  )
 }
 
 fn has_barriers(found: RouteReport, expected: [(F64, F64)], margin: F64) -> Bool {
@@ -79,6 +87,19 @@ test "a band gets images only as its steps and its limit allow" {
 
   roomy = ridge.resolve(limits: ImageLimits { max_in_band: 100 })
   expect roomy.outcome == :converged and roomy.path.size == 19
+}
+
+test "a route is resolved after `relax` has converged on it, or partway, and relaxed again" {
+  var ridge = Ridge(three_humps, 10)
+  _ = ridge.relax(each(3, 1000))
+  _ = ridge.resolve(Settings { max_steps: each(1, 8, 25) })
+  _ = ridge.relax(2)
+  found = ridge.resolve()
+  expect found.outcome == :converged and has_barriers(found, three_barriers, 0.001)
+
+  whole = ridge.relax(1000)
+  expect whole.outcome == :converged and whole.path.size == found.path.size
+  expect (whole.barriers.forward - 1.2).abs() <= 0.001
 }
 
 test "a short hop gets its images even if its resting place can't meet the tolerance" {

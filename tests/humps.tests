@@ -6,7 +6,7 @@ import random
 import vectors { vec3 }
 import /core/geometry { Vector }
 import /core/report { Report }
-import /core/settings { Settings }
+import /core/settings { ImageLimits, Settings }
 import /core/space { System }
 import /neb { Band }
 
@@ -202,4 +202,35 @@ test "if one end is shifted as a whole, the images share the shift out and find 
   }
 
   expect route.fault_in(report) == none
+}
+
+test "unequal humps resolve into their own hops, and the host stays, with an atom frozen or none" (
+  seed: u32,
+  images_per_hop: ImagesPerHop,
+  is_anchored: Bool,
+) {
+  var rng = random.new(seed)
+  hops = rng.between(2, 4)
+  route = Route(hops, edit rng)
+  system = System { cell: [], frozen: if is_anchored { [1] } else { [] } }
+  var band =
+    Band(system, route.arrangement(0), route.arrangement(2 * hops), images_per_hop * hops + 1)
+  found = band.resolve(
+    Settings { tolerance: 1e-3 },
+    ImageLimits {},
+    (_, positions, edit forces) => route.potential(positions, edit forces),
+  )
+
+  expect found.outcome == :converged and found.hops.size == hops
+  for at, hop in found.hops {
+    pass = route.stations[2 * at + 1].energy
+    expect hop.barriers.forward.is_near(pass - route.stations[2 * at].energy, 1e-5)
+    expect hop.barriers.backward.is_near(pass - route.stations[2 * at + 2].energy, 1e-5)
+  }
+
+  for point in found.path {
+    for atom in 1..=host_size {
+      expect (point.positions[atom] - site_of(atom)).length() <= 0.4
+    }
+  }
 }

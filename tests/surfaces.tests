@@ -322,12 +322,36 @@ test "senseless answers of any size never put an atom at NaN" (
   found = band.relax(
     Settings { tolerance, spring, max_move, max_steps: 600 },
     (image, at, edit forces) => {
-      expect at[0].length().is_finite()
       if is_steady { rng = random.stream(seed, image) }
-      forces[0] = vec3(rng.float() - 0.5, F64(rng.between(-1, 1)), -at[0].z.sign()) * force
-      F64(rng.below(3))
+      senseless(at[0], edit forces[0], force, edit rng)
     },
   )
 
   expect found.remaining_force.is_finite()
+}
+
+test "nor do they when a band is resolved into hops" (
+  seed: u32,
+  exponents: [Exponent; 5],
+  is_steady: Bool,
+) {
+  [distance, force, tolerance, spring, max_move] =
+    exponents.map(n => 10.0.powi(n)) else panic("there are five")
+  var band = band_between(Vector.zero(), vec3(distance, 0.0, 0.0), 5), rng = random.new(seed)
+  found = band.resolve(
+    Settings { tolerance, spring, max_move, max_steps: 300 },
+    ImageLimits { max_in_band: 20 },
+    (image, at, edit forces) => {
+      if is_steady { rng = random.stream(seed, image) }
+      senseless(at[0], edit forces[0], force, edit rng)
+    },
+  )
+
+  expect found.remaining_force.is_finite() and found.path.size <= 20
+}
+
+fn senseless(at: Vector, edit force: Vector, size: F64, edit rng: random.Rng) -> F64 {
+  expect at.length().is_finite()
+  force = vec3(rng.float() - 0.5, F64(rng.between(-1, 1)), -at.z.sign()) * size
+  F64(rng.below(3))
 }
