@@ -192,10 +192,46 @@ export fn Band.resolve(
   limits: ImageLimits,
   potential: fn(Int, [Vector], edit [Vector]) -> F64?,
 ) -> RouteReport fails RelaxError {
+  // The report is about the band as it now stands, and its hops cover the path.
+  claim if succeeds { result.describes(@chain, settings.min_dip_depth) }
+  claim if succeeds {
+    result.outcome.is_first_among(result.hops)
+      and every hop in result.hops { hop.is_true_of(@chain, settings.tolerance, limits) }
+  }
+
+  claim if succeeds {
+    every hop in result.hops { hop.is_relaxed_if_done(@chain, settings, @slides_freely) }
+  }
+
+  // A converged route has a pass in every hop, and no force is left there or in a resting place.
+  claim if succeeds and result.outcome is :converged {
+    result.is_settled(@chain, settings.tolerance)
+  }
+
+  // A slide is ignored only if nothing resists it on the path that's returned.
+  claim if succeeds and @slides_freely { slide.is_unresisted(@chain) }
+
+  // It doesn't give up early, or go on too long.
+  claim if succeeds { Stepper.step.calls.size == result.steps }
+  claim if succeeds {
+    if result.outcome is :out_of_steps {
+      result.steps == settings.max_steps
+    } else {
+      result.steps <= settings.max_steps
+    }
+  }
+
+  // It fails only for a setting that's out of range, which it finds before it asks anything, or for
+  // an answer that was declined or refused.
+  claim fails == (not settings.is_in_range() or not limits.is_in_range() or chain.ask failed _)
+  claim before chain.ask { settings.is_in_range() and limits.is_in_range() }
+
   settings.check() catch setting { fail :bad_setting(setting) }
   limits.check() catch setting { fail :bad_setting(setting) }
   var steps = 0
   loop {
+    invariant Stepper.step.calls.size == steps
+
     @chain.evaluate(potential) catch reason { fail :interrupted(reason) }
     @slides_freely = @slides_freely and slide.is_unresisted(@chain)
     hops = route.hops_of(@chain, settings, limits, @slides_freely)

@@ -107,6 +107,8 @@ pub fn Chain.energies(self) -> List<F64> {
 pub fn Chain.section(self, first: Int, last: Int) -> Chain {
   require 0 <= first, first + 2 <= last, last < @images.size
 
+  claim identical(result.space, @space) and identical(result.images, @images[first..last + 1])
+
   Chain { space: @space, images: @images[first..last + 1] }
 }
 

@@ -87,6 +87,7 @@ spec fn stands_clear(rise: F64, fall: F64) -> Bool {
 
 pub fn barriers(energies: [F64]) -> Barriers {
   claim every energy in energies { energy <= energies[result.top] }
+  claim every earlier in 0..result.top { energies[earlier] < energies[result.top] }
   claim identical(result.forward, energies[result.top] - energies[0])
   claim identical(result.backward, energies[result.top] - energies[energies.size - 1])
   claim result.forward >= 0.0 and result.backward >= 0.0

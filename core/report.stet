@@ -105,22 +105,32 @@ table outcome(meets_tolerance: Bool, has_pass: Bool) -> Outcome {
   true  | false => :no_pass
 }
 
+pub spec fn Report.describes(self, chain: Chain, min_dip_depth: F64) -> Bool {
+  is_profile_of(chain, @path, @barriers, @dips, min_dip_depth)
+}
+
 // Says that the path is the chain's, with its energies and distances, and that the barriers and the
 // dips are that path's.
-pub spec fn Report.describes(self, chain: Chain, min_dip_depth: F64) -> Bool {
-  top = @barriers.top
-  @path.size == chain.images.size
-    and (every at, point in @path {
+pub spec fn is_profile_of(
+  chain: Chain,
+  path: [Point],
+  barriers: Barriers,
+  dips: [Dip],
+  min_dip_depth: F64,
+) -> Bool {
+  top = barriers.top
+  path.size == chain.images.size
+    and (every at, point in path {
       identical(point.positions, chain.images[at].positions)
         and chain.images[at].sample is some(sample)
         and identical(point.energy, sample.energy)
     })
-    and 0 <= top < @path.size
-    and (every point in @path { point.energy <= @path[top].energy })
-    and identical(@barriers.forward, @path[top].energy - @path[0].energy)
-    and identical(@barriers.backward, @path[top].energy - @path[@path.size - 1].energy)
-    and chain.is_measured_by(@path.map(point => point.distance))
-    and profile.are_dips_of(@dips, chain.energies(), min_dip_depth)
+    and 0 <= top < path.size
+    and (every point in path { point.energy <= path[top].energy })
+    and identical(barriers.forward, path[top].energy - path[0].energy)
+    and identical(barriers.backward, path[top].energy - path[path.size - 1].energy)
+    and chain.is_measured_by(path.map(point => point.distance))
+    and profile.are_dips_of(dips, chain.energies(), min_dip_depth)
 }
 
 // Says that the forces bear out the outcome. The last part doesn't rely on how forces are nudged:
@@ -164,11 +174,11 @@ spec fn has_summits_within(chain: Chain, energies: [F64], limit: F64) -> Bool {
   }
 }
 
-spec fn has_real_force(chain: Chain, image: Int, size: F64) -> Bool {
+pub spec fn has_real_force(chain: Chain, image: Int, size: F64) -> Bool {
   chain.images.get(image)?.sample is some(sample) and has_length(sample.forces, size)
 }
 
-spec fn has_forces_within(chain: Chain, image: Int, limit: F64) -> Bool {
+pub spec fn has_forces_within(chain: Chain, image: Int, limit: F64) -> Bool {
   chain.images.get(image)?.sample is some(sample)
     and every force in sample.forces { force.length() <= limit }
 }

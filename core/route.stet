@@ -3,7 +3,7 @@
 import ./chain { Chain }
 import ./nudge
 import ./profile { Barriers, Dip }
-import ./report { Point }
+import ./report { Point, has_forces_within }
 import ./settings { ImageLimits, Settings }
 
 // A hop has the first of these that applies to it, and a route the first that any of its hops has.
@@ -57,6 +57,14 @@ pub fn hops_of(
   limits: ImageLimits,
   ignores_slide: Bool,
 ) -> List<Hop> {
+  claim are_divided_at(
+    result,
+    profile.dips(chain.energies(), settings.min_dip_depth),
+    chain.images.size,
+  )
+  claim every hop in result { hop.is_true_of(chain, settings.tolerance, limits) }
+  claim every hop in result { hop.is_relaxed_if_done(chain, settings, ignores_slide) }
+
   dips = profile.dips(chain.energies(), settings.min_dip_depth)
   List.filled_by(dips.size + 1, at => {
     first = if at == 0 { 0 } else { dips[at - 1].image }
@@ -73,6 +81,12 @@ fn Hop.new(
   limits: ImageLimits,
   ignores_slide: Bool,
 ) -> Hop {
+  require 0 <= first < last < chain.images.size
+
+  claim result.first == first and result.last == last
+  claim result.is_true_of(chain, settings.tolerance, limits)
+  claim result.is_relaxed_if_done(chain, settings, ignores_slide)
+
   energies = chain.energies()[first..last + 1]
   barriers = profile.barriers(energies)
   remaining_force = max(
@@ -95,6 +109,19 @@ fn Hop.new(
 
 // Returns the remaining force that a hop's images would have as a band of their own.
 fn inner_force(chain: Chain, first: Int, last: Int, spring: F64, ignores_slide: Bool) -> F64 {
+  require 0 <= first < last < chain.images.size
+
+  claim if last > first + 1 {
+    result.is_nan()
+      or every force in nudge.forces(chain.section(first, last), spring, ignores_slide) {
+        force.length() <= result
+      }
+  }
+
+  claim if profile.pass(chain.energies()[first..last + 1]) is some(pass) {
+    result.is_nan() or has_forces_within(chain, first + pass, result)
+  }
+
   // A dip can be right beside an end of the band.
   if last == first + 1 { return 0.0 }
   section = chain.section(first, last)
@@ -118,6 +145,8 @@ table outcome(meets_tolerance: Bool, is_short: Bool, has_room: Bool, has_pass: B
 }
 
 pub fn outcome_of(hops: [Hop]) -> HopOutcome {
+  claim result.is_first_among(hops)
+
   if hops.any(hop => hop.outcome is :out_of_steps) { return :out_of_steps }
   if hops.any(hop => hop.outcome is :out_of_images) { return :out_of_images }
   if hops.any(hop => hop.outcome is :no_pass) { :no_pass } else { :converged }
@@ -130,6 +159,11 @@ pub fn RouteReport.new(
   min_dip_depth: F64,
   steps: Int,
 ) -> RouteReport {
+  claim report.is_profile_of(chain, result.path, result.barriers, result.dips, min_dip_depth)
+  claim identical(result.dips, profile.dips(chain.energies(), min_dip_depth))
+  claim identical(result.hops, old hops) and result.steps == steps
+  claim result.outcome == outcome_of(old hops)
+
   energies = chain.energies()
   var remaining_force = 0.0
   for hop in hops { remaining_force = max(remaining_force, hop.remaining_force) }
@@ -144,4 +178,84 @@ pub fn RouteReport.new(
     end_force: chain.force_at(chain.images.size - 1),
     steps,
   }
+}
+
+// Says that the path, its barriers and its dips are the chain's, and that the dips divide the hops.
+pub spec fn RouteReport.describes(self, chain: Chain, min_dip_depth: F64) -> Bool {
+  report.is_profile_of(chain, @path, @barriers, @dips, min_dip_depth)
+    and are_divided_at(@hops, @dips, @path.size)
+}
+
+// Says that the hops run from the first image to the last, and meet at each dip.
+spec fn are_divided_at(hops: [Hop], dips: [Dip], image_count: Int) -> Bool {
+  hops.size == dips.size + 1
+    and hops[0].first == 0
+    and hops[dips.size].last == image_count - 1
+    and every at, dip in dips {
+      hops[at].last == dip.image and hops[at + 1].first == dip.image
+    }
+}
+
+// Says that a hop's barriers and its outcome follow from the caller's answers for its images.
+pub spec fn Hop.is_true_of(self, chain: Chain, tolerance: F64, limits: ImageLimits) -> Bool {
+  (energies, top) = (chain.energies(), @barriers.top)
+  is_short = @last - @first + 1 < limits.min_per_hop
+  is_unfinished =
+    not (@remaining_force <= tolerance) or (is_short and energies.size < limits.max_in_band)
+  0 <= @first <= top <= @last < energies.size
+    and @first < @last
+    and (every at in @first..top { energies[at] < energies[top] })
+    and (every at in top..@last + 1 { energies[at] <= energies[top] })
+    and identical(@barriers.forward, energies[top] - energies[@first])
+    and identical(@barriers.backward, energies[top] - energies[@last])
+    and (is_unfinished or @is_at_rest(chain, tolerance))
+    and match @outcome {
+      :out_of_steps => is_unfinished
+      :out_of_images => not is_unfinished and is_short
+      :no_pass => not is_unfinished and not is_short and not @has_pass(energies)
+      :converged => not is_unfinished
+        and not is_short
+        and @has_pass(energies)
+        and has_forces_within(chain, top, tolerance)
+    }
+}
+
+// Says that a hop is out of steps unless its images, as a band of their own, have no nudged force
+// that's over the tolerance.
+pub spec fn Hop.is_relaxed_if_done(
+  self,
+  chain: Chain,
+  settings: Settings,
+  ignores_slide: Bool,
+) -> Bool {
+  if @outcome is not :out_of_steps and 0 <= @first and @first + 2 <= @last < chain.images.size {
+    every force in nudge.forces(chain.section(@first, @last), settings.spring, ignores_slide) {
+      force.length() <= settings.tolerance
+    }
+  }
+}
+
+spec fn Hop.has_pass(self, energies: [F64]) -> Bool {
+  0 <= @first < @barriers.top < @last < energies.size
+    and energies[@barriers.top] > energies[@first]
+    and energies[@barriers.top] > energies[@last]
+}
+
+spec fn Hop.is_at_rest(self, chain: Chain, tolerance: F64) -> Bool {
+  (@first == 0 or has_forces_within(chain, @first, tolerance))
+    and (@last == chain.images.size - 1 or has_forces_within(chain, @last, tolerance))
+}
+
+// Says that this is one of the hops' outcomes, and that none has one that's listed before it.
+pub spec fn HopOutcome.is_first_among(self, hops: [Hop]) -> Bool {
+  (hops.is_empty() or any hop in hops { hop.outcome == self })
+    and every hop in hops { Int(self) <= Int(hop.outcome) }
+}
+
+// Says what a caller takes `converged` to mean, however forces are nudged: each hop's top is above
+// both its ends, and the caller's own forces meet the tolerance there and in every dip.
+pub spec fn RouteReport.is_settled(self, chain: Chain, tolerance: F64) -> Bool {
+  (every hop in @hops {
+    hop.has_pass(chain.energies()) and has_forces_within(chain, hop.barriers.top, tolerance)
+  }) and every dip in @dips { has_forces_within(chain, dip.image, tolerance) }
 }

@@ -65,8 +65,12 @@ pub spec fn Settings.is_in_range(self) -> Bool {
 }
 
 pub fn ImageLimits.check(self) fails BadSetting {
+  claim succeeds == @is_in_range()
+
   if @min_per_hop < 3 { fail :min_per_hop }
   if @max_in_band < 3 { fail :max_in_band }
 }
+
+pub spec fn ImageLimits.is_in_range(self) -> Bool { @min_per_hop >= 3 and @max_in_band >= 3 }
 
 fn is_positive(number: F64) -> Bool { min_magnitude <= number <= max_magnitude }
