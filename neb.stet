@@ -1,7 +1,7 @@
 // Finds a low-energy route between two arrangements of atoms by the nudged elastic band method.
 // The caller keeps the physics, and is asked for energies and forces.
 
-import ./core/chain { Chain, Interruption, has_left, is_sample_accounted_for }
+import ./core/chain { Chain, Interruption, has_left, is_sample_accounted_for, was_vacated }
 import ./core/geometry { Vector }
 import ./core/nudge
 import ./core/optimizer { Optimizer }
@@ -192,6 +192,39 @@ export fn Band.resolve(
   limits: ImageLimits,
   potential: fn(Int, [Vector], edit [Vector]) -> F64?,
 ) -> RouteReport fails RelaxError {
+  // The ends and the frozen atoms never move, even in what the caller is shown along the way.
+  claim @chain.is_grown_from(old @chain)
+  claim before chain.ask(positions: asked) { (old @chain).has_frozen_atoms_of(asked) }
+  claim @chain.images.size <= max(old @chain.images.size, limits.max_in_band)
+
+  // Every answer on record is one that the caller gave for that arrangement.
+  claim every image in @chain.images { is_sample_accounted_for(image, old @chain.images) }
+  claim never uses chain.call_potential except [chain.ask]
+  claim before chain.ask(is_frozen: dropped) { identical(dropped, old @chain.space.is_frozen) }
+
+  // An image keeps its answer until it moves, and until then the caller isn't asked for it again.
+  claim @chain.has_kept_answers_of(old @chain)
+  claim after chain.ask(positions: asked) returned _ {
+    @chain.has_answer_for(asked) or was_vacated(asked)
+  }
+
+  claim before chain.ask(positions: asked) {
+    every image in old @chain.images {
+      image.sample is none or image.positions != asked or was_vacated(image.positions)
+    }
+  }
+
+  claim before chain.ask(positions: asked) {
+    after chain.ask(positions: earlier) returned _ { earlier != asked or was_vacated(earlier) }
+  }
+
+  // With no steps allowed, nothing is moved or added.
+  claim if settings.max_steps == 0 {
+    @chain.images.size == old @chain.images.size and every at, image in @chain.images {
+      identical(image.positions, old @chain.images[at].positions)
+    }
+  }
+
   // The report is about the band as it now stands, and its hops cover the path.
   claim if succeeds { result.describes(@chain, settings.min_dip_depth) }
   claim if succeeds {
@@ -231,6 +264,14 @@ export fn Band.resolve(
   var steps = 0
   loop {
     invariant Stepper.step.calls.size == steps
+    invariant steps > 0 or identical(@chain, old @chain)
+    invariant not chain.ask failed _
+    invariant @chain.is_grown_from(old @chain)
+    invariant @chain.has_kept_answers_of(old @chain)
+    invariant every image in @chain.images { is_sample_accounted_for(image, old @chain.images) }
+    invariant after chain.ask(positions: asked) returned _ {
+      @chain.has_answer_for(asked) or was_vacated(asked)
+    }
 
     @chain.evaluate(potential) catch reason { fail :interrupted(reason) }
     @slides_freely = @slides_freely and slide.is_unresisted(@chain)
@@ -239,7 +280,11 @@ export fn Band.resolve(
       return RouteReport(@chain, hops, settings.min_dip_depth, steps)
     }
 
+    spec evaluated = @chain
+    prove evaluated.is_grown_from(old @chain)
+    prove every image in evaluated.images { is_sample_accounted_for(image, old @chain.images) }
     @stepper.step(edit @chain, hops, settings, limits, @slides_freely)
+    proof chain.growth_carries_over(old @chain, evaluated, @chain)
     @optimizer = Optimizer()
     steps += 1
   }

@@ -159,6 +159,12 @@ pub fn Chain.advance(edit self, moves: [Vector]) {
 pub fn Chain.advance_between(edit self, first: Int, last: Int, moves: [Vector]) {
   require 0 <= first < last < @images.size
 
+  claim @is_anchored_like(old self)
+  claim every image in 0..@images.size { is_kept_or_forgotten(old @images[image], @images[image]) }
+  claim every image in 0..@images.size {
+    first < image < last or identical(@images[image], old @images[image])
+  }
+
   for image in first + 1..last {
     way = moves.chunk(image - first - 1, @space.is_frozen.size)
     if is_rounding_noise(way, @images[image].positions) { continue }
@@ -180,6 +186,17 @@ spec fn is_kept_or_forgotten(before: Image, after: Image) -> Bool {
 // Adds `count` images, evenly spaced along the short way from an image to the next.
 pub fn Chain.insert_after(edit self, image: Int, count: Int) {
   require 0 <= image < @images.size - 1, count >= 0
+
+  // The old images stay as they were, with their samples.
+  claim identical(@space, old @space) and @images.size == old @images.size + count
+  claim every at, kept in old @images {
+    identical(@images[if at <= image { at } else { at + count }], kept)
+  }
+
+  claim every at in image + 1..image + 1 + count {
+    @images[at].sample is none
+      and keeps_frozen(@space.is_frozen, @images[image].positions, @images[at].positions)
+  }
 
   way = @way_after(image)
   added = List.filled_by(count, at => Image {
@@ -342,4 +359,54 @@ pub spec fn Chain.allows(self, image: Int, positions: [Vector]) -> Bool {
   0 <= image < @images.size
     and keeps_frozen(@space.is_frozen, @images[image].positions, positions)
     and (0 < image < @images.size - 1 or identical(positions, @images[image].positions))
+}
+
+// The rest are for a chain that may gain images, where an image's number doesn't identify it.
+
+// Says that this chain has the other's ends and frozen atoms, bit for bit, and no fewer images.
+pub spec fn Chain.is_grown_from(self, other: Chain) -> Bool {
+  identical(@space, other.space)
+    and @images.size >= other.images.size
+    and identical(@images[0].positions, other.images[0].positions)
+    and identical(
+      @images[@images.size - 1].positions,
+      other.images[other.images.size - 1].positions,
+    )
+    and every image in @images { other.has_frozen_atoms_of(image.positions) }
+}
+
+// Says that an arrangement has its frozen atoms just where one of the images does.
+pub spec fn Chain.has_frozen_atoms_of(self, positions: [Vector]) -> Bool {
+  any image in @images { keeps_frozen(@space.is_frozen, image.positions, positions) }
+}
+
+pub spec fn Chain.has_answer_for(self, positions: [Vector]) -> Bool {
+  any image in @images {
+    image.sample is not none and identical(image.positions, positions)
+  }
+}
+
+// Says that some move has left no image with an answer for this arrangement.
+pub spec fn was_vacated(positions: [Vector]) -> Bool {
+  any Chain.advance_between(moved) returned _ { not moved.has_answer_for(positions) }
+}
+
+// Says that each sample here is on an image that the other chain has too.
+pub spec fn Chain.has_only_samples_of(self, other: Chain) -> Bool {
+  every image in @images {
+    image.sample is none or any twin in other.images { identical(twin, image) }
+  }
+}
+
+// Says that each of the other chain's answers is still here, unless its image has moved.
+pub spec fn Chain.has_kept_answers_of(self, other: Chain) -> Bool {
+  every image in other.images {
+    image.sample is none or @has_answer_for(image.positions) or was_vacated(image.positions)
+  }
+}
+
+pub proof fn growth_carries_over(first: Chain, second: Chain, third: Chain) {
+  require second.is_grown_from(first), third.is_grown_from(second)
+
+  claim third.is_grown_from(first)
 }

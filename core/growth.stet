@@ -9,6 +9,9 @@ import ./settings { ImageLimits }
 // If there isn't room for all that's needed, the hops with the fewest come first, since a hop needs
 // a few images to show its pass at all.
 pub fn additions(hops: [Hop], distances: [F64], limits: ImageLimits) -> List<Int> {
+  claim result.size == distances.size - 1
+  claim result.sum() <= max(0, limits.max_in_band - distances.size)
+
   var added = List.filled(distances.size - 1, 0), counts = hops.map(hop => hop.image_count())
   for _ in distances.size..limits.max_in_band {
     neediest = counts.find_min_by(count => count) else break

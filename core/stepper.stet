@@ -44,6 +44,11 @@ pub fn Stepper.step(
   limits: ImageLimits,
   ignores_slide: Bool,
 ) {
+  claim chain.is_grown_from(old chain)
+  claim chain.has_only_samples_of(old chain)
+  claim chain.has_kept_answers_of(old chain)
+  claim chain.images.size <= max(old chain.images.size, limits.max_in_band)
+
   is_overdue = @steps_waiting == max_steps_waiting
   is_waiting = not is_overdue and hops.any(hop => hop.image_count() < limits.min_per_hop)
   @steps_waiting = if is_waiting { @steps_waiting + 1 } else { 0 }
@@ -54,11 +59,19 @@ pub fn Stepper.step(
   )
   added = growth.additions(due, chain.distances(), limits)
   if added.any(count => count > 0) {
-    for image, count in reverse added { chain.insert_after(image, count) }
+    for image, count in reverse added {
+      invariant chain.is_grown_from(old chain) and chain.has_only_samples_of(old chain)
+      invariant chain.images.size == old chain.images.size + added[image..].sum()
+
+      chain.insert_after(image, count)
+    }
+
     return
   }
 
   for push in take pushes(chain, hops, settings, ignores_slide) {
+    invariant chain.is_anchored_like(old chain) and chain.has_only_samples_of(old chain)
+
     var optimizer = earlier.swap_remove(push.group) else Optimizer()
 
     // allow(slow-guard): it adds one pass over the forces to the dozens that a step makes
