@@ -62,6 +62,7 @@ pub fn hops_of(
     profile.dips(chain.energies(), settings.min_dip_depth),
     chain.images.size,
   )
+  claim are_in_order(result)
   claim every hop in result { hop.is_true_of(chain, settings.tolerance, limits) }
   claim every hop in result { hop.is_relaxed_if_done(chain, settings, ignores_slide) }
 
@@ -196,6 +197,12 @@ spec fn are_divided_at(hops: [Hop], dips: [Dip], image_count: Int) -> Bool {
     }
 }
 
+pub spec fn are_in_order(hops: [Hop]) -> Bool {
+  every at, hop in hops {
+    0 <= hop.first < hop.last and every later in at + 1..hops.size { hop.last <= hops[later].first }
+  }
+}
+
 // Says that a hop's barriers and its outcome follow from the caller's answers for its images.
 pub spec fn Hop.is_true_of(self, chain: Chain, tolerance: F64, limits: ImageLimits) -> Bool {
   (energies, top) = (chain.energies(), @barriers.top)
@@ -241,7 +248,7 @@ spec fn Hop.has_pass(self, energies: [F64]) -> Bool {
     and energies[@barriers.top] > energies[@last]
 }
 
-spec fn Hop.is_at_rest(self, chain: Chain, tolerance: F64) -> Bool {
+pub spec fn Hop.is_at_rest(self, chain: Chain, tolerance: F64) -> Bool {
   (@first == 0 or has_forces_within(chain, @first, tolerance))
     and (@last == chain.images.size - 1 or has_forces_within(chain, @last, tolerance))
 }

@@ -44,6 +44,16 @@ pub fn Stepper.step(
   limits: ImageLimits,
   ignores_slide: Bool,
 ) {
+  proved require settings.tolerance >= 0.0 and route.are_in_order(hops)
+  proved require every hop in hops { hop.is_true_of(chain, settings.tolerance, limits) }
+
+  // A step that moves images leaves each converged hop alone, along with its resting places.
+  claim if Chain.advance_between called {
+    every hop in hops {
+      hop.outcome is not :converged or is_unmoved(hop, old chain, chain)
+    }
+  }
+
   claim chain.is_grown_from(old chain)
   claim chain.has_only_samples_of(old chain)
   claim chain.has_kept_answers_of(old chain)
@@ -70,6 +80,10 @@ pub fn Stepper.step(
   }
 
   for push in take pushes(chain, hops, settings, ignores_slide) {
+    invariant every hop in hops {
+      hop.outcome is not :converged or is_unmoved(hop, old chain, chain)
+    }
+
     invariant chain.is_anchored_like(old chain) and chain.has_only_samples_of(old chain)
 
     var optimizer = earlier.swap_remove(push.group) else Optimizer()
@@ -81,13 +95,33 @@ pub fn Stepper.step(
   }
 }
 
+spec fn is_unmoved(hop: Hop, before: Chain, after: Chain) -> Bool {
+  before.images.size == after.images.size and every at, image in before.images {
+    if hop.first <= at <= hop.last { identical(after.images[at], image) }
+  }
+}
+
+spec fn Group.spares(self, hops: [Hop], chain: Chain, tolerance: F64) -> Bool {
+  every hop in hops {
+    if hop.remaining_force <= tolerance and hop.is_at_rest(chain, tolerance) {
+      hop.last <= @first or @last <= hop.first
+    }
+  }
+}
+
 // Returns the forces on each group that doesn't meet the tolerance.
 fn pushes(chain: Chain, hops: [Hop], settings: Settings, ignores_slide: Bool) -> List<Push> {
+  proved require settings.tolerance >= 0.0 and route.are_in_order(hops)
+
+  claim every push in result { push.group.spares(hops, chain, settings.tolerance) }
+
   var found = List<Push>()
   distances = chain.distances()
   spacings =
     hops.map(hop => (distances[hop.last] - distances[hop.first]) / F64(hop.last - hop.first))
   for at, hop in hops {
+    invariant every push in found { push.group.spares(hops, chain, settings.tolerance) }
+
     if at > 0 and chain.force_at(hop.first) > settings.tolerance {
       found.push(Push {
         group: Group { first: hop.first - 1, last: hop.first + 1, is_resting_place: true },
