@@ -15,6 +15,13 @@ dist/vacancy > dist/vacancy.txt
 cat dist/vacancy.txt
 grep -qx 'The barrier is 0.747 eV forward and 0.747 eV back.' dist/vacancy.txt
 
+compile hops
+dist/hops > dist/hops.txt
+diff - dist/hops.txt <<'END'
+images 0 to 6: 1.104 forward, 0.904 back, converged
+images 6 to 12: 1.104 forward, 0.904 back, converged
+END
+
 compile checks
 dist/checks
 

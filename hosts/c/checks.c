@@ -14,12 +14,13 @@ enum { IMAGES = 12 };
 static const Vector CELL[] = {{10, 0, 0}, {5, 10, 0}, {0, 5, 10}};
 
 // Counts its answers, and declines once it has given `budget` of them. A budget of 0 has no limit.
-typedef struct { int answers, budget; } Meter;
+// `added` is the most images that the band may have gained.
+typedef struct { int answers, budget, added; } Meter;
 
 // Each atom lies in a winding groove, with a hollow at each whole x and a pass of height 1 between.
 static neb_F64OrNone groove(void *context, int64_t image, Vectors at, neb_MutableVec3F64Slice forces) {
   Meter *meter = context;
-  assert(0 <= image && image < IMAGES && forces.size == at.size);
+  assert(0 <= image && image < IMAGES + meter->added && forces.size == at.size);
   if (meter->budget && meter->answers == meter->budget) return (neb_F64OrNone){.is_some = false};
   meter->answers++;
 
@@ -141,10 +142,32 @@ static void bystanders_cost_few_extra_evaluations(void) {
   assert(evaluations_needed(20000) < 2 * evaluations_needed(1));
 }
 
+static void a_large_system_resolves_into_its_hops(void) {
+  neb_Band band = double_hop(20000);
+  neb_Settings settings = neb_default_settings();
+  neb_ImageLimits limits = {.min_per_hop = 2, .max_in_band = 100};
+  neb_RouteReportOrRelaxError result = neb_Band_resolve(&band, &settings, &limits, groove, NULL);
+  assert(result.kind == neb_RouteReportOrRelaxError_failed);
+  expect_message(neb_RelaxError_message(&result.failed), "the setting min_per_hop is out of range");
+
+  limits.min_per_hop = 9;
+  result = neb_Band_resolve(&band, &settings, &limits, groove, &(Meter){.added = 17 - IMAGES});
+  neb_drop_Band(&band);
+  assert(result.kind == neb_RouteReportOrRelaxError_ok);
+  assert(result.ok.outcome == neb_HopOutcome_converged);
+  assert(result.ok.hops.size == 2 && result.ok.path.size == 17);
+  for (int i = 0; i < 2; i++) {
+    neb_Barriers barriers = result.ok.hops.data[i].barriers;
+    assert(fabs(barriers.forward - 1) < 1e-4 && fabs(barriers.backward - 1) < 1e-4);
+  }
+  neb_drop_RouteReport(&result.ok);
+}
+
 int main(void) {
   an_interruption_costs_no_evaluation();
   a_saved_path_is_still_converged();
   bad_input_is_refused_without_a_crash();
   separate_bands_run_side_by_side();
   bystanders_cost_few_extra_evaluations();
+  a_large_system_resolves_into_its_hops();
 }
