@@ -42,12 +42,8 @@ The first seven hold when images are added, too.
 - The dips of the path as it stands divide it into hops, so a dip that appears divides its hop, and one that vanishes joins two. A path without a dip is one hop.
 - Each dip's image is a resting place, and follows the caller's own force until that meets the tolerance on every free atom. In one step, its atoms move by at most a fifth of the mean spacing in either of its hops.
 - A hop's other images relax as a band of their own, so the rules above about the pass, climbing and spacing apply to each hop. Whether a slide is left out is decided for the whole band.
-- A hop's remaining force is that band's, or the caller's force at one of its resting places if that's larger. The route's is the largest of its hops'. The forces at the band's two ends are reported, and affect no outcome.
-- A hop with fewer images than the caller's minimum, counting its ends, gets more along its path until it has just enough. A band at or over the caller's limit gets none, and relaxes with those it has. Either number is refused below 3, before anything is evaluated.
+- A hop's remaining force is that band's, or the caller's force at one of its resting places if that's larger. The route's is the largest of its hops'.
 - A step either adds images or moves them. A short hop gets its images once its resting places are at rest, or after at most 20 steps of waiting, since many dips of an unrelaxed path soon vanish.
 - New images go where the hop's spacing is widest. If the band lacks room for them all, the hops with the fewest come first.
-- No image is ever removed, and adding one costs no other its answer. An added image has its frozen atoms where the image before it does. The number that the caller is given is the image's place in the band at that time.
-- A hop is `out_of_steps` if its force is over the tolerance, or it's short of images and the band has room. Otherwise it's `out_of_images` if it's short, `no_pass` if no image is above both its ends, or else `converged`. The route's outcome is the first of those that any hop has.
-- A hop isn't moved while it's converged.
-- The step limit is for the whole call, and a route is `out_of_steps` only when all were taken. With no steps allowed, nothing is moved or added. Short or interrupted calls end exactly where one long call would.
-- The two ways of relaxing can be mixed on one band.
+- An added image has its frozen atoms where the image before it does.
+- A hop's inner images stay still while they meet the tolerance, whatever its outcome, and so does a resting place.

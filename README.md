@@ -1,5 +1,5 @@
 # neb
-A library for C that finds a low-energy route between two arrangements of atoms, by the climbing-image nudged elastic band method. Your program supplies energies and forces. You get back the path, the barrier in each direction, and any dips where the atoms might rest on the way.
+A library for C that finds a low-energy route between two arrangements of atoms, by the climbing-image nudged elastic band method. Your program supplies energies and forces. You get back the path, the barrier in each direction, and any dips where the atoms might rest on the way. It can also break a route into its single hops, each with its own barriers.
 
 ## Build it, and run the example
 hosts/c/vacancy.c finds the barrier to a vacancy's hop in copper, which is 0.747 eV in its model. The physics is in copper.h, beside it.
@@ -50,7 +50,7 @@ out/neb.h documents every field and failure.
 - **A crystal needs no frozen atom,** if your forces add up to zero. The band then doesn't count a shift of all the atoms as progress. If noise leaves a net force of 1% of the largest force or more, subtract it, or freeze an atom far from the route. Otherwise about 3% of our test routes over unequal humps drift or fold back, and such a band can say `converged`.
 - **`neb_Band_relax`** can be called again to go on, as with a tighter tolerance. To log or save progress, call it with a small `max_steps`, since a call that fails returns no path. To interrupt it, return `.is_some = false`. No answer that you gave is lost.
 - **Check the outcome.** `converged` means that the forces meet the tolerance and the top image is above both ends. Given enough images, the barriers are then those of a pass, unless symmetry holds the path on a hilltop. `out_of_steps` means that some force is still too large, and `no_pass` that the forces are small but no image is above both ends.
-- **With too few images, `converged` needn't mean a pass.** The forces vanish in a resting place too, and say nothing of what lies between images. Two hops in a line through the example's copper, with three images and nothing frozen, are `converged` at 0.0001 eV, with the middle image in the resting place and both humps of 0.747 eV missed. If you don't know how many hops a route has, run it again with more images, and compare.
+- **With too few images, `converged` needn't mean a pass.** The forces vanish in a resting place too, and say nothing of what lies between images. Two hops in a line through the example's copper, with three images and nothing frozen, are `converged` at 0.0001 eV, with the middle image in the resting place and both humps of 0.747 eV missed. If you don't know how many hops a route has, resolve it into hops, as below, or run it again with more images, and compare.
 - **A symmetric path stays symmetric.** If the straight line lies in a mirror plane or along an axis, nothing pushes the images off it, so they can be `converged` on a hilltop that a bent path would avoid. To check, move the inner images a little aside, and start from those with `neb_Band_from_path`.
 - **On a failure,** `neb_BadInput_message` and `neb_RelaxError_message` say what was wrong.
 
@@ -64,8 +64,70 @@ out/neb.h documents every field and failure.
 
 Other units work if you convert these. The method finds a pass near its starting path, which needn't be the lowest one, and can miss a hump or a dip that falls between two images. Not every band converges, above all on a rough surface. A band needs up to about 1.3 KB for each atom of each image. Separate bands can run on separate threads.
 
+## Break a route into its hops
+A dip's barriers are only estimates. For a rate model, call `neb_Band_resolve` in place of `neb_Band_relax`. It divides the path at its dips, brings each dip's image to rest, adds images to each hop that has too few, and finds each hop's own pass. This is hosts/c/hops.c.
+
+```c
+#include <math.h>
+#include <stdio.h>
+#include "neb.h"
+
+// One atom on a slope, with a hollow at each whole x.
+static neb_F64OrNone washboard(void *context, int64_t image, neb_Vec3F64Slice at,
+                               neb_MutableVec3F64Slice forces) {
+  (void)context, (void)image;
+  double angle = 2 * M_PI * at.data[0].x;
+  forces.data[0].x = -(1 - cos(angle)) * 0.2 - M_PI * sin(angle);
+  return (neb_F64OrNone){true, (angle - sin(angle)) * 0.1 / M_PI + (1 - cos(angle)) / 2};
+}
+
+int main(void) {
+  neb_Vec3F64 start[] = {{0, 0, 0}}, end[] = {{2, 0, 0}};
+  neb_System system = {0};
+  neb_BandOrBadInput band =
+      neb_Band_new(&system, (neb_Vec3F64Slice){start, 1}, (neb_Vec3F64Slice){end, 1}, 8);
+  if (band.kind != neb_BandOrBadInput_ok) return 1;
+
+  neb_Settings settings = neb_default_settings();
+  neb_ImageLimits limits = neb_default_image_limits();
+  neb_RouteReportOrRelaxError route = neb_Band_resolve(&band.ok, &settings, &limits, washboard, NULL);
+  neb_drop_Band(&band.ok);
+  if (route.kind != neb_RouteReportOrRelaxError_ok) return 1;
+
+  for (size_t i = 0; i < route.ok.hops.size; i++) {
+    neb_Hop hop = route.ok.hops.data[i];
+    printf("images %d to %d: %.3f forward, %.3f back, %s\n", (int)hop.first, (int)hop.last,
+           hop.barriers.forward, hop.barriers.backward,
+           hop.outcome == neb_HopOutcome_converged ? "converged" : "not converged");
+  }
+  neb_drop_RouteReport(&route.ok);
+}
+```
+
+    images 0 to 6: 1.104 forward, 0.904 back, converged
+    images 6 to 12: 1.104 forward, 0.904 back, converged
+
+It takes the same physics and settings, and two limits. Either is refused below 3.
+
+| Limit | Default | What it is |
+|-|-|-|
+| `min_per_hop` | 7 | A hop with fewer images, counting its ends, gets more along its path until it has just enough |
+| `max_in_band` | 100 | A band with this many images or more gets none, and relaxes with those it has |
+
+- **A hump or a dip between two images can still be missed,** even in a converged hop. To check, call it again with a larger `min_per_hop`, and compare.
+- **Each hop has an outcome,** which is the first of these that applies. The route's is the first that any hop has.
+  1. `out_of_steps`: its remaining force is over the tolerance, or it's short of images and the band has room.
+  2. `out_of_images`: it's short of images, and the band is full.
+  3. `no_pass`: no image is above both its ends.
+  4. `converged`.
+- **Check `start_force` and `end_force`,** which are the largest on a free atom at each end of the band. They affect no outcome, but an end that isn't at rest gives its hop a wrong barrier, or no pass.
+- **The band grows.** No image is ever removed, and the number that your physics is given is the image's place in the band at that time. So don't keep data by that number from one step to the next, and allow for numbers up to the limit.
+- **You pay only for unfinished hops.** A hop isn't moved while it's converged, and adding images costs the old ones none of their answers.
+- **It can be called again to go on,** and mixed with `neb_Band_relax` on one band. `max_steps` is for the whole call, and with 0 nothing is moved or added. Short or interrupted calls end exactly where one long call would.
+- **On a rough surface,** a long hop may need more than seven images to converge. The route can also make a detour, out to a resting place and back over the same pass.
+
 ## What's proved
-These hold for every call that returns.
+These hold for every call that returns. The first list is about making a band and `neb_Band_relax`.
 
 - **Ends and frozen atoms.** Relaxing never changes a bit of either end, or of a frozen atom, in the path or in any arrangement that you're asked about.
 - **Your answers.** Each energy and force on record is one that you gave for that arrangement, bit for bit, except that a frozen atom's force is zero. An answer is refused only if its energy, or a free atom's force, is NaN or beyond 1e50. Relaxing fails only for an answer that's refused or declined, or a setting that's out of range.
@@ -75,9 +137,20 @@ These hold for every call that returns.
 - **The report** has the band's own positions and energies. Each barrier is the highest of those energies less that of an end. It lists every dip in them that's deeper than `min_dip_depth`, and no other, in order and with its own two barriers.
 - **The short way, in part.** A straight band's images, the springs and the reported distances all use one function for it, and the cell that was made from your vectors. That leaves the direct way only for a shorter one, which no step in its list of touching cells shortens. It skips its search only within half of the shortest edge.
 
+These are about `neb_Band_resolve`.
+
+- **Ends and frozen atoms.** It never changes a bit of either end. Every image, and every arrangement that you're asked about, has its frozen atoms just where an image had them before the call.
+- **Your answers and evaluations.** What's said of those above holds here too, with the same stop at `call_potential`, except that it also fails for a limit below 3. Settings and limits are checked before you're asked anything.
+- **Images.** The band never shrinks, and never grows beyond `max_in_band`. With `max_steps` of 0, nothing is moved or added. A step that moves images leaves each converged hop as it is, along with its resting places.
+- **The report** has the path, the barriers and the dips as above. The hops cover the path from end to end, and meet at the dips. Each hop's top is the first of its highest images, and its barriers are that energy less those of its own ends.
+- **A converged route** has an image above both ends of every hop, and your own forces meet the tolerance there and at every resting place.
+- **The outcomes** follow the list above, given each hop's remaining force. A hop is `out_of_steps` unless your forces at its resting places meet the tolerance, and so do the nudged forces that its images would have as a band of their own. A route is `out_of_steps` only if all of `max_steps` were taken.
+
 ## What's only tested
 - That the short way ends at a copy of the atom, and at the nearest one. It's compared with a plain search, in skewed and very thin cells.
 - Whole runs in cubes, skewed crystals, slabs, wires and molecules, against forces and distances that are worked out afresh, and that no atom goes beyond `max_move`.
 - That a band spaces its images and converges on the right pass, on surfaces where the answer is known, such as Müller and Brown's, and a close-packed slab.
 - That a route of two to four hops comes back with the barrier of its highest hump, with its dips, and with the other atoms near their sites. hosts/c/routes.c tries equal humps in the example's copper, and tests/humps.tests unequal ones, both with an atom frozen and with none.
+- That resolving finds each hop and its barriers, in copper, on ridges and unequal humps, and on Müller and Brown's surface, with the other atoms near their sites.
+- The exact values of a hop's and a route's remaining force and of the forces at the ends, which are compared with ones worked out afresh. Also that a short hop gets just enough images, along the short way, that you're given their present numbers, and that the two ways of relaxing mix.
 - That a band is made from good input and refused for bad, that a saved path is taken back, that an interrupted run resumes exactly, and that calls end without a panic. Indexes and counts that the compiler couldn't prove safe are checked at run time.
