@@ -13,8 +13,10 @@ There are none.
 7. **A route through a resting place, given enough images, comes back with its dip, and atoms that take no part stay near their sites.**
 8. **A route is converged only when, on the path that I get, every hop has a pass, and my own forces meet the tolerance at every pass and resting place.**
 9. **The hops cover that path end to end, and their barriers come from its energies.**
+10. **A shake moves no atom by more than my size, apart from rounding.**
+11. **The same band, size and seed give the same path, bit for bit, on every run.**
 
-The first seven hold when images are added, too.
+The first seven hold when images are added, and after a shake, too.
 
 ## Other rules
 - A path with no image above both ends is `no_pass` and not `converged`, since a pass could be hiding between two images. Its barriers are still reported, and no image climbs.
@@ -47,3 +49,11 @@ The first seven hold when images are added, too.
 - New images go where the hop's spacing is widest. If the band lacks room for them all, the hops with the fewest come first.
 - An added image has its frozen atoms where the image before it does.
 - A hop's inner images stay still while they meet the tolerance, whatever its outcome, and so does a resting place.
+
+## Rules for shaking a band
+- Each free atom of each inner image takes its own step, which is equally likely to end anywhere in a ball whose radius is the size. Neither `max_move` nor the images' spacing limits it.
+- The steps depend only on the seed, the size and the numbers of images and atoms. So a second shake with the same seed repeats the first one's steps.
+- A shake asks the caller nothing, and adds or removes no image. An image that it moves loses its answer, and the ends keep theirs.
+- Both ways of relaxing forget what they had learned from earlier steps. A slide that has once been resisted still counts.
+- A size of 0, or of -0, changes nothing at all. One that's negative, NaN or beyond 1e50 is refused, and changes nothing either.
+- As with any move, an image stays where it is if its steps are all within 1e-13 of its farthest atom's distance from the origin.
