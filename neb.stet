@@ -8,6 +8,7 @@ import ./core/optimizer { Optimizer }
 import ./core/report { Report }
 import ./core/route { RouteReport }
 import ./core/settings { BadSetting, ImageLimits, Settings }
+import ./core/shake { BadShakeSize }
 import ./core/slide
 import ./core/space { BadInput, System }
 import ./core/stepper { Stepper }
@@ -83,6 +84,18 @@ spec fn Band.freezes(self, atoms: [Int]) -> Bool {
 
 spec fn Band.has_no_answers(self) -> Bool {
   every image in @chain.images { image.sample is none }
+}
+
+// Gives each free atom of each image between the ends its own random step, of at most `size`. That
+// breaks any symmetry that would hold the path on a hilltop. A seed always gives the same steps.
+export fn Band.shake(edit self, size: F64, seed: Int) fails BadShakeSize {
+  shake.check(size)
+  if size == 0.0 { return }
+  @chain.advance(shake.steps((@chain.images.size - 2) * @chain.space.is_frozen.size, size, seed))
+
+  // They would put the change in the forces down to their own last move.
+  @optimizer = Optimizer()
+  @stepper = Stepper()
 }
 
 // Relaxes the band until its forces meet the tolerance or its steps run out. Another call goes on

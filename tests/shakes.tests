@@ -1,0 +1,93 @@
+// Shakes one atom's band on surfaces where the straight path runs over a hilltop.
+
+import math { pi, tau }
+import vectors { vec3 }
+import /core/geometry { Vector }
+import /core/report { Report }
+import /core/route { RouteReport }
+import /core/settings { ImageLimits, Settings }
+import /core/shake { BadShakeSize }
+import /core/space { System }
+import /neb { Band }
+
+fn band_between(start: Vector, end: Vector) -> Band {
+  Band(System { cell: [], frozen: [] }, [start], [end], 7)
+}
+
+fn band_over_hill() -> Band { band_between(vec3(-1.0, 0.0, 0.0), vec3(1.0, 0.0, 0.0)) }
+
+// The hill is 1 high, and the way around it on either side is 7/16.
+fn Band.relax_on_hill(edit self, max_steps: Int = 1000) -> Report {
+  @relax(Settings { max_steps }, (_, positions, edit forces) => {
+    at = positions[0]
+    well = at.x * at.x + at.y * at.y - 1.0
+    forces[0] = vec3(-4.0 * well * at.x, -4.0 * well * at.y - at.y, -10.0 * at.z)
+    well * well + at.y * at.y / 2.0 + 5.0 * at.z * at.z
+  })
+}
+
+// There's a hollow at each whole x and y, a pass of 1/2 on each side, and a hill of 1 at each
+// corner.
+fn Band.resolve_on_grid(edit self) -> RouteReport {
+  @resolve(Settings {}, ImageLimits {}, (_, positions, edit forces) => {
+    at = positions[0]
+    forces[0] = vec3(-pi / 2.0 * (tau * at.x).sin(), -pi / 2.0 * (tau * at.y).sin(), -10.0 * at.z)
+    0.5 - ((tau * at.x).cos() + (tau * at.y).cos()) / 4.0 + 5.0 * at.z * at.z
+  })
+}
+
+fn is_converged_at(found: Report, barrier: F64) -> Bool {
+  found.outcome == :converged
+    and (found.barriers.forward - barrier).abs() <= 0.001
+    and (found.barriers.backward - barrier).abs() <= 0.001
+}
+
+fn has_hops(found: RouteReport, count: Int, barrier: F64) -> Bool {
+  found.outcome == :converged and found.hops.size == count and found.hops.all(hop => {
+    (hop.barriers.forward - barrier).abs() <= 0.001
+      and (hop.barriers.backward - barrier).abs() <= 0.001
+  })
+}
+
+test "a shaken band goes around the hill, whether it was new or had converged on top" {
+  var straight = band_over_hill(), successes = 0
+  if each(false, true) { expect is_converged_at(straight.relax_on_hill(), 1.0) }
+  for seed in 1..=10 {
+    var band = copy straight
+    band.shake(0.1, seed)
+    if is_converged_at(band.relax_on_hill(), 0.4375) { successes += 1 }
+  }
+
+  expect successes >= 9
+}
+
+test "a hop over a hilltop resolves into two after a shake" {
+  var straight = band_between(Vector.zero(), vec3(1.0, 1.0, 0.0)), successes = 0
+  expect has_hops(straight.resolve_on_grid(), 1, 1.0)
+  for seed in 1..=10 {
+    var band = copy straight
+    band.shake(0.1, seed)
+    found = band.resolve_on_grid()
+    rest = found.path[found.hops[0].last].positions[0]
+    is_in_hollow =
+      [vec3(1.0, 0.0, 0.0), vec3(0.0, 1.0, 0.0)].any(hollow => (rest - hollow).length() <= 0.01)
+    if has_hops(found, 2, 0.5) and is_in_hollow { successes += 1 }
+  }
+
+  expect successes >= 9
+}
+
+test "a size that's refused leaves the band as it was, even partway through relaxing" {
+  var band = band_over_hill()
+  if each(false, true) {
+    band.shake(0.1, 1)
+    expect band.relax_on_hill(5).outcome == :out_of_steps
+  }
+
+  var untouched = copy band
+  for size in [-0.1, F64.nan(), F64.infinity(), 1e51] {
+    expect band.shake(size, 1) fails BadShakeSize { .. }
+  }
+
+  expect band.relax_on_hill() == untouched.relax_on_hill()
+}
