@@ -107,8 +107,8 @@ fn egg_crate(positions: [Vector], edit forces: [Vector]) -> F64 {
 
 fn wave(at: Vector, cycles: F64, height: F64, edit force: Vector) -> F64 {
   rate = cycles * tau / side
-  force -= (at * rate).map(F64.sin) * (height * rate)
-  -height * (at * rate).map(F64.cos).dot(vec3(1.0, 1.0, 1.0))
+  force -= (at * rate).map(F64.sin_full_range) * (height * rate)
+  -height * (at * rate).map(F64.cos_full_range).dot(vec3(1.0, 1.0, 1.0))
 }
 
 fn Hop.potential(self, positions: [Vector], edit forces: [Vector]) -> F64 {
@@ -663,6 +663,124 @@ fn Hop.answer_once(
   expect not asked.any(earlier => earlier == positions)
   asked.push(positions)
   @potential(positions, edit forces)
+}
+
+// Leaves a band new, partly relaxed, partly resolved or interrupted, as the seed says.
+fn Hop.used_band(self, seed: u32, image_count: Int) -> Band {
+  var band = @winding_band(seed, image_count), rng = random.stream(seed, 5)
+  for _ in 0..rng.below(3) {
+    match rng.below(3) {
+      0 => _ = band.run(self, rng.below(30))
+      1 => _ = band.run_hops(self, rng.below(30))
+      else => _ = band.relax(Settings {}, (_, positions, edit forces) => {
+        if rng.chance(0.1) { none } else { @potential(positions, edit forces) }
+      }) catch :interrupted(_) {}
+    }
+  }
+
+  band
+}
+
+fn Band.arrangements(self) -> List<List<Vector>> { @chain.images.map(image => image.positions) }
+
+type SizeExponent = Int where -10 <= it <= 49
+
+test "a shake moves just the free atoms between the ends, each its own way and within the size" (
+  seed: u32,
+  image_count: ImageCount,
+  shape: Shape,
+  exponent: SizeExponent,
+  shake_seed: Int,
+) {
+  (hop, size) = (Hop(seed, shape), 10.0.powi(exponent))
+  var band = hop.used_band(seed, image_count), twin = hop.used_band(seed, image_count)
+  before = band.arrangements()
+  band.shake(size, shake_seed)
+  twin.shake(size, shake_seed)
+  after = band.arrangements()
+  expect after.size == before.size and after == twin.arrangements()
+
+  var steps = List<Vector>()
+  for image, positions in after {
+    for atom, position in positions {
+      step = position - before[image][atom]
+      if image == 0 or image == after.size - 1 or hop.frozen.has(atom) {
+        expect step == Vector.zero()
+      } else {
+        expect 0.0 < step.length() <= size * (1.0 + 1e-14) + 1e-14 and not steps.has(step)
+        steps.push(step)
+      }
+    }
+  }
+}
+
+test "after a shake, just the inner images are evaluated again, and the report is of their path" (
+  seed: u32,
+  image_count: ImageCount,
+  shape: Shape,
+) {
+  hop = Hop(seed, shape)
+  var band = hop.used_band(seed, image_count), asked = List<Int>()
+  _ = band.run(hop, 0)
+  band.shake(0.1, seed)
+  shaken = band.arrangements()
+  found = band.relax(Settings { max_steps: 0 }, (image, positions, edit forces) => {
+    asked.push(image)
+    hop.potential(positions, edit forces)
+  })
+
+  expect asked == List.filled_by(found.path.size - 2, inner => inner + 1)
+  expect found.path.map(point => point.positions) == shaken
+  var restored = hop.restored(found)
+  expect found.path == restored.run(hop, 0).path
+}
+
+test "either way goes on from a shaken path as a new band would, whatever came before" (
+  seed: u32,
+  image_count: ImageCount,
+  shape: Shape,
+  resolves: Bool,
+) {
+  hop = Hop(seed, shape)
+  var band = hop.used_band(seed, image_count)
+  band.shake(0.1, seed)
+  var fresh = hop.restored(band.run(hop, 0))
+
+  // A band only remembers that something has resisted a slide.
+  fresh.slides_freely = band.slides_freely
+  if resolves {
+    expect band.run_hops(hop, 25) == fresh.run_hops(hop, 25)
+  } else {
+    expect band.run(hop, 25) == fresh.run(hop, 25)
+  }
+}
+
+test "a shake of size 0 costs no evaluation, and changes no later step" (
+  seed: u32,
+  image_count: ImageCount,
+  shape: Shape,
+  resolves: Bool,
+) {
+  hop = Hop(seed, shape)
+  var band = hop.used_band(seed, image_count), untouched = hop.used_band(seed, image_count)
+  _ = band.run(hop, 0)
+  for size in [0.0, -0.0] { band.shake(size, seed) }
+  _ = band.relax(Settings { max_steps: 0 }, (_, _, edit _forces) => panic("it was asked"))
+  if resolves {
+    expect band.run_hops(hop, 5) == untouched.run_hops(hop, 5)
+  } else {
+    expect band.run(hop, 5) == untouched.run(hop, 5)
+  }
+}
+
+test "a band can be relaxed after the largest shakes, or the smallest" (seed: u32, shape: Shape) {
+  hop = Hop(seed, shape)
+  for size in [5e-324, 1e-50, 1e15, 1e50] {
+    var band = hop.band(5)
+    for _ in 0..3 { band.shake(size, seed) }
+    expect band.run(hop, 5).remaining_force.is_finite()
+    expect band.run_hops(hop, 5).remaining_force.is_finite()
+  }
 }
 
 test "a bad setting is refused before the caller is asked anything" {
