@@ -28,9 +28,9 @@ static neb_F64OrNone groove(void *context, int64_t image, Vectors at, neb_Mutabl
   for (size_t i = 0; i < at.size; i++) {
     assert(forces.data[i].x == 0 && forces.data[i].y == 0 && forces.data[i].z == 0);
     double angle = 2 * M_PI * at.data[i].x, height = (1 - cos(angle)) / 2, slope = M_PI * sin(angle);
-    double aside = at.data[i].y - 0.1 * height;
-    energy += height + 5 * aside * aside;
-    forces.data[i] = (Vector){slope * (aside - 1), -10 * aside, 0};
+    double aside = at.data[i].y - 0.1 * height, above = at.data[i].z;
+    energy += height + 5 * aside * aside + 5 * above * above;
+    forces.data[i] = (Vector){slope * (aside - 1), -10 * aside, -10 * above};
   }
   return (neb_F64OrNone){.is_some = true, .value = energy};
 }
@@ -163,6 +163,26 @@ static void a_large_system_resolves_into_its_hops(void) {
   neb_drop_RouteReport(&result.ok);
 }
 
+static void a_bad_size_is_refused_with_a_message(void) {
+  neb_Band band = double_hop(1);
+  double sizes[] = {-0.1, NAN, INFINITY, 1e51};
+  for (int i = 0; i < 4; i++) {
+    neb_NothingOrBadShakeSize result = neb_Band_shake(&band, sizes[i], 1);
+    assert(result.kind == neb_NothingOrBadShakeSize_failed);
+    expect_message(neb_BadShakeSize_message(&result.failed),
+                   "the size of a shake is negative, NaN or beyond 1e50");
+  }
+  neb_drop_Band(&band);
+}
+
+// Together, the atoms' steps are many times as long as the images' spacing.
+static void a_large_system_recovers_from_a_shake(void) {
+  neb_Band band = double_hop(20000);
+  assert(neb_Band_shake(&band, 0.05, INT64_MIN).kind == neb_NothingOrBadShakeSize_ok);
+  neb_Report report = finish(&band, &(Meter){0});
+  neb_drop_Report(&report);
+}
+
 int main(void) {
   an_interruption_costs_no_evaluation();
   a_saved_path_is_still_converged();
@@ -170,4 +190,6 @@ int main(void) {
   separate_bands_run_side_by_side();
   bystanders_cost_few_extra_evaluations();
   a_large_system_resolves_into_its_hops();
+  a_bad_size_is_refused_with_a_message();
+  a_large_system_recovers_from_a_shake();
 }

@@ -17,6 +17,7 @@ typedef struct { int x, y, z; } Site;
 typedef struct { int hops; Site sites[MAX_HOPS]; } Route;
 
 static const Route ONE_HOP = {1, {{5, 5, 0}}};
+static const Route DIRECT_HOP = {1, {{1, 1, 0}}};
 static const Route STRAIGHT = {2, {{1, 1, 0}, {2, 2, 0}}};
 static const Route ACROSS_EDGE = {2, {{5, 5, 0}, {4, 4, 0}}};
 static const Route GENTLE_TURN = {2, {{1, 1, 0}, {2, 1, 1}}};
@@ -329,6 +330,95 @@ static void drawn_routes_resolve_into_their_hops(int count) {
   }
 }
 
+static void shake(neb_Band *band, double size, int64_t seed) {
+  assert(neb_Band_shake(band, size, seed).kind == neb_NothingOrBadShakeSize_ok);
+}
+
+static neb_Report relax_for(neb_Band *band, int max_steps, int *evaluations) {
+  neb_Settings settings = neb_default_settings();
+  settings.max_steps = max_steps;
+  neb_ReportOrRelaxError report = neb_Band_relax(band, &settings, evaluate, evaluations);
+  assert(report.kind == neb_ReportOrRelaxError_ok);
+  return report.ok;
+}
+
+typedef struct { Vector atoms[ATOMS]; } Arrangement;
+
+// Returns image 3 of a band of seven, as it stands.
+static Arrangement middle_of(neb_Band *band, int *evaluations) {
+  neb_Report report = relax_for(band, 0, evaluations);
+  assert(report.path.size == 7);
+  Arrangement middle;
+  memcpy(middle.atoms, report.path.data[3].positions.data, sizeof middle.atoms);
+  neb_drop_Report(&report);
+  return middle;
+}
+
+static void each_atom_takes_its_own_step_and_the_pass_is_still_found(void) {
+  Ends ends = ends_of(DIRECT_HOP, false);
+  neb_Band straight = band_of(&ends, 7), band = band_of(&ends, 7);
+  int evaluations = 0;
+  shake(&band, 0.1, 1);
+  Arrangement before = middle_of(&straight, &(int){0}), after = middle_of(&band, &evaluations);
+
+  Vector steps[ATOMS], low = {0}, high = {0};
+  double longest = 0;
+  for (int atom = 0; atom < ATOMS; atom++) {
+    Vector step = steps[atom] = add_scaled(after.atoms[atom], before.atoms[atom], -1);
+    for (int other = 0; other < atom; other++) assert(length_of(add_scaled(step, steps[other], -1)) > 1e-9);
+    longest = fmax(longest, length_of(step));
+    low = (Vector){fmin(low.x, step.x), fmin(low.y, step.y), fmin(low.z, step.z)};
+    high = (Vector){fmax(high.x, step.x), fmax(high.y, step.y), fmax(high.z, step.z)};
+  }
+  assert(0.05 < longest && longest <= 0.1);
+  assert(low.x < 0 && low.y < 0 && low.z < 0 && high.x > 0 && high.y > 0 && high.z > 0);
+
+  neb_Report report = relax_for(&band, 1000, &evaluations);
+  assert(report.outcome == neb_Outcome_converged && evaluations <= 200);
+  assert(fabs(report.barriers.forward - BARRIER) <= 0.005);
+  assert(fabs(report.barriers.backward - BARRIER) <= 0.005);
+  neb_drop_Report(&report);
+  neb_drop_Band(&band);
+  neb_drop_Band(&straight);
+}
+
+static void the_seed_decides_the_path(void) {
+  Ends ends = ends_of(DIRECT_HOP, false);
+  int64_t seeds[] = {7, 7, 0, 1, -1};
+  Arrangement middles[5];
+  for (int i = 0; i < 5; i++) {
+    neb_Band band = band_of(&ends, 7);
+    shake(&band, 0.1, seeds[i]);
+    middles[i] = middle_of(&band, &(int){0});
+    neb_drop_Band(&band);
+    for (int j = 0; j < i; j++) {
+      assert(is_same_bits(&middles[i], &middles[j], sizeof *middles) == (seeds[i] == seeds[j]));
+    }
+  }
+}
+
+static void check_resolved_after_shake(const Ends *ends, int images, int64_t seed, double margin) {
+  neb_Band band = band_of(ends, images);
+  neb_RouteReport report = resolve(&band, 1000, &(Physics){0});
+  neb_drop_RouteReport(&report);
+  shake(&band, 0.05, seed);
+  report = resolve(&band, 1000, &(Physics){0});
+  assert(report.steps > 0);
+  check_hops(ends, &report, margin);
+  neb_drop_RouteReport(&report);
+  neb_drop_Band(&band);
+}
+
+static void a_shaken_route_resolves_into_the_same_hops(int count) {
+  Ends ends = ends_of(SQUARE_TURN, false);
+  check_resolved_after_shake(&ends, 10, 3, 0.005);
+  for (int seed = 0; seed < count; seed++) {
+    Route route = draw_route(1 + draw(MAX_HOPS));
+    ends = ends_of(route, draw(2) && is_clear_of_anchor(route));
+    check_resolved_after_shake(&ends, 3 + draw(14), seed, 0.015);
+  }
+}
+
 // An argument says how many routes to draw.
 int main(int argc, char **argv) {
   int count = argc > 1 ? atoi(argv[1]) : 40;
@@ -342,5 +432,8 @@ int main(int argc, char **argv) {
   short_or_interrupted_calls_end_where_a_long_one_does(1000, 7);
   resolving_finds_the_humps_that_too_few_images_miss();
   drawn_routes_resolve_into_their_hops(count);
+  each_atom_takes_its_own_step_and_the_pass_is_still_found();
+  the_seed_decides_the_path();
+  a_shaken_route_resolves_into_the_same_hops(count / 2);
   return failures > 0;
 }
