@@ -88,7 +88,24 @@ spec fn Band.has_no_answers(self) -> Bool {
 
 // Gives each free atom of each image between the ends its own random step, of at most `size`. That
 // breaks any symmetry that would hold the path on a hilltop. A seed always gives the same steps.
-export fn Band.shake(edit self, size: F64, seed: Int) fails BadShakeSize {
+export fn Band.shake(edit self, size: F64, seed: Int) fails BadShakeSize uses nothing {
+  // The ends and the frozen atoms never move, and no image is added or removed.
+  claim @chain.is_anchored_like(old @chain)
+
+  // No atom moves by more than the size, apart from rounding.
+  claim every at, image in @chain.images {
+    shake.are_within_reach(old @chain.images[at].positions, image.positions, size)
+  }
+
+  // An image keeps its answer if it stays where it was, and otherwise loses it.
+  claim every at, image in @chain.images {
+    chain.is_kept_or_forgotten(old @chain.images[at], image)
+  }
+
+  // It fails just for a size that's out of range. Neither that nor a size of 0 changes anything.
+  claim succeeds == (0.0 <= size <= 1e50)
+  claim if fails or size == 0.0 { identical(self, old self) }
+
   shake.check(size)
   if size == 0.0 { return }
   @chain.advance(shake.steps((@chain.images.size - 2) * @chain.space.is_frozen.size, size, seed))

@@ -151,6 +151,7 @@ pub fn Chain.advance(edit self, moves: [Vector]) {
 
   // An image keeps its sample if it stays where it was, and otherwise loses it.
   claim every image in 0..@images.size { is_kept_or_forgotten(old @images[image], @images[image]) }
+  claim @is_moved_by(moves, old self)
 
   @advance_between(0, @images.size - 1, moves)
 }
@@ -164,6 +165,8 @@ pub fn Chain.advance_between(edit self, first: Int, last: Int, moves: [Vector]) 
   claim every image in 0..@images.size {
     first < image < last or identical(@images[image], old @images[image])
   }
+
+  claim @is_moved_by(moves, old self)
 
   for image in first + 1..last {
     way = moves.chunk(image - first - 1, @space.is_frozen.size)
@@ -179,8 +182,20 @@ fn is_rounding_noise(way: [Vector], positions: [Vector]) -> Bool {
   geometry.longest(way) <= 1e-13 * geometry.longest(positions)
 }
 
-spec fn is_kept_or_forgotten(before: Image, after: Image) -> Bool {
+pub spec fn is_kept_or_forgotten(before: Image, after: Image) -> Bool {
   identical(after, before) or (after.positions != before.positions and after.sample is none)
+}
+
+// Says that each atom is where the other chain has it, or has made just one of the moves from
+// there.
+spec fn Chain.is_moved_by(self, moves: [Vector], other: Chain) -> Bool {
+  @images.size == other.images.size and every at, image in @images {
+    from = other.images[at].positions
+    from.size == image.positions.size and every atom, position in image.positions {
+      identical(position, from[atom])
+        or any move in moves { identical(position, from[atom] + move * 1.0) }
+    }
+  }
 }
 
 // Adds `count` images, evenly spaced along the short way from an image to the next.
