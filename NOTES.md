@@ -51,9 +51,8 @@ The first seven hold when images are added, and after a shake, too.
 - A hop's inner images stay still while they meet the tolerance, whatever its outcome, and so does a resting place.
 
 ## Rules for shaking a band
-- Each free atom of each inner image takes its own step, which is equally likely to end anywhere in a ball whose radius is the size. Neither `max_move` nor the images' spacing limits it.
+- An atom's step is equally likely to end anywhere in a ball whose radius is the size. Neither `max_move` nor the images' spacing limits it.
 - The steps depend only on the seed, the size and the numbers of images and atoms. So a second shake with the same seed repeats the first one's steps.
-- A shake asks the caller nothing, and adds or removes no image. An image that it moves loses its answer, and the ends keep theirs.
-- Both ways of relaxing forget what they had learned from earlier steps. A slide that has once been resisted still counts.
-- A size of 0, or of -0, changes nothing at all. One that's negative, NaN or beyond 1e50 is refused, and changes nothing either.
+- After a shake, both ways of relaxing forget what they had learned from earlier steps. But a slide that has once been resisted still counts.
+- A size of -0 is taken as 0.
 - As with any move, an image stays where it is if its steps are all within 1e-13 of its farthest atom's distance from the origin.

@@ -51,7 +51,7 @@ out/neb.h documents every field and failure.
 - **`neb_Band_relax`** can be called again to go on, as with a tighter tolerance. To log or save progress, call it with a small `max_steps`, since a call that fails returns no path. To interrupt it, return `.is_some = false`. No answer that you gave is lost.
 - **Check the outcome.** `converged` means that the forces meet the tolerance and the top image is above both ends. Given enough images, the barriers are then those of a pass, unless symmetry holds the path on a hilltop. `out_of_steps` means that some force is still too large, and `no_pass` that the forces are small but no image is above both ends.
 - **With too few images, `converged` needn't mean a pass.** The forces vanish in a resting place too, and say nothing of what lies between images. Two hops in a line through the example's copper, with three images and nothing frozen, are `converged` at 0.0001 eV, with the middle image in the resting place and both humps of 0.747 eV missed. If you don't know how many hops a route has, resolve it into hops, as below, or run it again with more images, and compare.
-- **A symmetric path stays symmetric.** If the straight line lies in a mirror plane or along an axis, nothing pushes the images off it, so they can be `converged` on a hilltop that a bent path would avoid. To check, move the inner images a little aside, and start from those with `neb_Band_from_path`.
+- **A symmetric path stays symmetric.** If the straight line lies in a mirror plane or along an axis, nothing pushes the images off it, so they can be `converged` on a hilltop that a bent path would avoid. To check, shake the band, as below.
 - **On a failure,** `neb_BadInput_message` and `neb_RelaxError_message` say what was wrong.
 
 | Setting | Default | What it is |
@@ -63,6 +63,21 @@ out/neb.h documents every field and failure.
 | `max_steps` | 1000 | The most steps in one call |
 
 Other units work if you convert these. The method finds a pass near its starting path, which needn't be the lowest one, and can miss a hump or a dip that falls between two images. Not every band converges, above all on a rough surface. A band needs up to about 1.3 KB for each atom of each image. Separate bands can run on separate threads.
+
+## Shake a band off a hilltop
+`neb_Band_shake` takes a size and a seed. It gives each free atom of each image between the ends its own random step, in any direction, of at most that size. **Try 0.1 Å,** or half the images' spacing if that's less. These lines go before `neb_Band_relax` in the program above.
+
+```c
+  neb_NothingOrBadShakeSize shaken = neb_Band_shake(&band.ok, 0.1, 1);
+  if (shaken.kind != neb_NothingOrBadShakeSize_ok) return 1;
+```
+
+- **A shaken band can still come back to the hilltop,** so it's worth trying a few seeds, and keeping the lowest barrier. With one atom on our test hill, 1 seed in 2,000 comes back at a size of 0.1, and 1 in 9 at 0.01. A much larger shake can fold the path into a detour.
+- **Shake at any time:** when the band is new, has converged or was interrupted. `neb_Band_relax` and `neb_Band_resolve` both go on from the shaken path. The shake doesn't call your physics or change the number of images, and the next call evaluates the images that moved.
+- **Any seed is allowed,** including 0 and negative ones, and each gives different steps. The same band, size and seed give the same path, bit for bit.
+- **A size of 0 changes nothing.** One that's negative, NaN or beyond 1e50 is refused, and the band is left as it was. `neb_BadShakeSize_message` says why.
+- **It's safer to relax a shaken band before you resolve it.** A shake roughens the energies, and `neb_Band_resolve` takes their dips for resting places until they vanish. Of 200 copper routes that we shook by 0.1 Å and resolved at once, two kept a false hop of under 0.03 eV, and none did when relaxed first. A test model of 20,000 atoms took 18 times as many evaluations when resolved at once.
+- **Your physics has to push the atoms back.** A step that no force resists stays in the path, and many such steps can keep a band from converging, or leave it `converged` with a hump missed. So freeze any atom that nothing holds, and give a two-dimensional model a force toward its plane.
 
 ## Break a route into its hops
 A dip's barriers are only estimates. For a rate model, call `neb_Band_resolve` in place of `neb_Band_relax`. It divides the path at its dips, brings each dip's image to rest, adds images to each hop that has too few, and finds each hop's own pass. This is hosts/c/hops.c.
@@ -146,6 +161,13 @@ These are about `neb_Band_resolve`.
 - **A converged route** has an image above both ends of every hop, and your own forces meet the tolerance there and at every resting place.
 - **The outcomes** follow the list above, given each hop's remaining force. A hop is `out_of_steps` unless your forces at its resting places meet the tolerance, and so do the nudged forces that its images would have as a band of their own. A route is `out_of_steps` only if all of `max_steps` were taken.
 
+These are about `neb_Band_shake`.
+
+- **The size.** Each atom stays where it was, or has one step added to its position. That step is the size times a vector that's no longer than 1, so only rounding can take it farther.
+- **Ends, frozen atoms and answers.** It never changes a bit of either end or of a frozen atom, or the number of images. An image keeps its answer if it stays where it was, and otherwise loses it.
+- **Refusals.** It fails just for a size that's negative, NaN or beyond 1e50. Neither that nor a size of 0 changes anything in the band.
+- **Nothing but the band, the size and the seed** goes into it. It can't reach a clock or the system's random numbers.
+
 ## What's only tested
 - That the short way ends at a copy of the atom, and at the nearest one. It's compared with a plain search, in skewed and very thin cells.
 - Whole runs in cubes, skewed crystals, slabs, wires and molecules, against forces and distances that are worked out afresh, and that no atom goes beyond `max_move`.
@@ -153,4 +175,5 @@ These are about `neb_Band_resolve`.
 - That a route of two to four hops comes back with the barrier of its highest hump, with its dips, and with the other atoms near their sites. hosts/c/routes.c tries equal humps in the example's copper, and tests/humps.tests unequal ones, both with an atom frozen and with none.
 - That resolving finds each hop and its barriers, in copper, on ridges and unequal humps, and on Müller and Brown's surface, with the other atoms near their sites.
 - The exact values of a hop's and a route's remaining force and of the forces at the ends, which are compared with ones worked out afresh. Also that a short hop gets just enough images, along the short way, that you're given their present numbers, and that the two ways of relaxing mix.
+- That a shake does move each free atom, evenly in all directions, that seeds differ, and that a seed's steps are the same on every run. Also that either way of relaxing then starts afresh from the shaken path, leaves a hilltop, and finds the same hops in copper.
 - That a band is made from good input and refused for bad, that a saved path is taken back, that an interrupted run resumes exactly, and that calls end without a panic. Indexes and counts that the compiler couldn't prove safe are checked at run time.
