@@ -142,24 +142,32 @@ It takes the same physics and settings, and two limits. Either is refused below 
 - **On a rough surface,** a long hop may need more than seven images to converge. The route can also make a detour, out to a resting place and back over the same pass.
 
 ## What's proved
-These hold for every call that returns. The first list is about making a band and `neb_Band_relax`.
+These hold for every call that returns. They have three limits.
+
+- **It isn't proved that a converged top is a pass.** The proofs say that it's above both ends, and that your forces meet the tolerance there. A hilltop or a resting place can meet that too, and a hump can lie unseen between two images. REVIEWS.md has cases where this happens with as many images as are advised above: a molecule that's free to turn, and a hill with no symmetry.
+- **The one line that calls your physics is only tested.** What's proved about your answers, and about what you're asked, assumes that `call_potential` in core/chain.stet passes both on unchanged, and that no other code calls you.
+- **The proofs share the code's sums over atoms and its short way,** so a slip in those could go unnoticed in a nudged force or a distance.
+
+These are about making a band and `neb_Band_relax`.
 
 - **Ends and frozen atoms.** Relaxing never changes a bit of either end, or of a frozen atom, in the path or in any arrangement that you're asked about.
 - **Your answers.** Each energy and force on record is one that you gave for that arrangement, bit for bit, except that a frozen atom's force is zero. An answer is refused only if its energy, or a free atom's force, is NaN or beyond 1e50. Relaxing fails only for an answer that's refused or declined, or a setting that's out of range.
-- **Evaluations.** An image keeps its answer until it moves, across steps, calls and interruptions. You aren't asked again about an arrangement until the image that you answered for has moved. These proofs, and those about your answers, stop at `call_potential` in core/chain.stet. That its one line passes your question and answer on unchanged, and that no other code calls you, are only tested.
-- **The outcome.** `remaining_force` is the largest of the nudged forces and, if there's a pass, of your own forces there and at each summit (see NOTES.md). The outcome is `out_of_steps` exactly when that doesn't meet the tolerance, and then all of `max_steps` were taken. Otherwise it's `converged` if some image is above both ends, and `no_pass` if none is.
-- **The nudged forces,** and which images climb, match the formulas in core/formulas.stet, bit for bit. Those use the code's sums and its short way. That they're the formulas of the papers is only tested. The outcome ignores a slide of the whole crystal only if no atom is frozen. That the forces have to cancel too is only tested.
+- **Evaluations.** An image keeps its answer until it moves, across steps, calls and interruptions. Until then, you aren't asked about that arrangement again.
+- **The nudged forces,** which are the ones that move the images, match the formulas in core/formulas.stet bit for bit, as does the choice of which images climb. That those are the published formulas is only tested.
+- **The remaining force** is the largest nudged force on any atom. If some image is above both ends, your own forces count too, at the highest image and at each summit (see NOTES.md).
+- **The outcome** is `out_of_steps` exactly when the remaining force doesn't meet the tolerance, and then all of `max_steps` were taken. Otherwise it's `converged` if some image is above both ends, and `no_pass` if none is.
+- **A shift of all the atoms together** is ignored only if no atom is frozen. That your forces also have to add up to about zero is only tested.
 - **The report** has the band's own positions and energies. Each barrier is the highest of those energies less that of an end. It lists every dip in them that's deeper than `min_dip_depth`, and no other, in order and with its own two barriers.
-- **The short way, in part.** A straight band's images, the springs and the reported distances all use one function for it, and the cell that was made from your vectors. That leaves the direct way only for a shorter one, which no step in its list of touching cells shortens. It skips its search only within half of the shortest edge.
+- **The short way, in part.** A straight band's images, the springs and the reported distances all take the same way across the cell, and it's never longer than the direct one. That it leads to the atom's nearest copy in your cell is only tested.
 
 These are about `neb_Band_resolve`.
 
 - **Ends and frozen atoms.** It never changes a bit of either end. Every image, and every arrangement that you're asked about, has its frozen atoms just where an image had them before the call.
-- **Your answers and evaluations.** What's said of those above holds here too, with the same stop at `call_potential`, except that it also fails for a limit below 3. Settings and limits are checked before you're asked anything.
+- **Your answers and evaluations.** What's said of those above holds here too, except that it also fails for a limit below 3. Settings and limits are checked before you're asked anything.
 - **Images.** The band never shrinks, and never grows beyond `max_in_band`. With `max_steps` of 0, nothing is moved or added. A step that moves images leaves each converged hop as it is, along with its resting places.
 - **The report** has the path, the barriers and the dips as above. The hops cover the path from end to end, and meet at the dips. Each hop's top is the first of its highest images, and its barriers are that energy less those of its own ends.
-- **A converged route** has an image above both ends of every hop, and your own forces meet the tolerance there and at every resting place.
-- **The outcomes** follow the list above, given each hop's remaining force. A hop is `out_of_steps` unless your forces at its resting places meet the tolerance, and so do the nudged forces that its images would have as a band of their own. A route is `out_of_steps` only if all of `max_steps` were taken.
+- **In a converged route,** each hop's top is above both its ends, and your own forces meet the tolerance at every top and every resting place.
+- **The outcomes** follow the numbered list above, given each hop's remaining force. A hop is `out_of_steps` unless the tolerance is met both by your forces at its resting places and by the nudged forces on its other images. A route is `out_of_steps` only if all of `max_steps` were taken.
 
 These are about `neb_Band_shake`.
 
