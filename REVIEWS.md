@@ -55,3 +55,61 @@ README.md or NOTES.md names each of these, and I saw each.
 - Lengths from 1e-20 to 1e20, energies offset by 1e7, and a far origin. All gave the same barrier at the same cost.
 - Resolving one step at a time, with a fifth of the answers declined or NaN, against one long call. Also the largest and smallest seeds, no atoms, and a negative count of images.
 - Time and memory, up to 200,000 atoms, 99 images of 20,000 atoms, and 250 hops. The slowest run took 14 s, and nothing panicked.
+
+## 2027-01-08, of 75a3e14
+A second look at the same code, where the first didn't go: other defects and larger crystals, other settings, paths around the cell, and the C boundary. I called a release build from C, and numbered the bugs on from those above. Settings are the defaults unless they're given.
+
+"Copper" has the example's physics and its planes of 1.8 Å, in a larger cube. Its atoms are numbered with x changing fastest, then y, then z, and both ends are brought to rest, to under 1e-5 eV/Å. Rounding in the physics may change which seeds go wrong, so I give the counts too.
+
+### Bug 3: after the advised shake, a large crystal with a frozen atom is `converged` at a wrong barrier
+**Input.** One hop of an interstitial, in copper of 16 planes each way, with 2,049 atoms. The atom on site (8,8,8) is frozen, as the example freezes one. Before the ends are brought to rest:
+
+| Atom | Start, in Å | End |
+|-|-|-|
+| 0 | (-1.07, 0, 0) | (0, 0, 0) |
+| An extra one, numbered last | (1.07, 0, 0) | (1.8, 0.73, 0) |
+| The one on site (1,1,0) | (1.8, 1.8, 0) | (1.8, 2.87, 0) |
+
+Call `neb_Band_new` with 7 images, `neb_Band_shake` with 0.1 and seed 82, and `neb_Band_relax`. That's the count and the size that README.md advises.
+
+**Right answer.** 0.128 eV each way, with no dip. Unshaken bands of 5 to 15 images all give that, and so do 181 of 200 seeds.
+
+**What it did.** It's `converged` at 0.010 eV after 159 steps. The whole hop falls between images 0 and 1, so no image is on the hump. The "pass" is the end's structure, with the crystal shifted 0.06 Å past its frozen atom. `neb_Band_resolve` then takes no step, and calls it one `converged` hop of 0.010. With a tolerance of 0.001 from the start, it's `converged` at 0.008.
+
+- Of seeds 1 to 200, ten are `converged` more than 0.01 eV from the right barrier. Six are too low (11, 56, 82, 85, 120 and 180), and four too high. Three more run out of steps, and six have false dips, as in bug 4.
+- **README.md says to try a few seeds and keep the lowest barrier, which picks out the ones that are too low.**
+- Shaking the band after it has converged is no safer: 4 of 100 seeds are wrong, from 0.088 to 0.574.
+- With planes of 1.96 Å, where this copper is under no pressure, 8 of 100 are wrong, from 0.022 to 0.688 in place of 0.082. With 865 atoms and 11 images, 4 of 100 are, and one is 0.921.
+- In 100 seeds each, no barrier was wrong with nothing frozen, with a shake of 0.03, or in a crystal of the example's size. Nor was any with a whole plane frozen, which I tried at 1.96 Å.
+
+### Bug 4: after the advised shake, a single hop comes back as three
+**Input.** Copper of 20 planes each way, with 3,999 atoms and nothing frozen. Its vacancy goes from the origin to (1,1,0), in 7 images. Shake it by 0.1 with seed 1, relax it, and then resolve it, which is the order that README.md calls safer.
+
+**Right answer.** One hop of 0.761 eV with no dip, on a path of 3.3 Å, as the unshaken band gives. The atom has nowhere to rest between two neighboring sites.
+
+**What it did.** `neb_Band_relax` is `converged` with two dips, each 0.76 eV deep, on a path of 8.8 Å. The atom hops over, back, and over again, so the two "resting places" are the end and the start. `neb_Band_resolve` is then `converged` with three hops of 0.76 eV, which would give a rate model two states that don't exist. The overall barrier is right.
+
+Seed 30 does the same, so 2 of 100. With bug 3's interstitial and nothing frozen, 4 of 100 do. README.md warns of a detour only on a rough surface or after "a much larger shake", and of a false hop only when a shaken band is resolved at once, and then of under 0.03 eV.
+
+### Bug 5: a hop of a whole cell in 3 or 4 images is `converged` with a barrier of zero
+**Input.** One atom, with one cell vector of (3, 0, 0) and the energy (1 - cos(2πx/3))/2 + 5(y² + z²). Give `neb_Band_from_path` the 4 images x = 0, 1, 2 and 3, as NOTES.md says to for a hop of a whole cell, and call `neb_Band_relax`.
+
+**Right answer.** 1 each way, since every way around the cell crosses x = 1.5. It's one hop, for which README.md and neb.h give a minimum of 3 images. The same input with no cell gives 1.
+
+**What it did.** It's `converged` at 0.00002 after 46 steps, with the images at x = 0, 0.002, 0.004 and 3. The path no longer goes around the cell.
+
+Of 500 lopsided humps, 486 were `converged` with a wrong answer in 3 images, and 55 in 4. Each of those was right with no cell, with 5 to 7 images, or through `neb_Band_resolve`.
+
+### Known gaps, for the owner to decide
+- **Ends that are at rest, but not stable.** README.md only says to bring the ends to rest. A five-layer slab of the example's copper, settled from its perfect sites, has no force left but can fall by 13 eV. An adatom's hop on it, in 7 images, is `converged` at 0.094 eV by `neb_Band_relax`. `neb_Band_resolve` spends 60,000 evaluations, and runs out of steps with over 40 hops on a path of 1,000 Å.
+- **The physics runs in the default floating-point mode,** and not the caller's. Traps, rounding and flushing to zero that the caller had set are off inside the callback, and come back afterward. neb.h's own comments and README.md don't say so.
+
+### What I tried, and found right
+- An adatom's hop and exchange, a dimer's hop and its parting, and an interstitial's hop and turn, in stable copper of up to 257 atoms, with atoms frozen or none. One shaken band of the interstitial's was the first sign of bugs 3 and 4.
+- Vacancy routes with springs of 0.1 to 50, tolerances of 0.05 to 0.0001, and 8 to 41 images. Six of 384 ran out of steps, all with the stiffest springs and the tightest tolerance.
+- Routes of one to three hops through 2,915 atoms, and 30 shakes of 0.5 Å in the example's crystal.
+- 240 paths that were saved partway, wrapped into the cell, rounded to 3 or 6 places, and finished the other way. Half had single-precision physics.
+- Loops around the cell over two or three humps. Under 1% were wrong at any count of images.
+- 30,000 random inputs, each with a mix of relaxing, resolving and shaking, extreme settings, and senseless or failing physics. Nothing panicked, hung or gave the physics a NaN, and valgrind found no leak or bad access in 150 of them.
+- A band relaxed inside another's callback, threads with stacks down to 64 KB, and callers in other floating-point modes. All gave the same barrier, bit for bit.
+- I couldn't settle one case. On a wire with one frozen atom, 2 of 60 shaken bands were `converged` at 0.149 eV, where the other converged ones gave 0.17 to 0.20. That may be a real, lower pass.
