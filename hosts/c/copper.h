@@ -25,7 +25,7 @@ static Vector add_scaled(Vector a, Vector b, double scale) {
 }
 
 // Returns the energy, and adds to the forces. Both are shifted to fall to zero at the cutoff.
-static double copper(const Vector *at, Vector *forces) {
+static inline double copper(const Vector *at, Vector *forces) {
   double energy = 0, last_slope, last_energy = morse(CUTOFF, &last_slope);
   for (int i = 0; i < ATOMS; i++) {
     for (int j = 0; j < i; j++) {
@@ -41,7 +41,7 @@ static double copper(const Vector *at, Vector *forces) {
 }
 
 // The library never moves the ends, so they have to be brought to rest first.
-static void settle(Vector *positions, int64_t frozen) {
+static inline void settle(Vector *positions, int64_t frozen) {
   for (int step = 0; step < 1000; step++) {
     Vector forces[ATOMS] = {0};
     copper(positions, forces);
@@ -52,8 +52,8 @@ static void settle(Vector *positions, int64_t frozen) {
 }
 
 // This is what the library calls for each arrangement. The context counts the calls.
-static neb_F64OrNone evaluate(void *context, int64_t image, neb_Vec3F64Slice positions,
-                              neb_MutableVec3F64Slice forces) {
+static inline neb_F64OrNone evaluate(void *context, int64_t image, neb_Vec3F64Slice positions,
+                                     neb_MutableVec3F64Slice forces) {
   (void)image;
   ++*(int *)context;
   return (neb_F64OrNone){.is_some = true, .value = copper(positions.data, forces.data)};
