@@ -15,6 +15,7 @@ There are none.
 9. **The hops cover that path end to end, and their barriers come from its energies.**
 10. **A shake moves no atom by more than my size, apart from rounding.**
 11. **The same band, size and seed give the same path, bit for bit, on every run.**
+12. **After a shake of the advised size, a single hop comes back as one hop with its barrier, in a large crystal too.**
 
 The first seven hold when images are added, and after a shake, too.
 
@@ -45,10 +46,16 @@ The first seven hold when images are added, and after a shake, too.
 - Each dip's image is a resting place, and follows the caller's own force until that meets the tolerance on every free atom. In one step, its atoms move by at most a fifth of the mean spacing in either of its hops.
 - A hop's other images relax as a band of their own, so the rules above about the pass, climbing and spacing apply to each hop. Whether a slide is left out is decided for the whole band.
 - A hop's remaining force is that band's, or the caller's force at one of its resting places if that's larger. The route's is the largest of its hops'.
-- A step either adds images or moves them. A short hop gets its images once its resting places are at rest, or after at most 20 steps of waiting, since many dips of an unrelaxed path soon vanish.
+- Once the path is smooth, a step either adds images or moves them. A short hop gets its images once its resting places are at rest, or after at most 20 steps of waiting, since many dips of an unrelaxed path soon vanish.
 - New images go where the hop's spacing is widest. If the band lacks room for them all, the hops with the fewest come first.
 - An added image has its frozen atoms where the image before it does.
 - A hop's inner images stay still while they meet the tolerance, whatever its outcome, and so does a resting place.
+
+## Rules for a rough path
+- An atom's share in the route is how far it gets from one end to the other, as a fraction of the farthest. That share of its way between two images is progress, and the rest is its zigzag where it doubles back.
+- The path of a new or a shaken band is rough if its zigzag outweighs its progress, by their squares over all the atoms. Either way of relaxing smooths it first, and those steps count toward `max_steps`.
+- While it's smoothed, the tangents, the springs and the limit on a step go by the progress alone. No image climbs or is added, and no dip is brought to rest. The remaining force and the outcomes are judged as at any other time.
+- Smoothing ends when the zigzag is down to a fifth of the progress, when its forces are within a hundredth of the tolerance, after 200 steps, or when `neb_Band_resolve` finds a hop that isn't `out_of_steps`. Only a shake starts it again.
 
 ## Rules for shaking a band
 - An atom's step is equally likely to end anywhere in a ball whose radius is the size. Neither `max_move` nor the images' spacing limits it.

@@ -10,6 +10,7 @@ import ./core/route { RouteReport }
 import ./core/settings { BadSetting, ImageLimits, Settings }
 import ./core/shake { BadShakeSize }
 import ./core/slide
+import ./core/smoother { Smoother }
 import ./core/space { BadInput, System }
 import ./core/stepper { Stepper }
 
@@ -19,6 +20,8 @@ pub type Band {
   // These are for `relax` and `resolve`. What one has learned is stale once the other takes a step.
   optimizer: Optimizer,
   stepper: Stepper = Stepper(),
+  // Both ways leave their first steps to this, if the path is rough.
+  smoother: Smoother = Smoother(),
   // This is true until something resists a slide. It never turns true again, since a band whose
   // noisy forces kept switching it wouldn't settle.
   slides_freely: Bool = true,
@@ -113,6 +116,7 @@ export fn Band.shake(edit self, size: F64, seed: Int) fails BadShakeSize uses no
   // They would put the change in the forces down to their own last move.
   @optimizer = Optimizer()
   @stepper = Stepper()
+  @smoother = Smoother()
 }
 
 // Relaxes the band until its forces meet the tolerance or its steps run out. Another call goes on
@@ -205,7 +209,8 @@ export fn Band.relax(
     max_move = settings.move_limit(@chain.mean_spacing())
 
     // allow(slow-guard): it adds one pass over the forces to the dozens that a step makes
-    @chain.advance(@optimizer.step(forces, max_move))
+    moves = @smoother.step(@chain, settings, @slides_freely) else @optimizer.step(forces, max_move)
+    @chain.advance(moves)
     @stepper = Stepper()
     steps += 1
   }
@@ -313,7 +318,7 @@ export fn Band.resolve(
     spec evaluated = @chain
     prove evaluated.is_grown_from(old @chain)
     prove every image in evaluated.images { is_sample_accounted_for(image, old @chain.images) }
-    @stepper.step(edit @chain, hops, settings, limits, @slides_freely)
+    @stepper.step(edit @chain, edit @smoother, hops, settings, limits, @slides_freely)
     proof chain.growth_carries_over(old @chain, evaluated, @chain)
     @optimizer = Optimizer()
     steps += 1

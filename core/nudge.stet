@@ -86,7 +86,7 @@ fn forces_by_image(chain: Chain, segments: [Segment], spring: F64) -> List<List<
   nudged
 }
 
-fn segments_of(chain: Chain, ignores_slide: Bool) -> List<Segment> {
+pub fn segments_of(chain: Chain, ignores_slide: Bool) -> List<Segment> {
   claim result.size == chain.images.size - 1 and every at, segment in result {
     (from, to) = (chain.images[at], chain.images[at + 1])
     way = chain.space.way(from.positions, to.positions)
@@ -151,7 +151,7 @@ fn is_in_valley(energies: [F64], segments: [Segment], nudged: [List<Vector>]) ->
 }
 
 // An ordinary image feels the real force across the path, and only its springs along it.
-fn spaced(real: [Vector], behind: Segment, ahead: Segment, spring: F64) -> List<Vector> {
+pub fn spaced(real: [Vector], behind: Segment, ahead: Segment, spring: F64) -> List<Vector> {
   claim identical(result, formulas.sprung(real, behind, ahead, spring))
 
   along = tangent(behind, ahead)

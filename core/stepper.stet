@@ -9,6 +9,7 @@ import ./optimizer { Optimizer }
 import ./report
 import ./route { Hop }
 import ./settings { ImageLimits, Settings }
+import ./smoother { Smoother }
 
 // A short hop waits for its images until its resting places are at rest, or for this many steps.
 // Many dips of an unrelaxed path soon vanish, and images that were added for one would have to be
@@ -34,11 +35,12 @@ pub type Stepper {
 
 pub fn Stepper.new() -> Stepper { Stepper {} }
 
-// Adds the images that are due, or else moves what doesn't meet the tolerance. `hops` has the
-// chain's hops.
+// Smooths a rough path, or else adds the images that are due, or else moves what doesn't meet the
+// tolerance. `hops` has the chain's hops.
 pub fn Stepper.step(
   edit self,
   edit chain: Chain,
+  edit smoother: Smoother,
   hops: [Hop],
   settings: Settings,
   limits: ImageLimits,
@@ -59,6 +61,13 @@ pub fn Stepper.step(
   claim chain.has_kept_answers_of(old chain)
   claim chain.images.size <= max(old chain.images.size, limits.max_in_band)
 
+  // A rough path's dips mean nothing, so it moves as a whole. But a finished hop has to stay still.
+  if hops.any(hop => hop.outcome is not :out_of_steps) { smoother.stop() }
+  if smoother.step(chain, settings, ignores_slide) is some(moves) {
+    chain.advance(moves)
+    return
+  }
+
   is_overdue = @steps_waiting == max_steps_waiting
   is_waiting = not is_overdue and hops.any(hop => hop.image_count() < limits.min_per_hop)
   @steps_waiting = if is_waiting { @steps_waiting + 1 } else { 0 }
@@ -69,13 +78,7 @@ pub fn Stepper.step(
   )
   added = growth.additions(due, chain.distances(), limits)
   if added.any(count => count > 0) {
-    for image, count in reverse added {
-      invariant chain.is_grown_from(old chain) and chain.has_only_samples_of(old chain)
-      invariant chain.images.size == old chain.images.size + added[image..].sum()
-
-      chain.insert_after(image, count)
-    }
-
+    insert(edit chain, added)
     return
   }
 
@@ -92,6 +95,20 @@ pub fn Stepper.step(
     moves = optimizer.step(push.forces, push.max_move)
     chain.advance_between(push.group.first, push.group.last, moves)
     @optimizers[push.group] = optimizer
+  }
+}
+
+// `added` says how many images go after each.
+fn insert(edit chain: Chain, added: [Int]) {
+  claim chain.is_grown_from(old chain) and chain.has_only_samples_of(old chain)
+  claim chain.has_kept_answers_of(old chain)
+  claim chain.images.size == old chain.images.size + added.sum()
+
+  for image, count in reverse added {
+    invariant chain.is_grown_from(old chain) and chain.has_only_samples_of(old chain)
+    invariant chain.images.size == old chain.images.size + added[image..].sum()
+
+    chain.insert_after(image, count)
   }
 }
 

@@ -1,0 +1,110 @@
+// Takes a band's first steps if its path is rough, as a large system's is after a shake.
+//
+// The steps of thousands of atoms add up to many times the images' spacing, so the usual tangents
+// then follow those steps and not the route. Nothing would hold an image on its hump, and the
+// images would fall to the ends, to spread out again in the wrong order or with the hump between
+// two. So until the path is smooth, an atom only counts toward the tangents and the springs by how
+// far it gets from one end to the other, which no shake can change.
+
+import ./chain { Chain }
+import ./geometry { Vector, add_scaled, dot, length, longest }
+import ./nudge { Segment }
+import ./optimizer { Optimizer }
+import ./settings { Settings }
+
+// A path is rough if its zigzag is over the first of these, and stays so until that's down to the
+// second. A coarse path can lie between the two by itself, as where a hop pushes atoms aside.
+const rough_zigzag = 1.0
+const smooth_zigzag = 0.2
+
+// A zigzag that's part of the route, or that nothing resists, never goes. So smoothing also ends
+// after this many steps, or when its forces are within this fraction of the tolerance. The
+// tolerance itself is too loose, since it lets a softly held atom keep its whole step.
+const max_steps = 200
+const settled_share = 0.01
+
+pub type Smoother { optimizer: Optimizer = Optimizer(), steps: Int = 0, is_done: Bool = false }
+
+pub fn Smoother.new() -> Smoother { Smoother {} }
+
+pub fn Smoother.stop(edit self) {
+  claim @has_stopped()
+
+  self = Smoother { is_done: true }
+}
+
+pub spec fn Smoother.has_stopped(self) -> Bool { @is_done }
+
+// Returns how to move each atom of each inner image, or none if smoothing is over. It never starts
+// again, so it can't undo the steps that follow it. The chain has to be evaluated.
+pub fn Smoother.step(
+  edit self,
+  chain: Chain,
+  settings: Settings,
+  ignores_slide: Bool,
+) -> List<Vector>? {
+  claim if (old self).has_stopped() { result is none }
+
+  if @is_done { return none }
+  ways = nudge.segments_of(chain, ignores_slide).map(segment => segment.way)
+  shares = shares_in_route(ways)
+  route = ways.map(way => weighted(way, shares))
+  limit = if @steps == 0 { rough_zigzag } else { smooth_zigzag }
+  if @steps < max_steps and zigzag(ways, route) > limit {
+    forces = forces_along(route, chain, settings.spring)
+    if longest(forces) > settled_share * settings.tolerance {
+      @steps += 1
+      spacing = route.map(way => length(way)).sum() / F64(route.size)
+
+      // allow(slow-guard): it adds one pass over the forces to the dozens that a step makes
+      return @optimizer.step(forces, settings.move_limit(spacing))
+    }
+  }
+
+  @stop()
+  none
+}
+
+// Returns how far each atom gets from one end to the other, as a fraction of the farthest. If none
+// gets anywhere, they all count in full.
+fn shares_in_route(ways: [List<Vector>]) -> List<F64> {
+  var overall = copy ways[0]
+  for way in ways[1..] { overall = add_scaled(overall, way, 1.0) }
+  farthest = longest(overall)
+  overall.map(part => if farthest > 0.0 { part.length() / farthest } else { 1.0 })
+}
+
+fn weighted(way: [Vector], shares: [F64]) -> List<Vector> {
+  List.filled_by(way.size, atom => way[atom] * shares[atom])
+}
+
+// Returns how much the rest of the ways doubles back from one segment to the next, beside the
+// progress along the route. After a shake, it's about the square of the length of an image's steps
+// over that of the spacing.
+fn zigzag(ways: [List<Vector>], route: [List<Vector>]) -> F64 {
+  rest = List.filled_by(ways.size, at => add_scaled(ways[at], route[at], -1.0))
+  var back = 0.0, onward = 0.0
+  for at in 1..ways.size {
+    back -= dot(rest[at - 1], rest[at])
+    onward += length(route[at - 1]) * length(route[at])
+  }
+
+  if onward > 0.0 { back / onward } else { 0.0 }
+}
+
+// The rough path's energies are mostly those of its zigzag. So no image climbs, and which way is
+// uphill comes from the forces along the route.
+fn forces_along(route: [List<Vector>], chain: Chain, spring: F64) -> List<Vector> {
+  real = chain.images.map(image => image.known().forces[..])
+  segments = List.filled_by(route.size, at => Segment {
+    way: route[at],
+    rise: -(dot(real[at], route[at]) + dot(real[at + 1], route[at])) / 2.0,
+  })
+
+  var forces = List<Vector>()
+  for at in 1..segments.size {
+    forces.extend(nudge.spaced(real[at], segments[at - 1], segments[at], spring))
+  }
+
+  forces
+}
