@@ -1,6 +1,7 @@
 // Relaxes molecules, whose energy may or may not depend on which way they're turned.
 
 import math { pi, tau }
+import random
 import vectors { vec3 }
 import /core/geometry { Vector }
 import /core/report { Report }
@@ -140,4 +141,52 @@ fn turn_dimer(image_count: Int, barrier: F64, stretch: F64 = 0.0) -> Report {
 test "a turn that's resisted has its barrier" {
   found = turn_dimer(each(5..=9), 0.5)
   expect found.outcome == :converged and has_barriers(found, 0.5, 0.001)
+}
+
+fn turned(arm: Vector, axis: Vector, angle: F64) -> Vector {
+  along = axis * axis.dot(arm)
+  along + (arm - along) * angle.cos() + axis.cross(arm) * angle.sin()
+}
+
+fn drawn_direction(edit rng: random.Rng) -> Vector {
+  vec3(rng.normal(), rng.normal(), rng.normal()).normalize_or_zero()
+}
+
+type ImageCount = Int where 5 <= it <= 13
+
+// One frozen atom leaves the molecule free to turn about that atom, and two about their line.
+type FrozenCount = Int where 0 <= it <= 2
+
+test "however a molecule is placed, and turns on the way, its barrier is that of its shape" (
+  seed: u32,
+  image_count: ImageCount,
+  frozen_count: FrozenCount,
+  is_wrapped: Bool,
+) {
+  var rng = random.new(seed), path = butane_path(63.45, image_count)
+  (tilt_axis, tilt) = (drawn_direction(edit rng), pi * rng.float())
+  spin_axis = if frozen_count == 2 { vec3(1.0, 0.0, 0.0) } else { drawn_direction(edit rng) }
+  (spin, shift) = (pi * rng.float(), drawn_direction(edit rng))
+  for image, edit positions in path {
+    for edit at in positions {
+      at = turned(at, spin_axis, spin * F64(image) / F64(image_count - 1))
+      at = turned(at, tilt_axis, tilt) + shift
+      if is_wrapped { at = at.map(part => part - side * (part / side).floor()) }
+    }
+  }
+
+  found = relax_butane(band_along(path, cube[..3 * Int(is_wrapped)], [1, 2][..frozen_count]))
+  expect found.outcome == :converged and has_barriers(found, 0.107, 0.003) and found.dips.size == 1
+}
+
+test "however a bond is strained on the way, a turn has just the barrier that resists it" (
+  seed: u32,
+  image_count: ImageCount,
+  is_resisted: Bool,
+) {
+  var rng = random.new(seed)
+  barrier = if is_resisted { 0.2 + rng.float() } else { 0.0 }
+  found = turn_dimer(image_count, barrier, 0.5 * rng.float() - 0.2)
+  expect has_barriers(found, barrier, 0.001)
+  expect found.outcome == :converged or (found.outcome == :no_pass and not is_resisted)
 }
