@@ -16,6 +16,7 @@ There are none.
 10. **A shake moves no atom by more than my size, apart from rounding.**
 11. **The same band, size and seed give the same path, bit for bit, on every run.**
 12. **After a shake of the advised size, a single hop comes back as one hop with its barrier, in a large crystal too.**
+13. **A molecule that's free to turn, given enough images, comes back with the barrier of its change of shape.**
 
 The first seven hold when images are added, and after a shake, too.
 
@@ -26,9 +27,12 @@ The first seven hold when images are added, and after a shake, too.
 - A rival is an image that's above the one before, isn't below the one after, and might be on a higher hump than the highest image. That's judged by its energy, plus its lesser drop, plus a third of the rise that its force predicts at the neighbor where that's greater.
 - The remaining force is the largest on any one free atom, among the nudged forces of the inner images and, if there's a pass, the real forces there and at each summit. Forces on the ends and on frozen atoms don't count.
 - The highest image climbs, and of several that tie, the first. So does every summit and every rival. They climb only while the largest sideways force on any atom, times the images' mean spacing, is within the range of the path's energies.
-- A lower summit or a rival climbs along the mean of its two segments' directions. If the path turns by more than a right angle at the highest image, that does too, and doesn't wait for the sideways forces.
-- A slide is a shift of all the atoms together. The tangents and the springs leave it out for as long as no atom is frozen and every image's net force has stayed under a hundredth of the band's largest force. Reported distances count it, and so does the limit on a step. A molecule's turning is never left out.
-- None of the caller's force is dropped with a slide. But a recheck with a textbook tangent, which counts the slide, finds about 0.008 eV/Å more in the example's copper with nothing frozen, however tight the tolerance.
+- A lower summit or a rival climbs along the mean of its two segments' directions. If the path turns by more than a right angle at the highest image, that does too, and doesn't wait for the sideways forces. If the two directions cancel to within 1e-8, the image follows the caller's force.
+- A slide is a shift of all the atoms together. The tangents and the springs leave it out for as long as no atom is frozen and every image's net force has stayed under a hundredth of the band's largest force. Reported distances count it, and so does the limit on a step.
+- A turn of all the atoms together is left out in the same way, for as long as they have room to turn and no image's forces exert a torque. That is, the part of its forces that would turn it, added up over the atoms, has stayed under a hundredth of the band's largest force. A torque about any one axis makes every turn count.
+- With nothing frozen, a turn is about the atoms' center, and is only left out while a slide is. With one atom frozen it's about that atom, and with two, about their line. With more, every turn counts.
+- Atoms have room to turn if none is farther from their center than half the cell's shortest translation. They're taken as given, or gathered the short way if that's more compact.
+- None of the caller's force is dropped with a slide or a turn. But a recheck with a textbook tangent, which counts the slide, finds about 0.008 eV/Å more in the example's copper with nothing frozen, however tight the tolerance.
 - A straight band starts exactly on its line, with no push to the side.
 - The climbing images divide the path into stretches. Images are evenly spaced in each, but the stretches can differ.
 - No atom moves by more than half the images' mean spacing in one step, whatever `max_move` is.
@@ -44,7 +48,7 @@ The first seven hold when images are added, and after a shake, too.
 ## Rules for resolving a band into hops
 - The dips of the path as it stands divide it into hops, so a dip that appears divides its hop, and one that vanishes joins two. A path without a dip is one hop.
 - Each dip's image is a resting place, and follows the caller's own force until that meets the tolerance on every free atom. In one step, its atoms move by at most a fifth of the mean spacing in either of its hops.
-- A hop's other images relax as a band of their own, so the rules above about the pass, climbing and spacing apply to each hop. Whether a slide is left out is decided for the whole band.
+- A hop's other images relax as a band of their own, so the rules above about the pass, climbing and spacing apply to each hop. Whether a slide or a turn is left out is decided for the whole band.
 - A hop's remaining force is that band's, or the caller's force at one of its resting places if that's larger. The route's is the largest of its hops'.
 - Once the path is smooth, a step either adds images or moves them. A short hop gets its images once its resting places are at rest, or after at most 20 steps of waiting, since many dips of an unrelaxed path soon vanish.
 - New images go where the hop's spacing is widest. If the band lacks room for them all, the hops with the fewest come first.
@@ -60,6 +64,6 @@ The first seven hold when images are added, and after a shake, too.
 ## Rules for shaking a band
 - An atom's step is equally likely to end anywhere in a ball whose radius is the size. Neither `max_move` nor the images' spacing limits it.
 - The steps depend only on the seed, the size and the numbers of images and atoms. So a second shake with the same seed repeats the first one's steps.
-- After a shake, both ways of relaxing forget what they had learned from earlier steps. But a slide that has once been resisted still counts.
+- After a shake, both ways of relaxing forget what they had learned from earlier steps. But a slide or a turn that has once been resisted still counts.
 - A size of -0 is taken as 0.
 - As with any move, an image stays where it is if its steps are all within 1e-13 of its farthest atom's distance from the origin.

@@ -2,6 +2,7 @@
 // The caller keeps the physics, and is asked for energies and forces.
 
 import ./core/chain { Chain, Interruption, has_left, is_sample_accounted_for, was_vacated }
+import ./core/freedom { Freedom }
 import ./core/geometry { Vector }
 import ./core/nudge
 import ./core/optimizer { Optimizer }
@@ -9,7 +10,6 @@ import ./core/report { Report }
 import ./core/route { RouteReport }
 import ./core/settings { BadSetting, ImageLimits, Settings }
 import ./core/shake { BadShakeSize }
-import ./core/slide
 import ./core/smoother { Smoother }
 import ./core/space { BadInput, System }
 import ./core/stepper { Stepper }
@@ -22,9 +22,7 @@ pub type Band {
   stepper: Stepper = Stepper(),
   // Both ways leave their first steps to this, if the path is rough.
   smoother: Smoother = Smoother(),
-  // This is true until something resists a slide. It never turns true again, since a band whose
-  // noisy forces kept switching it wouldn't settle.
-  slides_freely: Bool = true,
+  freedom: Freedom = Freedom { slides: true, turns: true },
 }
 
 pub type RelaxError = bad_setting(BadSetting) | interrupted(Interruption)
@@ -163,15 +161,11 @@ export fn Band.relax(
   // The report is about the band as it now stands, and the forces there bear out its outcome.
   claim if succeeds { result.describes(@chain, settings.min_dip_depth) }
   claim if succeeds {
-    result.is_justified(
-      @chain,
-      nudge.forces(@chain, settings.spring, @slides_freely),
-      settings.tolerance,
-    )
+    result.is_justified(@chain, nudge.forces(@chain, settings.spring, @freedom), settings.tolerance)
   }
 
-  // A slide is ignored only if nothing resists it on the path that's returned.
-  claim if succeeds and @slides_freely { slide.is_unresisted(@chain) }
+  // A slide or a turn is ignored only if nothing resists it on the path that's returned.
+  claim if succeeds { @freedom.suits(@chain) }
 
   // It doesn't give up early, or go on too long.
   claim if succeeds { Chain.advance.calls.size == result.steps }
@@ -200,8 +194,8 @@ export fn Band.relax(
     }
 
     @chain.evaluate(potential) catch reason { fail :interrupted(reason) }
-    @slides_freely = @slides_freely and slide.is_unresisted(@chain)
-    forces = nudge.forces(@chain, settings.spring, @slides_freely)
+    @freedom.narrow(@chain)
+    forces = nudge.forces(@chain, settings.spring, @freedom)
     if report.remaining_force(@chain, forces) <= settings.tolerance or steps == settings.max_steps {
       return Report(@chain, forces, settings, steps)
     }
@@ -209,7 +203,7 @@ export fn Band.relax(
     max_move = settings.move_limit(@chain.mean_spacing())
 
     // allow(slow-guard): it adds one pass over the forces to the dozens that a step makes
-    moves = @smoother.step(@chain, settings, @slides_freely) else @optimizer.step(forces, max_move)
+    moves = @smoother.step(@chain, settings, @freedom) else @optimizer.step(forces, max_move)
     @chain.advance(moves)
     @stepper = Stepper()
     steps += 1
@@ -268,7 +262,7 @@ export fn Band.resolve(
   }
 
   claim if succeeds {
-    every hop in result.hops { hop.is_relaxed_if_done(@chain, settings, @slides_freely) }
+    every hop in result.hops { hop.is_relaxed_if_done(@chain, settings, @freedom) }
   }
 
   // A converged route has a pass in every hop, and no force is left there or in a resting place.
@@ -276,8 +270,8 @@ export fn Band.resolve(
     result.is_settled(@chain, settings.tolerance)
   }
 
-  // A slide is ignored only if nothing resists it on the path that's returned.
-  claim if succeeds and @slides_freely { slide.is_unresisted(@chain) }
+  // A slide or a turn is ignored only if nothing resists it on the path that's returned.
+  claim if succeeds { @freedom.suits(@chain) }
 
   // It doesn't give up early, or go on too long.
   claim if succeeds { Stepper.step.calls.size == result.steps }
@@ -309,8 +303,8 @@ export fn Band.resolve(
     }
 
     @chain.evaluate(potential) catch reason { fail :interrupted(reason) }
-    @slides_freely = @slides_freely and slide.is_unresisted(@chain)
-    hops = route.hops_of(@chain, settings, limits, @slides_freely)
+    @freedom.narrow(@chain)
+    hops = route.hops_of(@chain, settings, limits, @freedom)
     if route.outcome_of(hops) is not :out_of_steps or steps == settings.max_steps {
       return RouteReport(@chain, hops, settings.min_dip_depth, steps)
     }
@@ -318,7 +312,7 @@ export fn Band.resolve(
     spec evaluated = @chain
     prove evaluated.is_grown_from(old @chain)
     prove every image in evaluated.images { is_sample_accounted_for(image, old @chain.images) }
-    @stepper.step(edit @chain, edit @smoother, hops, settings, limits, @slides_freely)
+    @stepper.step(edit @chain, edit @smoother, hops, settings, limits, @freedom)
     proof chain.growth_carries_over(old @chain, evaluated, @chain)
     @optimizer = Optimizer()
     steps += 1

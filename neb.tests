@@ -207,31 +207,100 @@ fn plain_forces(point: Point, hop: Hop) -> List<Vector> {
 
 fn plain_total(parts: [Vector]) -> Vector { parts[0] + parts[1] + parts[2] + parts[3] }
 
-// The egg crate resists a slide, but a few images can all lie where its forces happen to cancel.
-fn slides_freely_for(steps: Int, hop: Hop, image_count: Int) -> Bool {
-  var band = hop.band(image_count)
+// The egg crate resists slides and turns, but a few images can all lie where its forces happen to
+// cancel.
+fn freedom_after(steps: Int, hop: Hop, image_count: Int) -> Freedom {
+  var band = hop.band(image_count), freedom = Freedom { slides: true, turns: true }
   for step in 0..=steps {
-    if not forces_cancel(band.run(hop, min(step, 1)).path, hop) { return false }
+    freedom = plain_freedom(freedom, band.run(hop, min(step, 1)).path, hop)
+    if not freedom.slides and not freedom.turns { break }
   }
 
-  hop.frozen.is_empty()
+  freedom
 }
 
-fn forces_cancel(path: [Point], hop: Hop) -> Bool {
-  forces = path.map(point => plain_forces(point, hop))
-  net = forces.map(real => plain_total(real).length()).max() else panic("a path has images")
-  forces.any(real => real.any(force => force.length() > 100.0 * net))
+fn plain_freedom(before: Freedom, path: [Point], hop: Hop) -> Freedom {
+  largest = path.map(point => plain_largest_force(point, hop)).max() else panic("a path has images")
+  slides = before.slides
+    and hop.frozen.is_empty()
+    and path.all(point => 100.0 * plain_total(plain_forces(point, hop)).length() < largest)
+  turns = before.turns and (slides or 1 <= hop.frozen.size <= 2) and path.all(point => {
+    arms = plain_arms(point, hop)
+    torque = plain_turn_in(plain_forces(point, hop), arms, hop)
+
+    // However it's sheared, the cube's shortest translation is one side long.
+    (hop.cell.is_empty() or centered(arms).all(arm => arm.length() <= side / 2.0))
+      and 100.0 * torque.map(part => part.length()).sum() < largest
+  })
+
+  Freedom { slides, turns }
 }
 
-fn plain_segment(from: Point, to: Point, hop: Hop, slides: Bool) -> List<Vector> {
-  way = plain_way(from.positions, to.positions, hop)
-  if slides { way.map(part => part - plain_total(way) / F64(atom_count)) } else { way }
+fn centered(parts: [Vector]) -> List<Vector> {
+  parts.map(part => part - plain_total(parts) / F64(atom_count))
 }
 
-fn PlainImage.new(previous: Point, here: Point, next: Point, hop: Hop, slides: Bool) -> PlainImage {
+fn plain_arms(point: Point, hop: Hop) -> List<Vector> {
+  var gathered = copy point.positions
+  for atom in 1..atom_count {
+    center = geometry.total(gathered[..atom]) / F64(atom)
+    gathered[atom] = center + nearest_copy(gathered[atom] - center, hop.cell)
+  }
+
+  arms = [centered(point.positions), centered(gathered)].min_by(found => plain_dot(found, found))
+    else panic("there are two")
+  pivot = hop.frozen.first() else return arms
+  arms.map(arm => arm - arms[pivot])
+}
+
+fn plain_moment(parts: [Vector], arms: [Vector]) -> Vector {
+  plain_total(List.filled_by(atom_count, atom => arms[atom].cross(parts[atom])))
+}
+
+// Returns the angular velocity that has the same angular momentum as these velocities.
+fn plain_spin(parts: [Vector], arms: [Vector], hop: Hop) -> Vector {
+  moment = plain_moment(parts, arms)
+  axes = if hop.frozen.size == 2 { [arms[hop.frozen[1]]][..] } else { cube[..] }
+  inertia = axes.map(axis => plain_moment(arms.map(arm => axis.cross(arm)), arms))
+  [a, b, c] = inertia else return axes[0] * (axes[0].dot(moment) / axes[0].dot(inertia[0]))
+  vec3(moment.dot(b.cross(c)), moment.dot(c.cross(a)), moment.dot(a.cross(b)))
+    * (side / a.dot(b.cross(c)))
+}
+
+fn plain_turn_in(parts: [Vector], arms: [Vector], hop: Hop) -> List<Vector> {
+  spin = plain_spin(parts, arms, hop)
+  arms.map(arm => spin.cross(arm))
+}
+
+// Returns the way from an image to its neighbor, once that has been slid and turned back.
+fn plain_segment(from: Point, to: Point, hop: Hop, freedom: Freedom) -> List<Vector> {
+  var way = plain_way(from.positions, to.positions, hop)
+  if freedom.slides { way = centered(way) }
+  if not freedom.turns { return way }
+
+  arms = plain_arms(from, hop)
+  spin = plain_spin(way, List.filled_by(atom_count, atom => arms[atom] + way[atom] / 2.0), hop)
+  (axis, angle) = (spin.normalize_or_zero(), -2.0 * (spin.length() / 2.0).atan())
+  for atom, edit part in way {
+    arm = arms[atom] + part
+    along = axis * axis.dot(arm)
+    part = along + (arm - along) * angle.cos() + axis.cross(arm) * angle.sin() - arms[atom]
+  }
+
+  left = plain_turn_in(way, arms, hop)
+  List.filled_by(atom_count, atom => way[atom] - left[atom])
+}
+
+fn PlainImage.new(
+  previous: Point,
+  here: Point,
+  next: Point,
+  hop: Hop,
+  freedom: Freedom,
+) -> PlainImage {
   real = plain_forces(here, hop)
-  behind = plain_segment(previous, here, hop, slides)
-  ahead = plain_segment(here, next, hop, slides)
+  behind = plain_segment(here, previous, hop, freedom).map(part => -part)
+  ahead = plain_segment(here, next, hop, freedom)
   (length_behind, length_ahead) = (plain_dot(behind, behind).sqrt(), plain_dot(ahead, ahead).sqrt())
   (rise, fall) = (here.energy - previous.energy, here.energy - next.energy)
   slope = max(plain_dot(real, behind), -plain_dot(real, ahead))
@@ -264,15 +333,16 @@ fn plain_remaining_force(
   barriers: Barriers,
   hop: Hop,
   spring: F64,
-  slides: Bool,
+  freedom: Freedom,
 ) -> F64 {
   top = barriers.top
   images = List.filled_by(
     path.size - 2,
-    at => PlainImage(path[at], path[at + 1], path[at + 2], hop, slides),
+    at => PlainImage(path[at], path[at + 1], path[at + 2], hop, freedom),
   )
   has_pass = barriers.forward > 0.0 and barriers.backward > 0.0
-  segments = List.filled_by(path.size - 1, at => plain_segment(path[at], path[at + 1], hop, slides))
+  segments =
+    List.filled_by(path.size - 1, at => plain_segment(path[at], path[at + 1], hop, freedom))
   spacing = segments.sum(way => plain_dot(way, way).sqrt()) / F64(segments.size)
   range = path.map(point => path[top].energy - point.energy).max() else panic("a path has images")
   is_in_valley =
@@ -305,8 +375,8 @@ fn check_outcomes(hop: Hop, image_count: Int) {
   for max_steps in [0, 5, 200] {
     found = band.run(hop, max_steps)
     steps += found.steps
-    slides = slides_freely_for(steps, hop, image_count)
-    remaining = plain_remaining_force(found.path, found.barriers, hop, 5.0, slides)
+    freedom = freedom_after(steps, hop, image_count)
+    remaining = plain_remaining_force(found.path, found.barriers, hop, 5.0, freedom)
     expect found.remaining_force.is_near(remaining, 1e-10)
     expect (found.outcome is :out_of_steps) == (remaining > 0.01)
     if found.outcome is :converged { expect 0 < found.barriers.top < image_count - 1 }
@@ -323,8 +393,14 @@ test "the outcome agrees with forces worked out afresh from the path" (
 
 test "a band whose forces cancel by chance stops ignoring slides once they don't" {
   hop = Hop(196436, :slab)
-  expect slides_freely_for(0, hop, 3) and not slides_freely_for(5, hop, 3)
+  expect freedom_after(0, hop, 3).slides and not freedom_after(5, hop, 3).slides
   check_outcomes(hop, 3)
+}
+
+test "a band whose torques cancel by chance stops ignoring turns once they don't" {
+  hops = List.filled_by(400, seed => Hop(u32(seed))).filter(hop => freedom_after(0, hop, 3).turns)
+  expect hops.any(hop => not freedom_after(5, hop, 3).turns)
+  for hop in hops { check_outcomes(hop, 3) }
 }
 
 test "a new band takes the short way, and so do its distances as it relaxes" (
@@ -425,6 +501,9 @@ test "whatever two ends are accepted, a saved path gives the same report again" 
   for max_steps in [0, 3, 30] {
     saved = band.run(hop, max_steps)
     var restored = hop.restored(saved)
+
+    // The path doesn't show what was resisted earlier, and here torques can cancel by chance.
+    restored.freedom.turns = band.freedom.turns
     expect restored.run(hop, 0) == Report { ..saved, steps: 0 }
   }
 }
@@ -480,7 +559,7 @@ fn plain_largest_force(point: Point, hop: Hop) -> F64 {
 }
 
 // Works out each hop afresh from the path and its dips.
-fn check_hops(found: RouteReport, hop: Hop, limits: ImageLimits, slides: Bool) {
+fn check_hops(found: RouteReport, hop: Hop, limits: ImageLimits, freedom: Freedom) {
   (path, resting) = (found.path, found.dips.map(dip => dip.image))
   expect found.hops.map(part => part.first) == [0] + resting
   expect found.hops.map(part => part.last) == resting + [path.size - 1]
@@ -496,7 +575,7 @@ fn check_hops(found: RouteReport, hop: Hop, limits: ImageLimits, slides: Bool) {
 
     expect part.barriers == Barriers { ..barriers, top: part.first + top }
 
-    var remaining = plain_remaining_force(own, barriers, hop, 5.0, slides)
+    var remaining = plain_remaining_force(own, barriers, hop, 5.0, freedom)
     for end in [part.first, part.last] {
       if resting.has(end) {
         remaining = max(remaining, plain_largest_force(path[end], hop))
@@ -585,12 +664,13 @@ test "each step toward a route's hops keeps the rules, and its report agrees wit
   max_in_band: BandLimit,
 ) {
   (hop, limits) = (Hop(seed, shape), ImageLimits { min_per_hop, max_in_band })
-  var band = hop.winding_band(seed, image_count), slides = hop.frozen.is_empty()
+  var band = hop.winding_band(seed, image_count)
+  var freedom = Freedom { slides: true, turns: true }
   var before = band.run_hops(hop, 0, limits)
   expect before.path.size == image_count
   for _ in 0..40 {
-    slides = slides and forces_cancel(before.path, hop)
-    check_hops(before, hop, limits, slides)
+    freedom = plain_freedom(freedom, before.path, hop)
+    check_hops(before, hop, limits, freedom)
 
     var asked = List<(Int, List<Vector>)>()
     after = band.resolve(Settings { max_steps: 1 }, limits, (image, positions, edit forces) => {
@@ -746,8 +826,8 @@ test "either way goes on from a shaken path as a new band would, whatever came b
   band.shake(0.1, seed)
   var fresh = hop.restored(band.run(hop, 0))
 
-  // A band only remembers that something has resisted a slide.
-  fresh.slides_freely = band.slides_freely
+  // A band only remembers that something has resisted a slide or a turn.
+  fresh.freedom = band.freedom
   if resolves {
     expect band.run_hops(hop, 25) == fresh.run_hops(hop, 25)
   } else {

@@ -63,7 +63,7 @@ pub fn Cell.short_way(self, from: Vector, to: Vector) -> Vector {
 }
 
 // No translation can shorten a displacement that's at most half as long as the shortest edge.
-fn Cell.is_plainly_shortest(self, displacement: Vector) -> Bool {
+pub fn Cell.is_plainly_shortest(self, displacement: Vector) -> Bool {
   edge = @edges.first() else return true
   4.0 * displacement.length_squared() <= edge.vector.length_squared()
 }

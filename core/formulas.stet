@@ -10,21 +10,28 @@ import ./geometry { Vector, plus, times }
 import ./nudge { Segment }
 import ./profile { has_pass, is_pass_at, is_summit_at }
 
-pub spec fn forces(chain: Chain, segments: [Segment], spring: F64) -> [[Vector]] {
+pub spec fn forces(
+  chain: Chain,
+  incoming: [Segment],
+  outgoing: [Segment],
+  spring: F64,
+) -> [[Vector]] {
   energies = chain.energies()
-  range_list(1, segments.size).map(image => force_on(chain, energies, segments, spring, image))
+  range_list(1, outgoing.size)
+    .map(image => force_on(chain, energies, incoming, outgoing, spring, image))
 }
 
 pub spec fn force_on(
   chain: Chain,
   energies: [F64],
-  segments: [Segment],
+  incoming: [Segment],
+  outgoing: [Segment],
   spring: F64,
   image: Int,
 ) -> [Vector] {
-  if not 0 < image < segments.size { return [] }
-  (real, behind, ahead) = (real_force_on(chain, image), segments[image - 1], segments[image])
-  may_climb = has_pass(energies) and is_in_valley(chain, energies, segments, spring)
+  if not 0 < image < min(incoming.size, outgoing.size) { return [] }
+  (real, behind, ahead) = (real_force_on(chain, image), incoming[image - 1], outgoing[image])
+  may_climb = has_pass(energies) and is_in_valley(chain, energies, incoming, outgoing, spring)
   if is_pass_at(energies, image) and (may_climb or turns_back(behind, ahead)) {
     climbing(real, behind, ahead)
   } else if may_climb
@@ -61,11 +68,17 @@ pub spec fn real_force_on(chain: Chain, image: Int) -> [Vector] {
 }
 
 // No sideways force, times the images' mean spacing, is over the range of the energies.
-pub spec fn is_in_valley(chain: Chain, energies: [F64], segments: [Segment], spring: F64) -> Bool {
-  every inner in 0..segments.size - 1 {
-    (behind, ahead) = (segments[inner], segments[inner + 1])
+pub spec fn is_in_valley(
+  chain: Chain,
+  energies: [F64],
+  incoming: [Segment],
+  outgoing: [Segment],
+  spring: F64,
+) -> Bool {
+  every inner in 0..min(incoming.size, outgoing.size) - 1 {
+    (behind, ahead) = (incoming[inner], outgoing[inner + 1])
     force = sprung(real_force_on(chain, inner + 1), behind, ahead, spring)
-    not is_pushed_aside(force, behind, ahead, mean_spacing(segments), range_of(energies))
+    not is_pushed_aside(force, behind, ahead, mean_spacing(outgoing), range_of(energies))
   }
 }
 
@@ -141,7 +154,8 @@ pub spec fn weight_ahead(rise_behind: F64, rise_ahead: F64) -> F64 {
 
 pub spec fn mean_direction(behind: Segment, ahead: Segment) -> [Vector] {
   opaque
-  normalized(plus(normalized(behind.way), normalized(ahead.way), 1.0))
+  both = plus(normalized(behind.way), normalized(ahead.way), 1.0)
+  if norm(both) < 1e-8 { times(both, 0.0) } else { normalized(both) }
 }
 
 pub spec fn without_slide(way: [Vector]) -> [Vector] {

@@ -2,6 +2,8 @@ import random
 import vectors { vec3 }
 import ./space { System }
 
+const held = Freedom { slides: false, turns: false }
+
 // One atom goes 1 along x, across the cell's edge, and then 2 along y. Returns the force on it at
 // the corner, where the real force is (3, 5, 7) and the spring constant is 10.
 fn force_at_corner(energies: [F64]) -> Vector {
@@ -15,7 +17,7 @@ fn force_at_corner(energies: [F64]) -> Vector {
     energies[image]
   })
 
-  forces(chain, 10.0, false)[0]
+  forces(chain, 10.0, held)[0]
 }
 
 test "on a slope, the springs replace the real force along the uphill segment" {
@@ -39,7 +41,7 @@ fn forces_along_line(energies: [F64], sideways: F64) -> List<F64> {
     energies[image]
   })
 
-  forces(chain, 10.0, false).map(force => force.x)
+  forces(chain, 10.0, held).map(force => force.x)
 }
 
 test "each summit climbs, once the sideways forces are small" {
@@ -90,7 +92,7 @@ test "no force across the path is ever hidden" (seed: u32) {
     F64(rng.below(6))
   })
 
-  for inner, nudged in forces(chain, 10.0, false) {
+  for inner, nudged in forces(chain, 10.0, held) {
     normal = (path[inner + 1][0] - path[inner][0]).cross(path[inner + 2][0] - path[inner + 1][0])
     expect nudged.dot(normal).is_near(chain.images[inner + 1].known().forces[0].dot(normal), 1e-10)
   }
@@ -109,9 +111,30 @@ test "where slides are ignored, a force on the whole system is still never hidde
     F64(rng.below(6))
   })
 
-  nudged = forces(chain, 10.0, true)
+  nudged = forces(chain, 10.0, Freedom { slides: true, turns: false })
   for inner in 0..size - 2 {
     real = chain.images[inner + 1].known().forces
     expect (geometry.total(nudged.chunk(inner, atoms)) - geometry.total(real)).length() < 1e-10
+  }
+}
+
+test "where turns are ignored, a torque is still never hidden" (seed: u32) {
+  var rng = random.new(seed)
+  (size, atoms) = (rng.between(3, 8), rng.between(2, 5))
+  path = List.filled_by(size, _ => {
+    List.filled_by(atoms, _ => vec3(rng.normal(), rng.normal(), rng.normal()))
+  })
+
+  var chain = Chain.along(System { cell: [], frozen: [] }, path.map(positions => positions[..]))
+  chain.evaluate((_, _, edit real) => {
+    for edit force in real { force = vec3(rng.normal(), rng.normal(), rng.normal()) }
+    F64(rng.below(6))
+  })
+
+  nudged = forces(chain, 10.0, Freedom { slides: true, turns: true })
+  for inner in 0..size - 2 {
+    hidden = add_scaled(chain.images[inner + 1].known().forces, nudged.chunk(inner, atoms), -1.0)
+    torques = List.filled_by(atoms, atom => path[inner + 1][atom].cross(hidden[atom]))
+    expect geometry.total(torques).length() < 1e-8
   }
 }

@@ -1,6 +1,7 @@
 // Divides an evaluated chain into hops at its dips, judges each, and describes them for the caller.
 
 import ./chain { Chain }
+import ./freedom { Freedom }
 import ./nudge
 import ./profile { Barriers, Dip }
 import ./report { Point, has_forces_within }
@@ -55,7 +56,7 @@ pub fn hops_of(
   chain: Chain,
   settings: Settings,
   limits: ImageLimits,
-  ignores_slide: Bool,
+  freedom: Freedom,
 ) -> List<Hop> {
   claim are_divided_at(
     result,
@@ -64,13 +65,13 @@ pub fn hops_of(
   )
   claim are_in_order(result)
   claim every hop in result { hop.is_true_of(chain, settings.tolerance, limits) }
-  claim every hop in result { hop.is_relaxed_if_done(chain, settings, ignores_slide) }
+  claim every hop in result { hop.is_relaxed_if_done(chain, settings, freedom) }
 
   dips = profile.dips(chain.energies(), settings.min_dip_depth)
   List.filled_by(dips.size + 1, at => {
     first = if at == 0 { 0 } else { dips[at - 1].image }
     last = if at == dips.size { chain.images.size - 1 } else { dips[at].image }
-    Hop(chain, first, last, settings, limits, ignores_slide)
+    Hop(chain, first, last, settings, limits, freedom)
   })
 }
 
@@ -80,18 +81,18 @@ fn Hop.new(
   last: Int,
   settings: Settings,
   limits: ImageLimits,
-  ignores_slide: Bool,
+  freedom: Freedom,
 ) -> Hop {
   require 0 <= first < last < chain.images.size
 
   claim result.first == first and result.last == last
   claim result.is_true_of(chain, settings.tolerance, limits)
-  claim result.is_relaxed_if_done(chain, settings, ignores_slide)
+  claim result.is_relaxed_if_done(chain, settings, freedom)
 
   energies = chain.energies()[first..last + 1]
   barriers = profile.barriers(energies)
   remaining_force = max(
-    inner_force(chain, first, last, settings.spring, ignores_slide),
+    inner_force(chain, first, last, settings.spring, freedom),
     resting_force(chain, first, last),
   )
   Hop {
@@ -109,14 +110,13 @@ fn Hop.new(
 }
 
 // Returns the remaining force that a hop's images would have as a band of their own.
-fn inner_force(chain: Chain, first: Int, last: Int, spring: F64, ignores_slide: Bool) -> F64 {
+fn inner_force(chain: Chain, first: Int, last: Int, spring: F64, freedom: Freedom) -> F64 {
   require 0 <= first < last < chain.images.size
 
   claim if last > first + 1 {
-    result.is_nan()
-      or every force in nudge.forces(chain.section(first, last), spring, ignores_slide) {
-        force.length() <= result
-      }
+    result.is_nan() or every force in nudge.forces(chain.section(first, last), spring, freedom) {
+      force.length() <= result
+    }
   }
 
   claim if profile.pass(chain.energies()[first..last + 1]) is some(pass) {
@@ -126,7 +126,7 @@ fn inner_force(chain: Chain, first: Int, last: Int, spring: F64, ignores_slide: 
   // A dip can be right beside an end of the band.
   if last == first + 1 { return 0.0 }
   section = chain.section(first, last)
-  report.remaining_force(section, nudge.forces(section, spring, ignores_slide))
+  report.remaining_force(section, nudge.forces(section, spring, freedom))
 }
 
 // Returns the largest force at a hop's resting places. The ends of the band aren't among those.
@@ -233,10 +233,10 @@ pub spec fn Hop.is_relaxed_if_done(
   self,
   chain: Chain,
   settings: Settings,
-  ignores_slide: Bool,
+  freedom: Freedom,
 ) -> Bool {
   if @outcome is not :out_of_steps and 0 <= @first and @first + 2 <= @last < chain.images.size {
-    every force in nudge.forces(chain.section(@first, @last), settings.spring, ignores_slide) {
+    every force in nudge.forces(chain.section(@first, @last), settings.spring, freedom) {
       force.length() <= settings.tolerance
     }
   }

@@ -1,7 +1,9 @@
 import vectors { vec3 }
+import ./freedom { Freedom }
 import ./geometry { Vector }
 import ./space { System }
 
+const held = Freedom { slides: false, turns: false }
 const any_size = ImageLimits { min_per_hop: 3 }
 
 // Reports on one atom whose images are 1 apart. `pushes` has each sideways force that isn't zero,
@@ -22,7 +24,7 @@ fn route(
   })
 
   settings = Settings { tolerance: 0.5 }
-  RouteReport(chain, hops_of(chain, settings, limits, false), settings.min_dip_depth, 0)
+  RouteReport(chain, hops_of(chain, settings, limits, held), settings.min_dip_depth, 0)
 }
 
 fn RouteReport.spans(self) -> List<(Int, Int, Int)> {

@@ -16,9 +16,15 @@ pub fn is_unresisted(chain: Chain) -> Bool {
   claim if result { not chain.space.is_frozen.has(true) }
 
   if chain.space.is_frozen.has(true) { return false }
+  negligible = negligible_force(chain)
+  chain.images.all(image => total(image.known().forces).length() < negligible)
+}
+
+// Returns the force on a whole image that's too small to count as resistance.
+pub fn negligible_force(chain: Chain) -> F64 {
   var largest = 0.0
   for image in chain.images { largest = max(largest, longest(image.known().forces)) }
-  chain.images.all(image => total(image.known().forces).length() < max_net_share * largest)
+  max_net_share * largest
 }
 
 // Returns each atom's way, less the mean of them all.

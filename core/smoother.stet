@@ -7,6 +7,7 @@
 // far it gets from one end to the other, which no shake can change.
 
 import ./chain { Chain }
+import ./freedom { Freedom }
 import ./geometry { Vector, add_scaled, dot, length, longest }
 import ./nudge { Segment }
 import ./optimizer { Optimizer }
@@ -41,12 +42,12 @@ pub fn Smoother.step(
   edit self,
   chain: Chain,
   settings: Settings,
-  ignores_slide: Bool,
+  freedom: Freedom,
 ) -> List<Vector>? {
   claim if (old self).has_stopped() { result is none }
 
   if @is_done { return none }
-  ways = nudge.segments_of(chain, ignores_slide).map(segment => segment.way)
+  ways = nudge.segments_of(chain, freedom, :start).map(segment => segment.way)
   shares = shares_in_route(ways)
   route = ways.map(way => weighted(way, shares))
   limit = if @steps == 0 { rough_zigzag } else { smooth_zigzag }

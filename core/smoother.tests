@@ -1,6 +1,8 @@
 import vectors { vec3 }
 import ./space { System }
 
+const held = Freedom { slides: false, turns: false }
+
 // Atom 0 goes along x in steps of 1, against a force of 1. Atom 1 ends where it starts, and has
 // these places along y, to which it's tied with the given stiffness.
 fn chain_with(places: [F64], stiffness: F64 = 1.0) -> Chain {
@@ -19,13 +21,11 @@ fn zigzagging(size: F64, stiffness: F64 = 1.0) -> Chain {
   chain_with([0.0, size, -size, size, 0.0], stiffness)
 }
 
-fn Smoother.goes_on(edit self, chain: Chain) -> Bool {
-  @step(chain, Settings {}, false) is not none
-}
+fn Smoother.goes_on(edit self, chain: Chain) -> Bool { @step(chain, Settings {}, held) is not none }
 
 test "on a rough path, an atom that gets nowhere follows its force, and the other keeps its place" {
   var smoother = Smoother()
-  moves = smoother.step(zigzagging(1.0), Settings {}, false) else panic("it's rough")
+  moves = smoother.step(zigzagging(1.0), Settings {}, held) else panic("it's rough")
   expect [0, 2, 4].all(at => moves[at] == Vector.zero())
   expect moves[1].y < 0.0 and moves[3].y > 0.0 and moves[5].y < 0.0
 }

@@ -52,7 +52,7 @@ const frozen_slack = 1e-3
 // Wrapping an atom into the cell may shift it by this fraction of its distance from the origin.
 const wrapping_error = 1e-14
 
-pub type Space { cell: Cell, pub readonly is_frozen: List<Bool> }
+pub type Space { pub readonly cell: Cell, pub readonly is_frozen: List<Bool> }
 
 pub fn Space.new(system: System, atom_count: Size) -> Space fails BadInput {
   claim if succeeds {

@@ -2,6 +2,7 @@
 // their own, and so does each resting place, so that one can stop while the others go on.
 
 import ./chain { Chain }
+import ./freedom { Freedom }
 import ./geometry { Vector }
 import ./growth
 import ./nudge
@@ -44,7 +45,7 @@ pub fn Stepper.step(
   hops: [Hop],
   settings: Settings,
   limits: ImageLimits,
-  ignores_slide: Bool,
+  freedom: Freedom,
 ) {
   proved require settings.tolerance >= 0.0 and route.are_in_order(hops)
   proved require every hop in hops { hop.is_true_of(chain, settings.tolerance, limits) }
@@ -63,7 +64,7 @@ pub fn Stepper.step(
 
   // A rough path's dips mean nothing, so it moves as a whole. But a finished hop has to stay still.
   if hops.any(hop => hop.outcome is not :out_of_steps) { smoother.stop() }
-  if smoother.step(chain, settings, ignores_slide) is some(moves) {
+  if smoother.step(chain, settings, freedom) is some(moves) {
     chain.advance(moves)
     return
   }
@@ -82,7 +83,7 @@ pub fn Stepper.step(
     return
   }
 
-  for push in take pushes(chain, hops, settings, ignores_slide) {
+  for push in take pushes(chain, hops, settings, freedom) {
     invariant every hop in hops {
       hop.outcome is not :converged or is_unmoved(hop, old chain, chain)
     }
@@ -127,7 +128,7 @@ spec fn Group.spares(self, hops: [Hop], chain: Chain, tolerance: F64) -> Bool {
 }
 
 // Returns the forces on each group that doesn't meet the tolerance.
-fn pushes(chain: Chain, hops: [Hop], settings: Settings, ignores_slide: Bool) -> List<Push> {
+fn pushes(chain: Chain, hops: [Hop], settings: Settings, freedom: Freedom) -> List<Push> {
   proved require settings.tolerance >= 0.0 and route.are_in_order(hops)
 
   claim every push in result { push.group.spares(hops, chain, settings.tolerance) }
@@ -149,7 +150,7 @@ fn pushes(chain: Chain, hops: [Hop], settings: Settings, ignores_slide: Bool) ->
 
     if hop.remaining_force <= settings.tolerance or hop.image_count() < 3 { continue }
     section = chain.section(hop.first, hop.last)
-    forces = nudge.forces(section, settings.spring, ignores_slide)
+    forces = nudge.forces(section, settings.spring, freedom)
     if report.remaining_force(section, forces) > settings.tolerance {
       found.push(Push {
         group: Group { first: hop.first, last: hop.last, is_resting_place: false },
