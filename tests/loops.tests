@@ -1,6 +1,7 @@
 // Relaxes paths that go around the cell, and so end at a copy of where they start.
 
 import math { tau }
+import random
 import vectors { vec3 }
 import /core/geometry { Vector }
 import /core/settings { ImageLimits, Settings }
@@ -18,8 +19,8 @@ fn hump(at: Vector, edit force: Vector, lean: F64) -> F64 {
   rise * height + 5.0 * (at.y * at.y + at.z * at.z)
 }
 
-fn band_around(image_count: Int) -> Band {
-  path = List.filled_by(image_count, image => [edge * (F64(image) / F64(image_count - 1))])
+fn band_around(image_count: Int, laps: Int = 1) -> Band {
+  path = List.filled_by(image_count, image => [edge * (F64(laps * image) / F64(image_count - 1))])
   Band.from_path(System { cell: [edge], frozen: [] }, path.map(positions => positions[..]))
 }
 
@@ -54,4 +55,41 @@ test "it resolves from 3 to 7 images" {
     (_, at, edit forces) => hump(at[0], edit forces[0], lean),
   )
   expect found.outcome == :converged and (found.barriers.forward - barrier).abs() <= 0.001
+}
+
+type Laps = Int where 1 <= it <= 3
+type SpareImages = Int where 0 <= it <= 4
+
+test "whichever way a path around the cell converges, it still goes around as often" (
+  seed: u32,
+  laps: Laps,
+  spare_images: SpareImages,
+  is_shaken: Bool,
+  resolves: Bool,
+) {
+  var rng = random.new(seed)
+  (lean, image_count) = (0.8 * rng.float() - 0.4, 2 * laps + 1 + spare_images)
+  var band = band_around(image_count, laps)
+  if is_shaken { band.shake(0.1, seed) }
+  (is_converged, path) = {
+    if resolves {
+      limits = ImageLimits { min_per_hop: rng.between(3, 7) }
+      found =
+        band.resolve(Settings {}, limits, (_, at, edit forces) => hump(at[0], edit forces[0], lean))
+      (found.outcome == :converged, found.path)
+    } else {
+      found = band.relax(Settings {}, (_, at, edit forces) => hump(at[0], edit forces[0], lean))
+      (found.outcome == :converged, found.path)
+    }
+  } catch _ {
+    return
+  }
+
+  var travel = 0.0
+  for image in 1..path.size {
+    cells = (path[image].positions[0].x - path[image - 1].positions[0].x) / edge.x
+    travel += if cells.abs() <= 0.5 + 1e-12 { cells } else { cells - cells.round() }
+  }
+
+  expect not is_converged or travel.is_near(F64(laps), 1e-9)
 }
