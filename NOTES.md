@@ -41,6 +41,7 @@ The first seven hold when images are added, and after a shake, too.
 - If two ways across the cell are equally short, and the coordinates as given are one of them, that one is taken.
 - A frozen atom may be given away from its place at the start by whole cells, and by a thousandth of the given path's length, as from rounding in a file. More is refused. A straight band's inner images have it where the start does.
 - Two given arrangements in a row are refused if no free atom moves between them. So a hop of a whole cell needs a path of the caller's.
+- A band that's off its course around the cell isn't steered back. It fails only once its forces meet the tolerance, and until then is `out_of_steps` like any other. A shake can put it off course too. An atom that started on the short way may end on any, and a band that's made from a saved path takes its courses from that.
 - A dip's barriers run from its lowest image to the highest one before lower ground. No image need be at the very bottom, so they're estimates. A level floor is one dip. With energies of 0, 0.7, 0.1, 0.7, 0.11, 1.2 and 0, the first dip's forward barrier is 1.1, though its next hop takes 0.6.
 - A coordinate, an energy or a force that's NaN or beyond 1e50 is refused, so that the arithmetic can't overflow. An answer that was refused or declined is asked for again by the next call.
 - A band doesn't step back from an arrangement that the caller can't evaluate. If the physics always fails there, the band can't go on.

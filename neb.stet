@@ -2,6 +2,7 @@
 // The caller keeps the physics, and is asked for energies and forces.
 
 import ./core/chain { Chain, Interruption, has_left, is_sample_accounted_for, was_vacated }
+import ./core/course { Course }
 import ./core/freedom { Freedom }
 import ./core/geometry { Vector }
 import ./core/nudge
@@ -17,6 +18,8 @@ import ./core/stepper { Stepper }
 // A string of arrangements, called images, between two fixed ends.
 pub type Band {
   chain: Chain,
+  // The atoms that went the long way around the cell when the band was made.
+  courses: List<Course>,
   // These are for `relax` and `resolve`. What one has learned is stale once the other takes a step.
   optimizer: Optimizer,
   stepper: Stepper = Stepper(),
@@ -25,13 +28,21 @@ pub type Band {
   freedom: Freedom = Freedom { slides: true, turns: true },
 }
 
-pub type RelaxError = bad_setting(BadSetting) | interrupted(Interruption)
+pub type RelaxError =
+  | bad_setting(BadSetting)
+  | interrupted(Interruption)
+  // The forces meet the tolerance, but this atom no longer goes the long way around the cell that
+  // your path gave it, since it got over half a cell from its place in the next image. Make a new
+  // band with more images. A hop of a whole cell needs at least five.
+  | off_course(Int)
 
 // Returns a sentence to show a user.
 export fn RelaxError.message(self) -> Text {
   match self {
     :bad_setting(setting) => "{setting}"
     :interrupted(reason) => "{reason}"
+    :off_course(atom) =>
+      "the band has too few images to keep atom {atom} on its way around the cell"
   }
 }
 
@@ -60,7 +71,7 @@ export fn Band.new(system: System, start: [Vector], end: [Vector], image_count: 
     result.chain.space.has_cell(system.cell) and result.has_no_answers()
   }
 
-  Band { chain: Chain.between(system, start, end, image_count), optimizer: Optimizer() }
+  Band.of(Chain.between(system, start, end, image_count))
 }
 
 // Starts from a path of the caller's, such as a saved one, or one that steers around another atom.
@@ -76,7 +87,27 @@ export fn Band.from_path(system: System, path: [[Vector]]) -> Band fails BadInpu
     result.chain.space.has_cell(system.cell) and result.has_no_answers()
   }
 
-  Band { chain: Chain.along(system, path), optimizer: Optimizer() }
+  Band.of(Chain.along(system, path))
+}
+
+fn Band.of(take chain: Chain) -> Band {
+  claim identical(result.chain, old chain)
+    and identical(result.courses, course.long_ways(old chain))
+
+  courses = course.long_ways(chain)
+  Band { chain, courses, optimizer: Optimizer() }
+}
+
+fn Band.check_course(self) fails RelaxError {
+  claim fails == @is_off_course()
+
+  if @courses.first_where(held => not held.is_kept_by(@chain)) is some(lost) {
+    fail :off_course(lost.atom)
+  }
+}
+
+spec fn Band.is_off_course(self) -> Bool {
+  any held in @courses { not held.is_kept_by(@chain) }
 }
 
 spec fn Band.freezes(self, atoms: [Int]) -> Bool {
@@ -91,7 +122,7 @@ spec fn Band.has_no_answers(self) -> Bool {
 // breaks any symmetry that would hold the path on a hilltop. A seed always gives the same steps.
 export fn Band.shake(edit self, size: F64, seed: Int) fails BadShakeSize uses nothing {
   // The ends and the frozen atoms never move, and no image is added or removed.
-  claim @chain.is_anchored_like(old @chain)
+  claim @chain.is_anchored_like(old @chain) and identical(@courses, old @courses)
 
   // No atom moves by more than the size, apart from rounding.
   claim every at, image in @chain.images {
@@ -177,13 +208,19 @@ export fn Band.relax(
     }
   }
 
-  // It fails only for a setting that's out of range, or an answer that was declined or refused.
-  claim fails == (not settings.is_in_range() or chain.ask failed _)
+  // Each atom that went the long way around the cell still does so on a finished path.
+  claim identical(@courses, old @courses)
+  claim if succeeds and result.outcome is not :out_of_steps { not @is_off_course() }
+
+  // It fails only for a setting that's out of range, an answer that was declined or refused, or a
+  // path that's off course.
+  claim fails == (not settings.is_in_range() or chain.ask failed _ or Band.check_course failed _)
 
   settings.check() catch setting { fail :bad_setting(setting) }
   var steps = 0
   loop {
     invariant Chain.advance.calls.size == steps
+    invariant @chain.is_anchored_like(old @chain)
     invariant every image in @chain.images { is_sample_accounted_for(image, old @chain.images) }
     invariant every at, image in old @chain.images {
       image.sample is none or identical(@chain.images[at], image) or has_left(at, image.positions)
@@ -196,7 +233,9 @@ export fn Band.relax(
     @chain.evaluate(potential) catch reason { fail :interrupted(reason) }
     @freedom.narrow(@chain)
     forces = nudge.forces(@chain, settings.spring, @freedom)
-    if report.remaining_force(@chain, forces) <= settings.tolerance or steps == settings.max_steps {
+    is_finished = report.remaining_force(@chain, forces) <= settings.tolerance
+    if is_finished or steps == settings.max_steps {
+      if is_finished { @check_course() }
       return Report(@chain, forces, settings, steps)
     }
 
@@ -283,9 +322,17 @@ export fn Band.resolve(
     }
   }
 
-  // It fails only for a setting that's out of range, which it finds before it asks anything, or for
-  // an answer that was declined or refused.
-  claim fails == (not settings.is_in_range() or not limits.is_in_range() or chain.ask failed _)
+  // Each atom that went the long way around the cell still does so on a finished path.
+  claim identical(@courses, old @courses)
+  claim if succeeds and result.outcome is not :out_of_steps { not @is_off_course() }
+
+  // It fails only for a setting that's out of range, which it finds before it asks anything, for an
+  // answer that was declined or refused, or for a path that's off course.
+  claim fails
+    == (not settings.is_in_range()
+      or not limits.is_in_range()
+      or chain.ask failed _
+      or Band.check_course failed _)
   claim before chain.ask { settings.is_in_range() and limits.is_in_range() }
 
   settings.check() catch setting { fail :bad_setting(setting) }
@@ -305,7 +352,9 @@ export fn Band.resolve(
     @chain.evaluate(potential) catch reason { fail :interrupted(reason) }
     @freedom.narrow(@chain)
     hops = route.hops_of(@chain, settings, limits, @freedom)
-    if route.outcome_of(hops) is not :out_of_steps or steps == settings.max_steps {
+    is_finished = route.outcome_of(hops) is not :out_of_steps
+    if is_finished or steps == settings.max_steps {
+      if is_finished { @check_course() }
       return RouteReport(@chain, hops, settings.min_dip_depth, steps)
     }
 

@@ -524,7 +524,7 @@ test "an interruption at any evaluation loses nothing" {
 
 // The first atom goes on through further hollows, and the path is given, since it can be longer
 // than half the cell. Some of its images are a cell away.
-fn Hop.winding_band(self, seed: u32, image_count: Int) -> Band {
+fn Hop.held_winding_band(self, seed: u32, image_count: Int) -> Band {
   var rng = random.stream(seed, 3), straight = @band(image_count)
   further = @shear.apply((cube[rng.below(3)] + cube[rng.below(3)]) / 2.0)
   var path = straight.run(self, 0).path.map(point => point.positions)
@@ -539,6 +539,42 @@ fn Hop.winding_band(self, seed: u32, image_count: Int) -> Band {
   }
 
   Band.from_path(System { cell: @cell, frozen: @frozen }, path.map(positions => positions[..]))
+}
+
+// So coarse a path often goes off course. This one isn't held to it, so that its report can always
+// be checked.
+fn Hop.winding_band(self, seed: u32, image_count: Int) -> Band {
+  Band { ..@held_winding_band(seed, image_count), courses: [] }
+}
+
+fn plain_course(path: [Point], hop: Hop, atom: Int) -> Vector {
+  geometry.total(
+    List.filled_by(
+      path.size - 1,
+      at => plain_way(path[at].positions, path[at + 1].positions, hop)[atom],
+    )
+  )
+}
+
+test "holding a band to its course changes nothing, but that it fails if it finishes off course" (
+  seed: u32,
+  image_count: ImageCount,
+  shape: Shape,
+) {
+  hop = Hop(seed, shape)
+  var held = hop.held_winding_band(seed, image_count), loose = hop.winding_band(seed, image_count)
+  (first, found) = (loose.run(hop, 0), loose.run(hop, 60))
+  lost = List.filled_by(atom_count, atom => atom).first_where(atom => {
+    way = plain_course(first.path, hop, atom)
+    way.length() > nearest_copy(way, hop.cell).length() + 1e-9
+      and (plain_course(found.path, hop, atom) - way).length() > 1.0
+  })
+
+  if lost is some(atom) and found.outcome is not :out_of_steps {
+    expect held.run(hop, 60) fails :off_course(atom)
+  } else {
+    expect held.run(hop, 60) == found
+  }
 }
 
 fn Band.run_hops(
@@ -826,8 +862,8 @@ test "either way goes on from a shaken path as a new band would, whatever came b
   band.shake(0.1, seed)
   var fresh = hop.restored(band.run(hop, 0))
 
-  // A band only remembers that something has resisted a slide or a turn.
-  fresh.freedom = band.freedom
+  // A band only remembers its courses, and that something has resisted a slide or a turn.
+  (fresh.courses, fresh.freedom) = (band.courses, band.freedom)
   if resolves {
     expect band.run_hops(hop, 25) == fresh.run_hops(hop, 25)
   } else {
@@ -874,5 +910,7 @@ test "a bad setting is refused before the caller is asked anything" {
 test "a failure has a message that says where it happened" {
   expect RelaxError.bad_setting(:max_move).message() == "the setting max_move is out of range"
   expect RelaxError.interrupted(:declined(3)).message() == "the caller declined to evaluate image 3"
+  expect RelaxError.off_course(2).message()
+    == "the band has too few images to keep atom 2 on its way around the cell"
   expect BadInput.no_such_atom(9).message() == "there's no atom 9 to freeze"
 }

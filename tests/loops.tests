@@ -32,7 +32,7 @@ test "a hop of a whole cell in 3 or 4 images is never converged at another barri
   found = band.relax(
     Settings {},
     (_, at, edit forces) => hump(at[0], edit forces[0], lean),
-  ) catch _ {
+  ) catch :off_course(0) {
     return
   }
 
@@ -81,7 +81,7 @@ test "whichever way a path around the cell converges, it still goes around as of
       found = band.relax(Settings {}, (_, at, edit forces) => hump(at[0], edit forces[0], lean))
       (found.outcome == :converged, found.path)
     }
-  } catch _ {
+  } catch :off_course(0) {
     return
   }
 
@@ -92,4 +92,20 @@ test "whichever way a path around the cell converges, it still goes around as of
   }
 
   expect not is_converged or travel.is_near(F64(laps), 1e-9)
+}
+
+test "a band that's off course stays a failure, for either way of relaxing" {
+  var band = band_around(3)
+  for _ in 0..2 {
+    expect band.relax(
+      Settings {},
+      (_, at, edit forces) => hump(at[0], edit forces[0], 0.1),
+    ) fails :off_course(0)
+  }
+
+  expect band.resolve(
+    Settings {},
+    ImageLimits {},
+    (_, at, edit forces) => hump(at[0], edit forces[0], 0.1),
+  ) fails :off_course(0)
 }
