@@ -141,3 +141,10 @@ test "an end that isn't at rest is reported, and its hop down to a resting place
   expect (end_of(found, 0).x + 1.0).abs() <= 0.001
   expect (found.start_force - 3.588).abs() <= 0.001 and found.end_force == 0.0
 }
+
+test "hops that can't all have enough images share them evenly" {
+  var ridge = Ridge(three_humps, 8)
+  found = ridge.resolve(limits: ImageLimits { min_per_hop: 1000, max_in_band: 100 })
+  expect found.outcome == :out_of_images
+  expect found.hops.map(hop => hop.image_count()) == [34, 34, 34]
+}

@@ -330,6 +330,22 @@ static void drawn_routes_resolve_into_their_hops(int count) {
   }
 }
 
+static void three_hops_share_four_spare_images(void) {
+  Ends ends = ends_of(LONG_STRAIGHT, true);
+  neb_Band band = band_of(&ends, 7);
+  neb_Settings settings = neb_default_settings();
+  neb_ImageLimits limits = {.min_per_hop = 7, .max_in_band = 11};
+  neb_RouteReportOrRelaxError report = neb_Band_resolve(&band, &settings, &limits, evaluate, &(int){0});
+  assert(report.kind == neb_RouteReportOrRelaxError_ok && report.ok.path.size == 11);
+  assert(report.ok.outcome == neb_HopOutcome_out_of_images && report.ok.hops.size == 3);
+  for (int i = 0; i < 3; i++) {
+    int64_t images = report.ok.hops.data[i].last - report.ok.hops.data[i].first + 1;
+    assert(images == 4 || images == 5);
+  }
+  neb_drop_RouteReport(&report.ok);
+  neb_drop_Band(&band);
+}
+
 static void shake(neb_Band *band, double size, int64_t seed) {
   assert(neb_Band_shake(band, size, seed).kind == neb_NothingOrBadShakeSize_ok);
 }
@@ -432,6 +448,7 @@ int main(int argc, char **argv) {
   short_or_interrupted_calls_end_where_a_long_one_does(1000, 7);
   resolving_finds_the_humps_that_too_few_images_miss();
   drawn_routes_resolve_into_their_hops(count);
+  three_hops_share_four_spare_images();
   each_atom_takes_its_own_step_and_the_pass_is_still_found();
   the_seed_decides_the_path();
   a_shaken_route_resolves_into_the_same_hops(count / 2);
