@@ -679,6 +679,7 @@ fn check_step(
       or hop.frozen.all(atom => later[image][atom] == later[image - 1][atom])
   }
 
+  var counts = List<Int>()
   for part in before.hops {
     [first, last] = [part.first, part.last].map(
       end => later.find(earlier[end]) else panic("it's kept")
@@ -687,6 +688,15 @@ fn check_step(
     expect count == part.image_count()
       or count == limits.min_per_hop > part.image_count()
       or (count < limits.min_per_hop and later.size == limits.max_in_band)
+    counts.push(count)
+  }
+
+  // If there's no room for all, no hop gets an image while another has fewer.
+  needed = before.hops.sum(part => max(0, limits.min_per_hop - part.image_count()))
+  if earlier.size + needed > limits.max_in_band {
+    for at, part in before.hops {
+      expect counts[at] == part.image_count() or counts.all(other => counts[at] <= other + 1)
+    }
   }
 }
 
