@@ -52,7 +52,7 @@ The first seven hold when images are added, and after a shake, too.
 - A hop's other images relax as a band of their own, so the rules above about the pass, climbing and spacing apply to each hop. Whether a slide or a turn is left out is decided for the whole band.
 - A hop's remaining force is that band's, or the caller's force at one of its resting places if that's larger. The route's is the largest of its hops'.
 - Once the path is smooth, a step either adds images or moves them. A short hop gets its images once its resting places are at rest, or after at most 20 steps of waiting, since many dips of an unrelaxed path soon vanish.
-- New images go where the hop's spacing is widest. If the band lacks room for them all, the hops with the fewest come first.
+- New images go where the hop's spacing is widest. If the band lacks room for them all, the short hops wait for each other, and then those with the fewest come first. A dip that only shows after that gets no share.
 - An added image has its frozen atoms where the image before it does.
 - A hop's inner images stay still while they meet the tolerance, whatever its outcome, and so does a resting place.
 

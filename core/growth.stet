@@ -3,6 +3,18 @@
 import ./route { Hop }
 import ./settings { ImageLimits }
 
+// Says whether a band of this many images can give each of these hops all that it lacks.
+pub fn has_room_for(hops: [Hop], image_count: Int, limits: ImageLimits) -> Bool {
+  var room = limits.max_in_band - image_count
+  for hop in hops {
+    lack = max(0, limits.min_per_hop - hop.image_count())
+    if lack > room { return false }
+    room -= lack
+  }
+
+  true
+}
+
 // Returns how many images to add after each image but the last, for these hops to have enough.
 // `distances` has the length of the path up to each image.
 //

@@ -70,13 +70,11 @@ pub fn Stepper.step(
   }
 
   is_overdue = @steps_waiting == max_steps_waiting
-  is_waiting = not is_overdue and hops.any(hop => hop.image_count() < limits.min_per_hop)
-  @steps_waiting = if is_waiting { @steps_waiting + 1 } else { 0 }
+  short = hops.filter(hop => hop.image_count() < limits.min_per_hop)
+  @steps_waiting = if is_overdue or short.is_empty() { 0 } else { @steps_waiting + 1 }
   var earlier = replace(edit @optimizers, Map())
 
-  due = hops.filter(
-    hop => is_overdue or route.resting_force(chain, hop.first, hop.last) <= settings.tolerance
-  )
+  due = if is_overdue { short } else { ready(short, chain, settings.tolerance, limits) }
   added = growth.additions(due, chain.distances(), limits)
   if added.any(count => count > 0) {
     insert(edit chain, added)
@@ -96,6 +94,17 @@ pub fn Stepper.step(
     moves = optimizer.step(push.forces, push.max_move)
     chain.advance_between(push.group.first, push.group.last, moves)
     @optimizers[push.group] = optimizer
+  }
+}
+
+// Returns the short hops that needn't wait any longer. If there's no room for them all, they wait
+// for each other, or the first to come to rest would take the others' share.
+fn ready(short: [Hop], chain: Chain, tolerance: F64, limits: ImageLimits) -> List<Hop> {
+  at_rest = short.filter(hop => route.resting_force(chain, hop.first, hop.last) <= tolerance)
+  if at_rest.size == short.size or growth.has_room_for(short, chain.images.size, limits) {
+    at_rest
+  } else {
+    []
   }
 }
 
