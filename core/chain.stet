@@ -28,7 +28,7 @@ Interruption is Shown {
 }
 
 pub type Chain { pub readonly space: Space, pub readonly images: List<Image> }
-  claim @images.size >= 3
+  claim 3 <= @images.size <= 10_000
 
 // Spaces `image_count` images evenly along the short way from `start` to `end`, counting those two.
 pub fn Chain.between(system: System, start: [Vector], end: [Vector], image_count: Int) -> Chain
