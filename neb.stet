@@ -53,7 +53,8 @@ export fn default_settings() -> Settings { Settings {} }
 export fn default_image_limits() -> ImageLimits { ImageLimits {} }
 
 // Spaces `image_count` images evenly along the short way from `start` to `end`, counting those two.
-// A route of n hops needs at least 2n + 1.
+// A route of n hops needs at least 2n + 1, and a band has at most 10,000. Running out of memory
+// ends the process.
 export fn Band.new(system: System, start: [Vector], end: [Vector], image_count: Int) -> Band
     fails BadInput {
   claim if succeeds {
@@ -75,6 +76,7 @@ export fn Band.new(system: System, start: [Vector], end: [Vector], image_count: 
 }
 
 // Starts from a path of the caller's, such as a saved one, or one that steers around another atom.
+// It has 3 to 10,000 images.
 export fn Band.from_path(system: System, path: [[Vector]]) -> Band fails BadInput {
   claim if succeeds {
     images = result.chain.images

@@ -2,6 +2,7 @@
 // asks about one, so it's where the ends are held still and answers are kept from going stale.
 
 import ./geometry { Vector }
+import ./settings { max_images }
 import ./space { BadInput, Space, System, keeps_frozen }
 
 // What the caller answered for one arrangement. The force on a frozen atom is zero.
@@ -56,7 +57,7 @@ pub fn Chain.between(system: System, start: [Vector], end: [Vector], image_count
     }
   }
 
-  if image_count < 3 { fail :too_few_images }
+  check_count(image_count)
   space = Space(system, start.size)
   last = image_count - 1
   space.check_arrangement(start, 0)
@@ -81,7 +82,7 @@ pub fn Chain.along(system: System, path: [[Vector]]) -> Chain fails BadInput {
       and every image in 0..path.size { identical(result.images[image].positions, path[image]) }
   }
 
-  if path.size < 3 { fail :too_few_images }
+  check_count(path.size)
   space = Space(system, path[0].size)
   for image, positions in path { space.check_arrangement(positions, image) }
 
@@ -92,6 +93,13 @@ pub fn Chain.along(system: System, path: [[Vector]]) -> Chain fails BadInput {
   }
 
   Chain { space, images: path.map(positions => Image { positions }) }
+}
+
+fn check_count(image_count: Int) fails BadInput {
+  claim succeeds == (3 <= image_count <= 10_000)
+
+  if image_count < 3 { fail :too_few_images }
+  if image_count > max_images { fail :too_many_images }
 }
 
 // The chain has to be evaluated.
@@ -201,6 +209,7 @@ spec fn Chain.is_moved_by(self, moves: [Vector], other: Chain) -> Bool {
 // Adds `count` images, evenly spaced along the short way from an image to the next.
 pub fn Chain.insert_after(edit self, image: Int, count: Int) {
   require 0 <= image < @images.size - 1, count >= 0
+  proved require @images.size + count <= max_images
 
   // The old images stay as they were, with their samples.
   claim identical(@space, old @space) and @images.size == old @images.size + count

@@ -4,8 +4,8 @@ import ./route { Hop }
 import ./settings { ImageLimits }
 
 // Says whether a band of this many images can give each of these hops all that it lacks.
-pub fn has_room_for(hops: [Hop], image_count: Int, limits: ImageLimits) -> Bool {
-  var room = limits.max_in_band - image_count
+pub fn has_room_for(hops: [Hop], image_count: Size, limits: ImageLimits) -> Bool {
+  var room = limits.room_in(image_count)
   for hop in hops {
     lack = max(0, limits.min_per_hop - hop.image_count())
     if lack > room { return false }
@@ -21,11 +21,11 @@ pub fn has_room_for(hops: [Hop], image_count: Int, limits: ImageLimits) -> Bool 
 // If there isn't room for all that's needed, the hops with the fewest come first, since a hop needs
 // a few images to show its pass at all.
 pub fn additions(hops: [Hop], distances: [F64], limits: ImageLimits) -> List<Int> {
-  claim result.size == distances.size - 1
-  claim result.sum() <= max(0, limits.max_in_band - distances.size)
+  claim result.size == distances.size - 1 and every count in result { count >= 0 }
+  claim result.sum() <= limits.room_in(distances.size)
 
   var added = List.filled(distances.size - 1, 0), counts = hops.map(hop => hop.image_count())
-  for _ in distances.size..limits.max_in_band {
+  for _ in 0..limits.room_in(distances.size) {
     neediest = counts.find_min_by(count => count) else break
     if counts[neediest] >= limits.min_per_hop { break }
     added[widest_gap(hops[neediest], distances, added)] += 1

@@ -103,7 +103,7 @@ fn Hop.new(
     outcome: outcome(
       remaining_force <= settings.tolerance,
       energies.size < limits.min_per_hop,
-      chain.images.size < limits.max_in_band,
+      limits.room_in(chain.images.size) > 0,
       profile.pass(energies) is not none,
     ),
   }
@@ -207,8 +207,8 @@ pub spec fn are_in_order(hops: [Hop]) -> Bool {
 pub spec fn Hop.is_true_of(self, chain: Chain, tolerance: F64, limits: ImageLimits) -> Bool {
   (energies, top) = (chain.energies(), @barriers.top)
   is_short = @last - @first + 1 < limits.min_per_hop
-  is_unfinished =
-    not (@remaining_force <= tolerance) or (is_short and energies.size < limits.max_in_band)
+  is_unfinished = not (@remaining_force <= tolerance)
+    or (is_short and energies.size < min(limits.max_in_band, 10_000))
   0 <= @first <= top <= @last < energies.size
     and @first < @last
     and (every at in @first..top { energies[at] < energies[top] })

@@ -25,12 +25,23 @@ pub fn Settings.move_limit(self, mean_spacing: F64) -> F64 {
   min(@max_move, max_move_in_spacings * mean_spacing)
 }
 
+// No band has more images than this, so that a wild count is refused before it fills the memory.
+pub const max_images = 10_000
+
 // How many images a band may have when it's resolved into hops.
 pub data ImageLimits {
   // A hop with fewer than this, counting its ends, gets more.
   min_per_hop: Int = 7,
-  // A band with this many gets no more.
+  // A band with this many gets no more, and nor does one with 10,000.
   max_in_band: Int = 100,
+}
+
+// Returns how many more images a band of this many may get.
+pub fn ImageLimits.room_in(self, image_count: Size) -> Int {
+  claim result == max(0, min(@max_in_band, 10_000) - image_count)
+
+  full = min(@max_in_band, max_images)
+  if image_count < full { full - image_count } else { 0 }
 }
 
 // A setting that's out of range. The first three run from 1e-50 to 1e50, the next two can't be

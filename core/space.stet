@@ -29,6 +29,8 @@ pub type BadInput =
   | frozen_atom_moves(AtomInImage)
   // This image has every free atom where the arrangement before has it, or whole cells away.
   | nothing_moves(Int)
+  // A band has at most 10,000 images, counting its ends.
+  | too_many_images
 
 // Returns a sentence to show a user.
 export fn BadInput.message(self) -> Text {
@@ -37,6 +39,7 @@ export fn BadInput.message(self) -> Text {
     :bad_cell(:unusable_number) => "the cell has a number that's NaN or beyond 1e50"
     :bad_cell(:flat) => "the cell's vectors aren't independent"
     :too_few_images => "a path needs at least three images, counting its ends"
+    :too_many_images => "a band has at most 10,000 images, counting its ends"
     :wrong_atom_count(image) => "image {image} doesn't have as many atoms as the start"
     :no_such_atom(atom) => "there's no atom {atom} to freeze"
     :unusable_position(at) => "atom {at.atom} of image {at.image} is at NaN or beyond 1e50"

@@ -9,7 +9,7 @@ import ./nudge
 import ./optimizer { Optimizer }
 import ./report
 import ./route { Hop }
-import ./settings { ImageLimits, Settings }
+import ./settings { ImageLimits, Settings, max_images }
 import ./smoother { Smoother }
 
 // A short hop waits for its images until its resting places are at rest, or for this many steps.
@@ -110,6 +110,9 @@ fn ready(short: [Hop], chain: Chain, tolerance: F64, limits: ImageLimits) -> Lis
 
 // `added` says how many images go after each.
 fn insert(edit chain: Chain, added: [Int]) {
+  proved require chain.images.size + added.sum() <= max_images
+  proved require every count in added { count >= 0 }
+
   claim chain.is_grown_from(old chain) and chain.has_only_samples_of(old chain)
   claim chain.has_kept_answers_of(old chain)
   claim chain.images.size == old chain.images.size + added.sum()

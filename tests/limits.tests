@@ -19,9 +19,9 @@ fn band_from_path(image_count: Int) -> Band {
 test "a band of 10,000 images is made, and one of more is refused" {
   expect straight_band(10_000) succeeds
   expect band_from_path(10_000) succeeds
-  expect band_from_path(10_001) fails _
+  expect band_from_path(10_001) fails :too_many_images
   for image_count in [10_001, 1 << 40, 1 << 62, Int.max_value()] {
-    expect straight_band(image_count) fails _
+    expect straight_band(image_count) fails :too_many_images
   }
 }
 

@@ -119,6 +119,11 @@ static void bad_input_is_refused_without_a_crash(void) {
   assert(made.kind == neb_BandOrBadInput_failed);
   expect_message(neb_BadInput_message(&made.failed), "atom 0 of image 4 is at NaN or beyond 1e50");
 
+  end.x = 1;
+  made = neb_Band_new(&(neb_System){0}, (Vectors){&start, 1}, (Vectors){&end, 1}, INT64_C(1) << 40);
+  assert(made.kind == neb_BandOrBadInput_failed);
+  expect_message(neb_BadInput_message(&made.failed), "a band has at most 10,000 images, counting its ends");
+
   neb_Band band = double_hop(1);
   neb_ReportOrRelaxError result = neb_Band_relax(&band, &(neb_Settings){0}, groove, &(Meter){0});
   assert(result.kind == neb_ReportOrRelaxError_failed);
