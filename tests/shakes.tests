@@ -91,3 +91,42 @@ test "a size that's refused leaves the band as it was, even partway through rela
 
   expect band.relax_on_hill() == untouched.relax_on_hill()
 }
+
+// The hill, twisted and tilted so that it has no mirror. Its passes take 0.675 and 0.791.
+fn Band.barrier_on_lopsided_hill(edit self, tolerance: F64 = 0.01) -> F64 {
+  found = @relax(Settings { tolerance }, (_, positions, edit forces) => {
+    (x, y, z) = (positions[0].x, positions[0].y, positions[0].z)
+    (well, bump) = (x * x + y * y - 1.0, x * x - 1.0)
+    forces[0] = -vec3(
+      4.0 * well * x + 0.3 * y * bump * (bump + 4.0 * x * x) - 0.35 * bump,
+      4.0 * well * y + y + 0.3 * x * bump * bump,
+      10.0 * z,
+    )
+    well * well
+      + y * y / 2.0
+      + 5.0 * z * z
+      + 0.3 * x * y * bump * bump
+      + 0.35 * (x - x * x * x / 3.0)
+  })
+
+  expect found.outcome == :converged
+  found.barriers.forward
+}
+
+// README.md warns of this, and gives the three checks.
+test "a band can stop on a hilltop with no symmetry, and each check finds a pass" {
+  var band = band_over_hill()
+  expect (band.barrier_on_lopsided_hill() - 1.249).abs() <= 0.001
+
+  var shaken = copy band
+  shaken.shake(0.1, 1)
+  var longer =
+    Band(System { cell: [], frozen: [] }, [vec3(-1.0, 0.0, 0.0)], [vec3(1.0, 0.0, 0.0)], 8)
+  for barrier in [
+    shaken.barrier_on_lopsided_hill(),
+    band.barrier_on_lopsided_hill(0.001),
+    longer.barrier_on_lopsided_hill(),
+  ] {
+    expect [0.675, 0.791].any(pass => (barrier - pass).abs() <= 0.001)
+  }
+}

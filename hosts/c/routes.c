@@ -346,6 +346,24 @@ static void three_hops_share_four_spare_images(void) {
   neb_drop_Band(&band);
 }
 
+// README.md gives this as its example of a false hop, and of how to check for one.
+static void a_tighter_tolerance_removes_a_false_hop(void) {
+  Ends ends = ends_of((Route){4, {{0, 1, 1}, {0, 2, 2}, {0, 3, 3}, {1, 3, 4}}}, true);
+  neb_Band band = band_of(&ends, 7);
+  neb_RouteReport loose = resolve(&band, 1000, &(Physics){0});
+  assert(loose.outcome == neb_HopOutcome_converged && loose.hops.size == 5);
+  neb_drop_RouteReport(&loose);
+
+  neb_Settings settings = neb_default_settings();
+  neb_ImageLimits limits = neb_default_image_limits();
+  settings.tolerance = 0.001;
+  neb_RouteReportOrRelaxError tight = neb_Band_resolve(&band, &settings, &limits, evaluate, &(int){0});
+  assert(tight.kind == neb_RouteReportOrRelaxError_ok);
+  assert(tight.ok.outcome == neb_HopOutcome_converged && tight.ok.hops.size == 4);
+  neb_drop_RouteReport(&tight.ok);
+  neb_drop_Band(&band);
+}
+
 static void shake(neb_Band *band, double size, int64_t seed) {
   assert(neb_Band_shake(band, size, seed).kind == neb_NothingOrBadShakeSize_ok);
 }
@@ -449,6 +467,7 @@ int main(int argc, char **argv) {
   resolving_finds_the_humps_that_too_few_images_miss();
   drawn_routes_resolve_into_their_hops(count);
   three_hops_share_four_spare_images();
+  a_tighter_tolerance_removes_a_false_hop();
   each_atom_takes_its_own_step_and_the_pass_is_still_found();
   the_seed_decides_the_path();
   a_shaken_route_resolves_into_the_same_hops(count / 2);
