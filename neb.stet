@@ -121,7 +121,8 @@ spec fn Band.has_no_answers(self) -> Bool {
 }
 
 // Gives each free atom of each image between the ends its own random step, of at most `size`. That
-// breaks any symmetry that would hold the path on a hilltop. A seed always gives the same steps.
+// usually takes a path off a hilltop, whether or not a symmetry held it there. A seed always gives
+// the same steps.
 export fn Band.shake(edit self, size: F64, seed: Int) fails BadShakeSize uses nothing {
   // The ends and the frozen atoms never move, and no image is added or removed.
   claim @chain.is_anchored_like(old @chain) and identical(@courses, old @courses)

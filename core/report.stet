@@ -9,9 +9,10 @@ pub type Outcome =
   // Some force is still over the tolerance, so the barriers are only those of the path so far.
   | out_of_steps
   // The forces meet the tolerance, and the highest image is above both ends. Given enough images,
-  // it's at a pass, unless a symmetric path holds it on a hilltop. With too few, it may be in a
-  // resting place, or a higher pass may lie unseen between two images. A route needs at least an
-  // inner image for each hump and each dip.
+  // it's usually at a pass. But it can be on a hilltop, even where there's no symmetry. To check,
+  // shake the band, tighten the tolerance or change the count of images, and compare. With too few
+  // images, it may be in a resting place, or a higher pass may lie unseen between two of them. A
+  // route needs at least an inner image for each hump and each dip.
   | converged
   // The forces meet the tolerance, but no image is above both ends. Either the path has no pass, or
   // it needs more images to show one.

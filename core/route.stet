@@ -16,7 +16,9 @@ pub type HopOutcome =
   // No image is above both the hop's ends.
   | no_pass
   // Your own forces meet the tolerance at the hop's pass and its resting places. A hump or a dip
-  // can still lie unseen between two images.
+  // can still lie unseen between two images, and the top can be a hilltop, even where there's no
+  // symmetry. A long walk with one atom frozen can have a false hop of about 0.02 eV, even
+  // unshaken. To check a low hop, tighten the tolerance.
   | converged
 
 // A part of the path with no dip inside it. Each of its ends is a dip, or an end of the band.
