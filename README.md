@@ -192,5 +192,5 @@ These are about `neb_Band_shake`.
 - That resolving finds each hop and its barriers, in copper, on ridges and unequal humps, and on Müller and Brown's surface, with the other atoms near their sites.
 - The exact values of a hop's and a route's remaining force and of the forces at the ends, which are compared with ones worked out afresh. Also that a short hop gets just enough images, along the short way, that hops share them when there's no room for all, that you're given their present numbers, and that the two ways of relaxing mix.
 - That a shake does move each free atom, evenly in all directions, that seeds differ, and that a seed's steps are the same on every run. Also that either way of relaxing then starts afresh from the shaken path, leaves a hilltop, and finds the same hops in copper.
-- That a shaken hop comes back as that one hop, among thousands of other atoms. slow/shakes.sh tries 100 seeds each on an interstitial in 2,049 atoms of copper and a vacancy in 3,999, and takes about ten minutes.
+- That a shaken hop comes back as that one hop, among thousands of other atoms. slow/shakes.sh tries 100 seeds each on an interstitial in 2,049 atoms of copper and a vacancy in 3,999, and takes about five minutes.
 - That a band is made from good input and refused for bad, that a saved path is taken back, that an interrupted run resumes exactly, and that calls end without a panic. Indexes and counts that the compiler couldn't prove safe are checked at run time.
