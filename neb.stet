@@ -364,6 +364,10 @@ export fn Band.resolve(
     spec evaluated = @chain
     prove evaluated.is_grown_from(old @chain)
     prove every image in evaluated.images { is_sample_accounted_for(image, old @chain.images) }
+    prove after chain.ask(positions: asked) returned _ {
+      evaluated.has_answer_for(asked) or was_vacated(asked)
+    }
+
     @stepper.step(edit @chain, edit @smoother, hops, settings, limits, @freedom)
     proof chain.growth_carries_over(old @chain, evaluated, @chain)
     @optimizer = Optimizer()
