@@ -39,7 +39,8 @@ fn Shear.apply_to_force(self, force: Vector) -> Vector {
   vec3(force.x, y, force.z - @xz * force.x - @yz * y)
 }
 
-data Hop {
+// A drawn system: four atoms in a sheared egg crate, and the two ends of a route.
+data Crate {
   shear: Shear,
   cell: List<Vector>,
   start: List<Vector> = [],
@@ -54,28 +55,28 @@ fn drawn_shear(seed: u32) -> Shear {
 
 // The first atom hops to the next hollow of the egg crate, and each of the others may hop, stay or
 // be frozen. Both ends are at rest, and any atom may be given a cell away at the end.
-fn Hop.new(seed: u32, shape: Shape = :cube) -> Hop {
+fn Crate.new(seed: u32, shape: Shape = :cube) -> Crate {
   shear = if shape is :cube { Shear {} } else { drawn_shear(seed) }
   var rng = random.new(seed)
-  var hop = Hop { shear, cell: cube[..shape.repeats].map(edge => shear.apply(edge)) }
+  var crate = Crate { shear, cell: cube[..shape.repeats].map(edge => shear.apply(edge)) }
   for atom in 0..atom_count {
     start =
       (cube[rng.below(3)] + cube[rng.below(3)] + vec3(rng.float(), rng.float(), rng.float())) / 2.0
     hops = atom == 0 or rng.chance(0.2)
-    if not hops and rng.chance(0.7) { hop.frozen.push(atom) }
-    hop.start.push(start)
-    hop.end.push(if hops { start + cube[rng.below(3)] / 2.0 } else { start })
+    if not hops and rng.chance(0.7) { crate.frozen.push(atom) }
+    crate.start.push(start)
+    crate.end.push(if hops { start + cube[rng.below(3)] / 2.0 } else { start })
   }
 
-  settle(edit hop.start, hop.frozen)
-  settle(edit hop.end, hop.frozen)
-  for edit position in hop.start { position = shear.apply(position) }
-  for edit position in hop.end {
-    edge = hop.cell.get(rng.below(3)) else Vector.zero()
+  settle(edit crate.start, crate.frozen)
+  settle(edit crate.end, crate.frozen)
+  for edit position in crate.start { position = shear.apply(position) }
+  for edit position in crate.end {
+    edge = crate.cell.get(rng.below(3)) else Vector.zero()
     position = shear.apply(position) + edge * F64(rng.between(-1, 1))
   }
 
-  hop
+  crate
 }
 
 fn settle(edit positions: [Vector], frozen: [Int]) {
@@ -88,7 +89,7 @@ fn settle(edit positions: [Vector], frozen: [Int]) {
   }
 }
 
-fn Hop.band(self, image_count: Int) -> Band {
+fn Crate.band(self, image_count: Int) -> Band {
   Band(System { cell: @cell, frozen: @frozen }, @start, @end, image_count)
 }
 
@@ -111,31 +112,31 @@ fn wave(at: Vector, cycles: F64, height: F64, edit force: Vector) -> F64 {
   -height * (at * rate).map(F64.cos_full_range).dot(vec3(1.0, 1.0, 1.0))
 }
 
-fn Hop.potential(self, positions: [Vector], edit forces: [Vector]) -> F64 {
+fn Crate.potential(self, positions: [Vector], edit forces: [Vector]) -> F64 {
   energy = egg_crate(positions.map(position => @shear.undo(position)), edit forces)
   for edit force in forces { force = @shear.apply_to_force(force) }
   energy
 }
 
-fn Band.run(edit self, hop: Hop, max_steps: Int) -> Report {
-  @relax(
+fn Crate.relax(self, edit band: Band, max_steps: Int) -> Report {
+  band.relax(
     Settings { max_steps },
-    (_, positions, edit forces) => hop.potential(positions, edit forces),
+    (_, positions, edit forces) => @potential(positions, edit forces),
   )
 }
 
-fn watch_evaluations(hop: Hop, image_count: Int) {
-  var band = hop.band(image_count), asked = List<List<Vector>>()
+fn watch_evaluations(crate: Crate, image_count: Int) {
+  var band = crate.band(image_count), asked = List<List<Vector>>()
   for max_steps in [0, 0, 1, 20, 0, 20] {
     path = band.relax(Settings { max_steps }, (image, positions, edit forces) => {
       expect not asked.any(earlier => earlier == positions)
-      anchor = if image == image_count - 1 { hop.end } else { hop.start }
-      expect hop.frozen.all(atom => positions[atom] == anchor[atom])
+      anchor = if image == image_count - 1 { crate.end } else { crate.start }
+      expect crate.frozen.all(atom => positions[atom] == anchor[atom])
       asked.push(positions)
-      hop.potential(positions, edit forces)
+      crate.potential(positions, edit forces)
     }).path
 
-    expect path[0].positions == hop.start and path[image_count - 1].positions == hop.end
+    expect path[0].positions == crate.start and path[image_count - 1].positions == crate.end
   }
 }
 
@@ -144,17 +145,21 @@ test "the ends and the frozen atoms never move, and nothing is evaluated twice" 
   image_count: ImageCount,
   shape: Shape,
 ) {
-  watch_evaluations(Hop(seed, shape), image_count)
+  watch_evaluations(Crate(seed, shape), image_count)
 }
 
 test "an image at rest isn't shaken back and forth by rounding errors" {
-  watch_evaluations(Hop(1020), 8)
+  watch_evaluations(Crate(1020), 8)
 }
 
 // This model follows the papers and NOTES.md, and shares no code with the library.
-fn plain_way(from: [Vector], to: [Vector], hop: Hop) -> List<Vector> {
+fn plain_way(from: [Vector], to: [Vector], crate: Crate) -> List<Vector> {
   List.filled_by(atom_count, atom => {
-    if hop.frozen.has(atom) { Vector.zero() } else { nearest_copy(to[atom] - from[atom], hop.cell) }
+    if crate.frozen.has(atom) {
+      Vector.zero()
+    } else {
+      nearest_copy(to[atom] - from[atom], crate.cell)
+    }
   })
 }
 
@@ -168,8 +173,8 @@ fn nearest_copy(way: Vector, cell: [Vector]) -> Vector {
   copies.min_by(found => found.length()) else panic("there are three")
 }
 
-fn plain_distance(from: [Vector], to: [Vector], hop: Hop) -> F64 {
-  way = plain_way(from, to, hop)
+fn plain_distance(from: [Vector], to: [Vector], crate: Crate) -> F64 {
+  way = plain_way(from, to, crate)
   plain_dot(way, way).sqrt()
 }
 
@@ -198,10 +203,10 @@ data PlainImage {
   reach: F64?,
 }
 
-fn plain_forces(point: Point, hop: Hop) -> List<Vector> {
+fn plain_forces(point: Point, crate: Crate) -> List<Vector> {
   var real = List.filled(atom_count, Vector.zero())
-  expect hop.potential(point.positions, edit real) == point.energy
-  for atom in hop.frozen { real[atom] = Vector.zero() }
+  expect crate.potential(point.positions, edit real) == point.energy
+  for atom in crate.frozen { real[atom] = Vector.zero() }
   real
 }
 
@@ -209,27 +214,28 @@ fn plain_total(parts: [Vector]) -> Vector { parts[0] + parts[1] + parts[2] + par
 
 // The egg crate resists slides and turns, but a few images can all lie where its forces happen to
 // cancel.
-fn freedom_after(steps: Int, hop: Hop, image_count: Int) -> Freedom {
-  var band = hop.band(image_count), freedom = Freedom { slides: true, turns: true }
+fn freedom_after(steps: Int, crate: Crate, image_count: Int) -> Freedom {
+  var band = crate.band(image_count), freedom = Freedom { slides: true, turns: true }
   for step in 0..=steps {
-    freedom = plain_freedom(freedom, band.run(hop, min(step, 1)).path, hop)
+    freedom = plain_freedom(freedom, crate.relax(edit band, min(step, 1)).path, crate)
     if not freedom.slides and not freedom.turns { break }
   }
 
   freedom
 }
 
-fn plain_freedom(before: Freedom, path: [Point], hop: Hop) -> Freedom {
-  largest = path.map(point => plain_largest_force(point, hop)).max() else panic("a path has images")
+fn plain_freedom(before: Freedom, path: [Point], crate: Crate) -> Freedom {
+  largest =
+    path.map(point => plain_largest_force(point, crate)).max() else panic("a path has images")
   slides = before.slides
-    and hop.frozen.is_empty()
-    and path.all(point => 100.0 * plain_total(plain_forces(point, hop)).length() < largest)
-  turns = before.turns and (slides or 1 <= hop.frozen.size <= 2) and path.all(point => {
-    arms = plain_arms(point, hop)
-    torque = plain_turn_in(plain_forces(point, hop), arms, hop)
+    and crate.frozen.is_empty()
+    and path.all(point => 100.0 * plain_total(plain_forces(point, crate)).length() < largest)
+  turns = before.turns and (slides or 1 <= crate.frozen.size <= 2) and path.all(point => {
+    arms = plain_arms(point, crate)
+    torque = plain_turn_in(plain_forces(point, crate), arms, crate)
 
     // However it's sheared, the cube's shortest translation is one side long.
-    (hop.cell.is_empty() or centered(arms).all(arm => arm.length() <= side / 2.0))
+    (crate.cell.is_empty() or centered(arms).all(arm => arm.length() <= side / 2.0))
       and 100.0 * torque.map(part => part.length()).sum() < largest
   })
 
@@ -240,16 +246,16 @@ fn centered(parts: [Vector]) -> List<Vector> {
   parts.map(part => part - plain_total(parts) / F64(atom_count))
 }
 
-fn plain_arms(point: Point, hop: Hop) -> List<Vector> {
+fn plain_arms(point: Point, crate: Crate) -> List<Vector> {
   var gathered = copy point.positions
   for atom in 1..atom_count {
     center = geometry.total(gathered[..atom]) / F64(atom)
-    gathered[atom] = center + nearest_copy(gathered[atom] - center, hop.cell)
+    gathered[atom] = center + nearest_copy(gathered[atom] - center, crate.cell)
   }
 
   arms = [centered(point.positions), centered(gathered)].min_by(found => plain_dot(found, found))
     else panic("there are two")
-  pivot = hop.frozen.first() else return arms
+  pivot = crate.frozen.first() else return arms
   arms.map(arm => arm - arms[pivot])
 }
 
@@ -258,28 +264,28 @@ fn plain_moment(parts: [Vector], arms: [Vector]) -> Vector {
 }
 
 // Returns the angular velocity that has the same angular momentum as these velocities.
-fn plain_spin(parts: [Vector], arms: [Vector], hop: Hop) -> Vector {
+fn plain_spin(parts: [Vector], arms: [Vector], crate: Crate) -> Vector {
   moment = plain_moment(parts, arms)
-  axes = if hop.frozen.size == 2 { [arms[hop.frozen[1]]][..] } else { cube[..] }
+  axes = if crate.frozen.size == 2 { [arms[crate.frozen[1]]][..] } else { cube[..] }
   inertia = axes.map(axis => plain_moment(arms.map(arm => axis.cross(arm)), arms))
   [a, b, c] = inertia else return axes[0] * (axes[0].dot(moment) / axes[0].dot(inertia[0]))
   vec3(moment.dot(b.cross(c)), moment.dot(c.cross(a)), moment.dot(a.cross(b)))
     * (side / a.dot(b.cross(c)))
 }
 
-fn plain_turn_in(parts: [Vector], arms: [Vector], hop: Hop) -> List<Vector> {
-  spin = plain_spin(parts, arms, hop)
+fn plain_turn_in(parts: [Vector], arms: [Vector], crate: Crate) -> List<Vector> {
+  spin = plain_spin(parts, arms, crate)
   arms.map(arm => spin.cross(arm))
 }
 
 // Returns the way from an image to its neighbor, once that has been slid and turned back.
-fn plain_segment(from: Point, to: Point, hop: Hop, freedom: Freedom) -> List<Vector> {
-  var way = plain_way(from.positions, to.positions, hop)
+fn plain_segment(from: Point, to: Point, crate: Crate, freedom: Freedom) -> List<Vector> {
+  var way = plain_way(from.positions, to.positions, crate)
   if freedom.slides { way = centered(way) }
   if not freedom.turns { return way }
 
-  arms = plain_arms(from, hop)
-  spin = plain_spin(way, List.filled_by(atom_count, atom => arms[atom] + way[atom] / 2.0), hop)
+  arms = plain_arms(from, crate)
+  spin = plain_spin(way, List.filled_by(atom_count, atom => arms[atom] + way[atom] / 2.0), crate)
   (axis, angle) = (spin.normalize_or_zero(), -2.0 * (spin.length() / 2.0).atan())
   for atom, edit part in way {
     arm = arms[atom] + part
@@ -287,7 +293,7 @@ fn plain_segment(from: Point, to: Point, hop: Hop, freedom: Freedom) -> List<Vec
     part = along + (arm - along) * angle.cos() + axis.cross(arm) * angle.sin() - arms[atom]
   }
 
-  left = plain_turn_in(way, arms, hop)
+  left = plain_turn_in(way, arms, crate)
   List.filled_by(atom_count, atom => way[atom] - left[atom])
 }
 
@@ -295,12 +301,12 @@ fn PlainImage.new(
   previous: Point,
   here: Point,
   next: Point,
-  hop: Hop,
+  crate: Crate,
   freedom: Freedom,
 ) -> PlainImage {
-  real = plain_forces(here, hop)
-  behind = plain_segment(here, previous, hop, freedom).map(part => -part)
-  ahead = plain_segment(here, next, hop, freedom)
+  real = plain_forces(here, crate)
+  behind = plain_segment(here, previous, crate, freedom).map(part => -part)
+  ahead = plain_segment(here, next, crate, freedom)
   (length_behind, length_ahead) = (plain_dot(behind, behind).sqrt(), plain_dot(ahead, ahead).sqrt())
   (rise, fall) = (here.energy - previous.energy, here.energy - next.energy)
   slope = max(plain_dot(real, behind), -plain_dot(real, ahead))
@@ -331,18 +337,18 @@ fn PlainImage.sideways(self) -> List<Vector> {
 fn plain_remaining_force(
   path: [Point],
   barriers: Barriers,
-  hop: Hop,
+  crate: Crate,
   spring: F64,
   freedom: Freedom,
 ) -> F64 {
   top = barriers.top
   images = List.filled_by(
     path.size - 2,
-    at => PlainImage(path[at], path[at + 1], path[at + 2], hop, freedom),
+    at => PlainImage(path[at], path[at + 1], path[at + 2], crate, freedom),
   )
   has_pass = barriers.forward > 0.0 and barriers.backward > 0.0
   segments =
-    List.filled_by(path.size - 1, at => plain_segment(path[at], path[at + 1], hop, freedom))
+    List.filled_by(path.size - 1, at => plain_segment(path[at], path[at + 1], crate, freedom))
   spacing = segments.sum(way => plain_dot(way, way).sqrt()) / F64(segments.size)
   range = path.map(point => path[top].energy - point.energy).max() else panic("a path has images")
   is_in_valley =
@@ -370,13 +376,13 @@ fn plain_remaining_force(
   most
 }
 
-fn check_outcomes(hop: Hop, image_count: Int) {
-  var band = hop.band(image_count), steps = 0
+fn check_outcomes(crate: Crate, image_count: Int) {
+  var band = crate.band(image_count), steps = 0
   for max_steps in [0, 5, 200] {
-    found = band.run(hop, max_steps)
+    found = crate.relax(edit band, max_steps)
     steps += found.steps
-    freedom = freedom_after(steps, hop, image_count)
-    remaining = plain_remaining_force(found.path, found.barriers, hop, 5.0, freedom)
+    freedom = freedom_after(steps, crate, image_count)
+    remaining = plain_remaining_force(found.path, found.barriers, crate, 5.0, freedom)
     expect found.remaining_force.is_near(remaining, 1e-10)
     expect (found.outcome is :out_of_steps) == (remaining > 0.01)
     if found.outcome is :converged { expect 0 < found.barriers.top < image_count - 1 }
@@ -388,19 +394,20 @@ test "the outcome agrees with forces worked out afresh from the path" (
   image_count: ImageCount,
   shape: Shape,
 ) {
-  check_outcomes(Hop(seed, shape), image_count)
+  check_outcomes(Crate(seed, shape), image_count)
 }
 
 test "a band whose forces cancel by chance stops ignoring slides once they don't" {
-  hop = Hop(196436, :slab)
-  expect freedom_after(0, hop, 3).slides and not freedom_after(5, hop, 3).slides
-  check_outcomes(hop, 3)
+  crate = Crate(196436, :slab)
+  expect freedom_after(0, crate, 3).slides and not freedom_after(5, crate, 3).slides
+  check_outcomes(crate, 3)
 }
 
 test "a band whose torques cancel by chance stops ignoring turns once they don't" {
-  hops = List.filled_by(400, seed => Hop(u32(seed))).filter(hop => freedom_after(0, hop, 3).turns)
-  expect hops.any(hop => not freedom_after(5, hop, 3).turns)
-  for hop in hops { check_outcomes(hop, 3) }
+  crates =
+    List.filled_by(400, seed => Crate(u32(seed))).filter(crate => freedom_after(0, crate, 3).turns)
+  expect crates.any(crate => not freedom_after(5, crate, 3).turns)
+  for crate in crates { check_outcomes(crate, 3) }
 }
 
 test "a new band takes the short way, and so do its distances as it relaxes" (
@@ -408,27 +415,29 @@ test "a new band takes the short way, and so do its distances as it relaxes" (
   image_count: ImageCount,
   shape: Shape,
 ) {
-  hop = Hop(seed, shape)
-  var band = hop.band(image_count)
-  spacing = plain_distance(hop.start, hop.end, hop) / F64(image_count - 1)
-  for at, point in band.run(hop, 0).path { expect point.distance.is_near(F64(at) * spacing, 1e-12) }
+  crate = Crate(seed, shape)
+  var band = crate.band(image_count)
+  spacing = plain_distance(crate.start, crate.end, crate) / F64(image_count - 1)
+  for at, point in crate.relax(edit band, 0).path {
+    expect point.distance.is_near(F64(at) * spacing, 1e-12)
+  }
 
-  path = band.run(hop, 20).path
+  path = crate.relax(edit band, 20).path
   for at in 1..image_count {
-    step = plain_distance(path[at - 1].positions, path[at].positions, hop)
+    step = plain_distance(path[at - 1].positions, path[at].positions, crate)
     expect path[at].distance.is_near(path[at - 1].distance + step, 1e-12)
   }
 }
 
 // Takes 30 steps, and returns the farthest that an atom moved in one, as a fraction of its limit.
-fn most_of_limit_used(hop: Hop, image_count: Int, max_move: F64) -> F64 {
-  var band = hop.band(image_count), most = 0.0
+fn most_of_limit_used(crate: Crate, image_count: Int, max_move: F64) -> F64 {
+  var band = crate.band(image_count), most = 0.0
   for _ in 0..30 {
-    before = band.run(hop, 0).path
+    before = crate.relax(edit band, 0).path
     limit = min(max_move, before[image_count - 1].distance / F64(image_count - 1) / 2.0)
     after = band.relax(
       Settings { max_move, max_steps: 1 },
-      (_, positions, edit forces) => hop.potential(positions, edit forces),
+      (_, positions, edit forces) => crate.potential(positions, edit forces),
     ).path
     for image, point in after {
       for atom, position in point.positions {
@@ -446,18 +455,18 @@ test "no atom moves by more than max_move, or half the spacing, in one step" (
   shape: Shape,
 ) {
   for max_move in [0.001, 0.2, 100.0] {
-    expect most_of_limit_used(Hop(seed, shape), image_count, max_move) <= 1.0 + 1e-10
+    expect most_of_limit_used(Crate(seed, shape), image_count, max_move) <= 1.0 + 1e-10
   }
 }
 
 test "an atom with far to go moves as far as it may" {
-  expect most_of_limit_used(Hop(0, :crystal), 8, each(0.001, 0.05, 100.0)).is_near(1.0, 1e-10)
+  expect most_of_limit_used(Crate(0, :crystal), 8, each(0.001, 0.05, 100.0)).is_near(1.0, 1e-10)
 }
 
 test "seven images are enough to converge on each of these hops" {
-  hop = Hop(u32(each(0..50)))
-  var band = hop.band(7)
-  expect band.run(hop, 300).outcome == :converged
+  crate = Crate(u32(each(0..50)))
+  var band = crate.band(7)
+  expect crate.relax(edit band, 300).outcome == :converged
 }
 
 test "a run in pieces ends where an unbroken one does" (
@@ -465,14 +474,14 @@ test "a run in pieces ends where an unbroken one does" (
   image_count: ImageCount,
   shape: Shape,
 ) {
-  hop = Hop(seed, shape)
-  var whole = hop.band(image_count), pieces = hop.band(image_count)
-  for _ in 0..12 { _ = pieces.run(hop, 1) }
-  expect pieces.run(hop, 0).path == whole.run(hop, 12).path
+  crate = Crate(seed, shape)
+  var whole = crate.band(image_count), pieces = crate.band(image_count)
+  for _ in 0..12 { _ = crate.relax(edit pieces, 1) }
+  expect crate.relax(edit pieces, 0).path == crate.relax(edit whole, 12).path
 }
 
 // Makes a band from a report's path, as a caller does after a restart.
-fn Hop.restored(self, saved: Report) -> Band {
+fn Crate.restored(self, saved: Report) -> Band {
   Band.from_path(
     System { cell: @cell, frozen: @frozen },
     saved.path.map(point => point.positions[..]),
@@ -480,10 +489,10 @@ fn Hop.restored(self, saved: Report) -> Band {
 }
 
 test "a saved path is taken back though a frozen atom was rounded at one end" {
-  var hop = Hop(1)
-  hop.end[hop.frozen[0]].x += 0.001
-  var band = hop.band(7)
-  expect hop.restored(band.run(hop, 100)) succeeds
+  var crate = Crate(1)
+  crate.end[crate.frozen[0]].x += 0.001
+  var band = crate.band(7)
+  expect crate.restored(crate.relax(edit band, 100)) succeeds
 }
 
 test "whatever two ends are accepted, a saved path gives the same report again" (
@@ -491,43 +500,44 @@ test "whatever two ends are accepted, a saved path gives the same report again" 
   image_count: ImageCount,
   shape: Shape,
 ) {
-  var hop = Hop(seed, shape), rng = random.stream(seed, 2)
-  slack = 1e-3 * plain_distance(hop.start, hop.end, hop)
-  for atom in hop.frozen {
-    hop.end[atom] += vec3(rng.normal(), rng.normal(), 1.0).normalize_or_zero() * slack * rng.float()
+  var crate = Crate(seed, shape), rng = random.stream(seed, 2)
+  slack = 1e-3 * plain_distance(crate.start, crate.end, crate)
+  for atom in crate.frozen {
+    crate.end[atom] += vec3(rng.normal(), rng.normal(), 1.0).normalize_or_zero() * slack
+      * rng.float()
   }
 
-  var band = hop.band(image_count)
+  var band = crate.band(image_count)
   for max_steps in [0, 3, 30] {
-    saved = band.run(hop, max_steps)
-    var restored = hop.restored(saved)
+    saved = crate.relax(edit band, max_steps)
+    var restored = crate.restored(saved)
 
     // The path doesn't show what was resisted earlier, and here torques can cancel by chance.
     restored.freedom.turns = band.freedom.turns
-    expect restored.run(hop, 0) == Report { ..saved, steps: 0 }
+    expect crate.relax(edit restored, 0) == Report { ..saved, steps: 0 }
   }
 }
 
 test "an interruption at any evaluation loses nothing" {
   (stop_at, answer) = (each(0..20), each(none, some(F64.nan())))
-  hop = Hop(1)
-  var whole = hop.band(5), broken = hop.band(5), calls = 0
+  crate = Crate(1)
+  var whole = crate.band(5), broken = crate.band(5), calls = 0
   expect broken.relax(Settings {}, (_, positions, edit forces) => {
     calls += 1
     energy = egg_crate(positions, edit forces)
     if calls > stop_at { answer } else { energy }
   }) fails :interrupted(_)
 
-  resumed = broken.run(hop, 1000)
-  expect resumed.outcome is not :out_of_steps and resumed.path == whole.run(hop, 1000).path
+  resumed = crate.relax(edit broken, 1000)
+  expect resumed.outcome is not :out_of_steps and resumed.path == crate.relax(edit whole, 1000).path
 }
 
 // The first atom goes on through further hollows, and the path is given, since it can be longer
 // than half the cell. Some of its images are a cell away.
-fn Hop.held_winding_band(self, seed: u32, image_count: Int) -> Band {
+fn Crate.held_winding_band(self, seed: u32, image_count: Int) -> Band {
   var rng = random.stream(seed, 3), straight = @band(image_count)
   further = @shear.apply((cube[rng.below(3)] + cube[rng.below(3)]) / 2.0)
-  var path = straight.run(self, 0).path.map(point => point.positions)
+  var path = @relax(edit straight, 0).path.map(point => point.positions)
   for image, edit positions in path {
     positions[0] += further * (F64(image) / F64(image_count - 1))
     positions[rng.below(atom_count)] += @cell.get(rng.below(6)) else Vector.zero()
@@ -543,15 +553,15 @@ fn Hop.held_winding_band(self, seed: u32, image_count: Int) -> Band {
 
 // So coarse a path often goes off course. This one isn't held to it, so that its report can always
 // be checked.
-fn Hop.winding_band(self, seed: u32, image_count: Int) -> Band {
+fn Crate.winding_band(self, seed: u32, image_count: Int) -> Band {
   Band { ..@held_winding_band(seed, image_count), courses: [] }
 }
 
-fn plain_course(path: [Point], hop: Hop, atom: Int) -> Vector {
+fn plain_course(path: [Point], crate: Crate, atom: Int) -> Vector {
   geometry.total(
     List.filled_by(
       path.size - 1,
-      at => plain_way(path[at].positions, path[at + 1].positions, hop)[atom],
+      at => plain_way(path[at].positions, path[at + 1].positions, crate)[atom],
     )
   )
 }
@@ -561,46 +571,47 @@ test "holding a band to its course changes nothing, but that it fails if it fini
   image_count: ImageCount,
   shape: Shape,
 ) {
-  hop = Hop(seed, shape)
-  var held = hop.held_winding_band(seed, image_count), loose = hop.winding_band(seed, image_count)
-  (first, found) = (loose.run(hop, 0), loose.run(hop, 60))
+  crate = Crate(seed, shape)
+  var held = crate.held_winding_band(seed, image_count)
+  var loose = crate.winding_band(seed, image_count)
+  (first, found) = (crate.relax(edit loose, 0), crate.relax(edit loose, 60))
   lost = List.filled_by(atom_count, atom => atom).first_where(atom => {
-    way = plain_course(first.path, hop, atom)
-    way.length() > nearest_copy(way, hop.cell).length() + 1e-9
-      and (plain_course(found.path, hop, atom) - way).length() > 1.0
+    way = plain_course(first.path, crate, atom)
+    way.length() > nearest_copy(way, crate.cell).length() + 1e-9
+      and (plain_course(found.path, crate, atom) - way).length() > 1.0
   })
 
   if lost is some(atom) and found.outcome is not :out_of_steps {
-    expect held.run(hop, 60) fails :off_course(atom)
+    expect crate.relax(edit held, 60) fails :off_course(atom)
   } else {
-    expect held.run(hop, 60) == found
+    expect crate.relax(edit held, 60) == found
   }
 }
 
-fn Band.run_hops(
-  edit self,
-  hop: Hop,
+fn Crate.resolve(
+  self,
+  edit band: Band,
   max_steps: Int,
   limits: ImageLimits = ImageLimits {},
 ) -> RouteReport {
-  @resolve(
+  band.resolve(
     Settings { max_steps },
     limits,
-    (_, positions, edit forces) => hop.potential(positions, edit forces),
+    (_, positions, edit forces) => @potential(positions, edit forces),
   )
 }
 
-fn plain_largest_force(point: Point, hop: Hop) -> F64 {
-  plain_forces(point, hop).map(force => force.length()).max() else panic("there are atoms")
+fn plain_largest_force(point: Point, crate: Crate) -> F64 {
+  plain_forces(point, crate).map(force => force.length()).max() else panic("there are atoms")
 }
 
 // Works out each hop afresh from the path and its dips.
-fn check_hops(found: RouteReport, hop: Hop, limits: ImageLimits, freedom: Freedom) {
+fn check_hops(found: RouteReport, crate: Crate, limits: ImageLimits, freedom: Freedom) {
   (path, resting) = (found.path, found.dips.map(dip => dip.image))
-  expect found.hops.map(part => part.first) == [0] + resting
-  expect found.hops.map(part => part.last) == resting + [path.size - 1]
-  for part in found.hops {
-    own = path[part.first..part.last + 1]
+  expect found.hops.map(hop => hop.first) == [0] + resting
+  expect found.hops.map(hop => hop.last) == resting + [path.size - 1]
+  for hop in found.hops {
+    own = path[hop.first..hop.last + 1]
     top = own.find_where(point => own.all(other => other.energy <= point.energy))
       else panic("one is highest")
     barriers = Barriers {
@@ -609,18 +620,18 @@ fn check_hops(found: RouteReport, hop: Hop, limits: ImageLimits, freedom: Freedo
       backward: own[top].energy - own[own.size - 1].energy,
     }
 
-    expect part.barriers == Barriers { ..barriers, top: part.first + top }
+    expect hop.barriers == Barriers { ..barriers, top: hop.first + top }
 
-    var remaining = plain_remaining_force(own, barriers, hop, 5.0, freedom)
-    for end in [part.first, part.last] {
+    var remaining = plain_remaining_force(own, barriers, crate, 5.0, freedom)
+    for end in [hop.first, hop.last] {
       if resting.has(end) {
-        remaining = max(remaining, plain_largest_force(path[end], hop))
+        remaining = max(remaining, plain_largest_force(path[end], crate))
       }
     }
 
     is_short = own.size < limits.min_per_hop
-    expect part.remaining_force.is_near(remaining, 1e-10)
-    expect part.outcome
+    expect hop.remaining_force.is_near(remaining, 1e-10)
+    expect hop.outcome
       == if remaining > 0.01 or (is_short and path.size < limits.max_in_band) {
         :out_of_steps
       } else if is_short {
@@ -634,10 +645,10 @@ fn check_hops(found: RouteReport, hop: Hop, limits: ImageLimits, freedom: Freedo
 
   order: List<HopOutcome> = [:out_of_steps, :out_of_images, :no_pass, :converged]
   expect found.outcome
-    == order.first_where(outcome => found.hops.any(part => part.outcome == outcome))
-  expect found.remaining_force == found.hops.map(part => part.remaining_force).max()
-  expect found.start_force == plain_largest_force(path[0], hop)
-  expect found.end_force == plain_largest_force(path[path.size - 1], hop)
+    == order.first_where(outcome => found.hops.any(hop => hop.outcome == outcome))
+  expect found.remaining_force == found.hops.map(hop => hop.remaining_force).max()
+  expect found.start_force == plain_largest_force(path[0], crate)
+  expect found.end_force == plain_largest_force(path[path.size - 1], crate)
 }
 
 // `asked` has each image that the step evaluated, with the number that the caller was given.
@@ -645,7 +656,7 @@ fn check_step(
   before: RouteReport,
   after: RouteReport,
   asked: [(Int, List<Vector>)],
-  hop: Hop,
+  crate: Crate,
   limits: ImageLimits,
 ) {
   expect after.steps == if before.outcome is :out_of_steps { 1 } else { 0 }
@@ -655,14 +666,14 @@ fn check_step(
   expect asked.all(((image, positions)) => later[image] == positions and not earlier.has(positions))
 
   if later.size == earlier.size {
-    for part in before.hops {
-      spacing = (before.path[part.last].distance - before.path[part.first].distance)
-        / F64(part.last - part.first)
-      limit = if part.outcome is :out_of_steps { min(0.2, spacing / 2.0) + 1e-12 } else { 0.0 }
-      for image in part.first..=part.last {
+    for hop in before.hops {
+      spacing = (before.path[hop.last].distance - before.path[hop.first].distance)
+        / F64(hop.last - hop.first)
+      limit = if hop.outcome is :out_of_steps { min(0.2, spacing / 2.0) + 1e-12 } else { 0.0 }
+      for image in hop.first..=hop.last {
         for atom, position in later[image] {
           expect (position - earlier[image][atom]).length()
-            <= if hop.frozen.has(atom) { 0.0 } else { limit }
+            <= if crate.frozen.has(atom) { 0.0 } else { limit }
         }
       }
     }
@@ -676,26 +687,26 @@ fn check_step(
   expect after.path[later.size - 1].distance.is_near(before.path[earlier.size - 1].distance, 1e-10)
   for image in 1..later.size {
     expect earlier.has(later[image])
-      or hop.frozen.all(atom => later[image][atom] == later[image - 1][atom])
+      or crate.frozen.all(atom => later[image][atom] == later[image - 1][atom])
   }
 
   var counts = List<Int>()
-  for part in before.hops {
-    [first, last] = [part.first, part.last].map(
+  for hop in before.hops {
+    [first, last] = [hop.first, hop.last].map(
       end => later.find(earlier[end]) else panic("it's kept")
     ) else panic("there are two")
     count = last - first + 1
-    expect count == part.image_count()
-      or count == limits.min_per_hop > part.image_count()
+    expect count == hop.image_count()
+      or count == limits.min_per_hop > hop.image_count()
       or (count < limits.min_per_hop and later.size == limits.max_in_band)
     counts.push(count)
   }
 
   // If there's no room for all, no hop gets an image while another has fewer.
-  needed = before.hops.sum(part => max(0, limits.min_per_hop - part.image_count()))
+  needed = before.hops.sum(hop => max(0, limits.min_per_hop - hop.image_count()))
   if earlier.size + needed > limits.max_in_band {
-    for at, part in before.hops {
-      expect counts[at] == part.image_count() or counts.all(other => counts[at] <= other + 1)
+    for at, hop in before.hops {
+      expect counts[at] == hop.image_count() or counts.all(other => counts[at] <= other + 1)
     }
   }
 }
@@ -709,22 +720,22 @@ test "each step toward a route's hops keeps the rules, and its report agrees wit
   min_per_hop: ImageCount,
   max_in_band: BandLimit,
 ) {
-  (hop, limits) = (Hop(seed, shape), ImageLimits { min_per_hop, max_in_band })
-  var band = hop.winding_band(seed, image_count)
+  (crate, limits) = (Crate(seed, shape), ImageLimits { min_per_hop, max_in_band })
+  var band = crate.winding_band(seed, image_count)
   var freedom = Freedom { slides: true, turns: true }
-  var before = band.run_hops(hop, 0, limits)
+  var before = crate.resolve(edit band, 0, limits)
   expect before.path.size == image_count
   for _ in 0..40 {
-    freedom = plain_freedom(freedom, before.path, hop)
-    check_hops(before, hop, limits, freedom)
+    freedom = plain_freedom(freedom, before.path, crate)
+    check_hops(before, crate, limits, freedom)
 
     var asked = List<(Int, List<Vector>)>()
     after = band.resolve(Settings { max_steps: 1 }, limits, (image, positions, edit forces) => {
       asked.push((image, positions))
-      hop.potential(positions, edit forces)
+      crate.potential(positions, edit forces)
     })
 
-    check_step(before, after, asked, hop, limits)
+    check_step(before, after, asked, crate, limits)
     before = after
   }
 }
@@ -734,30 +745,30 @@ test "a route in pieces, with interruptions and looks by `relax`, ends where an 
   image_count: ImageCount,
   shape: Shape,
 ) {
-  hop = Hop(seed, shape)
-  var whole = hop.winding_band(seed, image_count), pieces = hop.winding_band(seed, image_count)
+  crate = Crate(seed, shape)
+  var whole = crate.winding_band(seed, image_count), pieces = crate.winding_band(seed, image_count)
   var rng = random.stream(seed, 4)
-  _ = pieces.run(hop, 0)
+  _ = crate.relax(edit pieces, 0)
   for _ in 0..30 {
     _ = pieces.resolve(Settings { max_steps: 1 }, ImageLimits {}, (_, positions, edit forces) => {
-      if rng.chance(0.1) { none } else { hop.potential(positions, edit forces) }
+      if rng.chance(0.1) { none } else { crate.potential(positions, edit forces) }
     }) catch :interrupted(_) {}
 
-    _ = pieces.run(hop, 0)
+    _ = crate.relax(edit pieces, 0)
   }
 
-  expect pieces.run_hops(hop, 0) == RouteReport { ..whole.run_hops(hop, 30), steps: 0 }
+  expect crate.resolve(edit pieces, 0) == RouteReport { ..crate.resolve(edit whole, 30), steps: 0 }
 }
 
 test "a look by `resolve` doesn't disturb `relax`" (seed: u32, image_count: ImageCount) {
-  hop = Hop(seed)
-  var whole = hop.band(image_count), pieces = hop.band(image_count)
+  crate = Crate(seed)
+  var whole = crate.band(image_count), pieces = crate.band(image_count)
   for _ in 0..12 {
-    _ = pieces.run(hop, 1)
-    _ = pieces.run_hops(hop, 0)
+    _ = crate.relax(edit pieces, 1)
+    _ = crate.resolve(edit pieces, 0)
   }
 
-  expect pieces.run(hop, 0).path == whole.run(hop, 12).path
+  expect crate.relax(edit pieces, 0).path == crate.relax(edit whole, 12).path
 }
 
 test "the two ways take turns on one band, and neither evaluates what the other has" (
@@ -765,22 +776,22 @@ test "the two ways take turns on one band, and neither evaluates what the other 
   image_count: ImageCount,
   shape: Shape,
 ) {
-  hop = Hop(seed, shape)
-  var band = hop.winding_band(seed, image_count), asked = List<List<Vector>>()
+  crate = Crate(seed, shape)
+  var band = crate.winding_band(seed, image_count), asked = List<List<Vector>>()
   for max_steps in [0, 1, 5, 25, 2] {
     _ = band.relax(
       Settings { max_steps },
-      (_, at, edit forces) => hop.answer_once(edit asked, at, edit forces),
+      (_, at, edit forces) => crate.answer_once(edit asked, at, edit forces),
     )
     _ = band.resolve(
       Settings { max_steps },
       ImageLimits {},
-      (_, at, edit forces) => hop.answer_once(edit asked, at, edit forces),
+      (_, at, edit forces) => crate.answer_once(edit asked, at, edit forces),
     )
   }
 }
 
-fn Hop.answer_once(
+fn Crate.answer_once(
   self,
   edit asked: List<List<Vector>>,
   positions: [Vector],
@@ -792,12 +803,12 @@ fn Hop.answer_once(
 }
 
 // Leaves a band new, partly relaxed, partly resolved or interrupted, as the seed says.
-fn Hop.used_band(self, seed: u32, image_count: Int) -> Band {
+fn Crate.used_band(self, seed: u32, image_count: Int) -> Band {
   var band = @winding_band(seed, image_count), rng = random.stream(seed, 5)
   for _ in 0..rng.below(3) {
     match rng.below(3) {
-      0 => _ = band.run(self, rng.below(30))
-      1 => _ = band.run_hops(self, rng.below(30))
+      0 => _ = @relax(edit band, rng.below(30))
+      1 => _ = @resolve(edit band, rng.below(30))
       else => _ = band.relax(Settings {}, (_, positions, edit forces) => {
         if rng.chance(0.1) { none } else { @potential(positions, edit forces) }
       }) catch :interrupted(_) {}
@@ -818,8 +829,8 @@ test "a shake moves just the free atoms between the ends, each its own way and w
   exponent: SizeExponent,
   shake_seed: Int,
 ) {
-  (hop, size) = (Hop(seed, shape), 10.0.powi(exponent))
-  var band = hop.used_band(seed, image_count), twin = hop.used_band(seed, image_count)
+  (crate, size) = (Crate(seed, shape), 10.0.powi(exponent))
+  var band = crate.used_band(seed, image_count), twin = crate.used_band(seed, image_count)
   before = band.arrangements()
   band.shake(size, shake_seed)
   twin.shake(size, shake_seed)
@@ -830,7 +841,7 @@ test "a shake moves just the free atoms between the ends, each its own way and w
   for image, positions in after {
     for atom, position in positions {
       step = position - before[image][atom]
-      if image == 0 or image == after.size - 1 or hop.frozen.has(atom) {
+      if image == 0 or image == after.size - 1 or crate.frozen.has(atom) {
         expect step == Vector.zero()
       } else {
         expect 0.0 < step.length() <= size * (1.0 + 1e-14) + 1e-14 and not steps.has(step)
@@ -845,20 +856,20 @@ test "after a shake, just the inner images are evaluated again, and the report i
   image_count: ImageCount,
   shape: Shape,
 ) {
-  hop = Hop(seed, shape)
-  var band = hop.used_band(seed, image_count), asked = List<Int>()
-  _ = band.run(hop, 0)
+  crate = Crate(seed, shape)
+  var band = crate.used_band(seed, image_count), asked = List<Int>()
+  _ = crate.relax(edit band, 0)
   band.shake(0.1, seed)
   shaken = band.arrangements()
   found = band.relax(Settings { max_steps: 0 }, (image, positions, edit forces) => {
     asked.push(image)
-    hop.potential(positions, edit forces)
+    crate.potential(positions, edit forces)
   })
 
   expect asked == List.filled_by(found.path.size - 2, inner => inner + 1)
   expect found.path.map(point => point.positions) == shaken
-  var restored = hop.restored(found)
-  expect found.path == restored.run(hop, 0).path
+  var restored = crate.restored(found)
+  expect found.path == crate.relax(edit restored, 0).path
 }
 
 test "either way goes on from a shaken path as a new band would, whatever came before" (
@@ -867,17 +878,17 @@ test "either way goes on from a shaken path as a new band would, whatever came b
   shape: Shape,
   resolves: Bool,
 ) {
-  hop = Hop(seed, shape)
-  var band = hop.used_band(seed, image_count)
+  crate = Crate(seed, shape)
+  var band = crate.used_band(seed, image_count)
   band.shake(0.1, seed)
-  var fresh = hop.restored(band.run(hop, 0))
+  var fresh = crate.restored(crate.relax(edit band, 0))
 
   // A band only remembers its courses, and that something has resisted a slide or a turn.
   (fresh.courses, fresh.freedom) = (band.courses, band.freedom)
   if resolves {
-    expect band.run_hops(hop, 25) == fresh.run_hops(hop, 25)
+    expect crate.resolve(edit band, 25) == crate.resolve(edit fresh, 25)
   } else {
-    expect band.run(hop, 25) == fresh.run(hop, 25)
+    expect crate.relax(edit band, 25) == crate.relax(edit fresh, 25)
   }
 }
 
@@ -887,30 +898,30 @@ test "a shake of size 0 costs no evaluation, and changes no later step" (
   shape: Shape,
   resolves: Bool,
 ) {
-  hop = Hop(seed, shape)
-  var band = hop.used_band(seed, image_count), untouched = hop.used_band(seed, image_count)
-  _ = band.run(hop, 0)
+  crate = Crate(seed, shape)
+  var band = crate.used_band(seed, image_count), untouched = crate.used_band(seed, image_count)
+  _ = crate.relax(edit band, 0)
   for size in [0.0, -0.0] { band.shake(size, seed) }
   _ = band.relax(Settings { max_steps: 0 }, (_, _, edit _forces) => panic("it was asked"))
   if resolves {
-    expect band.run_hops(hop, 5) == untouched.run_hops(hop, 5)
+    expect crate.resolve(edit band, 5) == crate.resolve(edit untouched, 5)
   } else {
-    expect band.run(hop, 5) == untouched.run(hop, 5)
+    expect crate.relax(edit band, 5) == crate.relax(edit untouched, 5)
   }
 }
 
 test "a band can be relaxed after the largest shakes, or the smallest" (seed: u32, shape: Shape) {
-  hop = Hop(seed, shape)
+  crate = Crate(seed, shape)
   for size in [5e-324, 1e-50, 1e15, 1e50] {
-    var band = hop.band(5)
+    var band = crate.band(5)
     for _ in 0..3 { band.shake(size, seed) }
-    expect band.run(hop, 5).remaining_force.is_finite()
-    expect band.run_hops(hop, 5).remaining_force.is_finite()
+    expect crate.relax(edit band, 5).remaining_force.is_finite()
+    expect crate.resolve(edit band, 5).remaining_force.is_finite()
   }
 }
 
 test "a bad setting is refused before the caller is asked anything" {
-  var band = Hop(1).band(5)
+  var band = Crate(1).band(5)
   expect band.relax(
     Settings { spring: 0.0 },
     (_, _, edit _forces) => panic("it was asked"),
