@@ -1,129 +1,16 @@
 // Checks the rules in NOTES.md from the caller's side, on generated systems.
 
-import math { tau }
 import random
 import vectors { vec3 }
 import ./core/profile { Barriers }
-import ./core/report { Point }
 import ./core/route { HopOutcome }
-
-const side = 4.0
-const cube = [vec3(side, 0.0, 0.0), vec3(0.0, side, 0.0), vec3(0.0, 0.0, side)]
-const atom_count = 4
-
-type ImageCount = Int where 3 <= it <= 8
-
-// `repeats` counts the directions that repeat. All but the cube are sheared.
-table Shape | repeats: Int {
-  cube      | 3
-  crystal   | 3
-  slab      | 2
-  wire      | 1
-  molecule  | 0
+import ./tests/drawn/crates { Crate, ImageCount, Shape, atom_count, egg_crate }
+import ./tests/drawn/model {
+  freedom_after, nearest_copy, plain_course, plain_distance, plain_freedom, plain_largest_force,
+  plain_remaining_force,
 }
 
-// Leans y along x, and z along both. It's often enough to make rounding miss the short way.
-data Shear { xy: F64 = 0.0, xz: F64 = 0.0, yz: F64 = 0.0 }
-
-fn Shear.apply(self, at: Vector) -> Vector {
-  vec3(at.x + @xy * at.y + @xz * at.z, at.y + @yz * at.z, at.z)
-}
-
-fn Shear.undo(self, at: Vector) -> Vector {
-  y = at.y - @yz * at.z
-  vec3(at.x - @xy * y - @xz * at.z, y, at.z)
-}
-
-fn Shear.apply_to_force(self, force: Vector) -> Vector {
-  y = force.y - @xy * force.x
-  vec3(force.x, y, force.z - @xz * force.x - @yz * y)
-}
-
-// A drawn system: four atoms in a sheared egg crate, and the two ends of a route.
-data Crate {
-  shear: Shear,
-  cell: List<Vector>,
-  start: List<Vector> = [],
-  end: List<Vector> = [],
-  frozen: List<Int> = [],
-}
-
-fn drawn_shear(seed: u32) -> Shear {
-  var rng = random.stream(seed, 1)
-  Shear { xy: 4.0 * rng.float() - 2.0, xz: 4.0 * rng.float() - 2.0, yz: 4.0 * rng.float() - 2.0 }
-}
-
-// The first atom hops to the next hollow of the egg crate, and each of the others may hop, stay or
-// be frozen. Both ends are at rest, and any atom may be given a cell away at the end.
-fn Crate.new(seed: u32, shape: Shape = :cube) -> Crate {
-  shear = if shape is :cube { Shear {} } else { drawn_shear(seed) }
-  var rng = random.new(seed)
-  var crate = Crate { shear, cell: cube[..shape.repeats].map(edge => shear.apply(edge)) }
-  for atom in 0..atom_count {
-    start =
-      (cube[rng.below(3)] + cube[rng.below(3)] + vec3(rng.float(), rng.float(), rng.float())) / 2.0
-    hops = atom == 0 or rng.chance(0.2)
-    if not hops and rng.chance(0.7) { crate.frozen.push(atom) }
-    crate.start.push(start)
-    crate.end.push(if hops { start + cube[rng.below(3)] / 2.0 } else { start })
-  }
-
-  settle(edit crate.start, crate.frozen)
-  settle(edit crate.end, crate.frozen)
-  for edit position in crate.start { position = shear.apply(position) }
-  for edit position in crate.end {
-    edge = crate.cell.get(rng.below(3)) else Vector.zero()
-    position = shear.apply(position) + edge * F64(rng.between(-1, 1))
-  }
-
-  crate
-}
-
-fn settle(edit positions: [Vector], frozen: [Int]) {
-  for _ in 0..20 {
-    var forces = List.filled(atom_count, Vector.zero())
-    _ = egg_crate(positions, edit forces)
-    for atom in 0..atom_count {
-      if not frozen.has(atom) { positions[atom] += forces[atom] * 0.7 }
-    }
-  }
-}
-
-fn Crate.band(self, image_count: Int) -> Band {
-  Band(System { cell: @cell, frozen: @frozen }, @start, @end, image_count)
-}
-
-// Each atom sits in an egg crate, and is drawn to the others. It all repeats with the cell.
-fn egg_crate(positions: [Vector], edit forces: [Vector]) -> F64 {
-  var energy = 0.0
-  for atom, position in positions {
-    energy += wave(position, 2.0, 0.1, edit forces[atom])
-    for other in positions {
-      energy += wave(position - other, 1.0, 0.05, edit forces[atom]) / 2.0
-    }
-  }
-
-  energy
-}
-
-fn wave(at: Vector, cycles: F64, height: F64, edit force: Vector) -> F64 {
-  rate = cycles * tau / side
-  force -= (at * rate).map(F64.sin_full_range) * (height * rate)
-  -height * (at * rate).map(F64.cos_full_range).dot(vec3(1.0, 1.0, 1.0))
-}
-
-fn Crate.potential(self, positions: [Vector], edit forces: [Vector]) -> F64 {
-  energy = egg_crate(positions.map(position => @shear.undo(position)), edit forces)
-  for edit force in forces { force = @shear.apply_to_force(force) }
-  energy
-}
-
-fn Crate.relax(self, edit band: Band, max_steps: Int) -> Report {
-  band.relax(
-    Settings { max_steps },
-    (_, positions, edit forces) => @potential(positions, edit forces),
-  )
-}
+pub fn without_courses(take band: Band) -> Band { Band { ..band, courses: [] } }
 
 fn watch_evaluations(crate: Crate, image_count: Int) {
   var band = crate.band(image_count), asked = List<List<Vector>>()
@@ -150,230 +37,6 @@ test "the ends and the frozen atoms never move, and nothing is evaluated twice" 
 
 test "an image at rest isn't shaken back and forth by rounding errors" {
   watch_evaluations(Crate(1020), 8)
-}
-
-// This model follows the papers and NOTES.md, and shares no code with the library.
-fn plain_way(from: [Vector], to: [Vector], crate: Crate) -> List<Vector> {
-  List.filled_by(atom_count, atom => {
-    if crate.frozen.has(atom) {
-      Vector.zero()
-    } else {
-      nearest_copy(to[atom] - from[atom], crate.cell)
-    }
-  })
-}
-
-// Only the last vector of a sheared cube leads out of the plane or the line of the others. So the
-// nearest copy is in one of the layers that lie nearest along that axis.
-fn nearest_copy(way: Vector, cell: [Vector]) -> Vector {
-  edge = cell.last() else return way
-  axis = cell.size - 1
-  layer = ([way.x, way.y, way.z][axis] / side).round()
-  copies = [-1.0, 0.0, 1.0].map(shift => nearest_copy(way - edge * (layer + shift), cell[..axis]))
-  copies.min_by(found => found.length()) else panic("there are three")
-}
-
-fn plain_distance(from: [Vector], to: [Vector], crate: Crate) -> F64 {
-  way = plain_way(from, to, crate)
-  plain_dot(way, way).sqrt()
-}
-
-fn plain_dot(a: [Vector], b: [Vector]) -> F64 {
-  List.filled_by(atom_count, atom => a[atom].dot(b[atom])).sum()
-}
-
-// Returns the weights of the segments behind and ahead.
-fn plain_weights(previous: F64, energy: F64, next: F64) -> (F64, F64) {
-  if previous < energy < next { return (0.0, 1.0) }
-  if previous > energy > next { return (1.0, 0.0) }
-  larger = max((next - energy).abs(), (previous - energy).abs())
-  smaller = min((next - energy).abs(), (previous - energy).abs())
-  if next > previous { (smaller, larger) } else { (larger, smaller) }
-}
-
-// What the model needs to know about an inner image.
-data PlainImage {
-  real: List<Vector>,
-  tangent: List<Vector>,
-  mean_direction: List<Vector>,
-  stretch: F64,
-  is_hairpin: Bool,
-  is_summit: Bool,
-  // How high its hump might reach, if it's the first of a hump's highest images.
-  reach: F64?,
-}
-
-fn plain_forces(point: Point, crate: Crate) -> List<Vector> {
-  var real = List.filled(atom_count, Vector.zero())
-  expect crate.potential(point.positions, edit real) == point.energy
-  for atom in crate.frozen { real[atom] = Vector.zero() }
-  real
-}
-
-fn plain_total(parts: [Vector]) -> Vector { parts[0] + parts[1] + parts[2] + parts[3] }
-
-// The egg crate resists slides and turns, but a few images can all lie where its forces happen to
-// cancel.
-fn freedom_after(steps: Int, crate: Crate, image_count: Int) -> Freedom {
-  var band = crate.band(image_count), freedom = Freedom { slides: true, turns: true }
-  for step in 0..=steps {
-    freedom = plain_freedom(freedom, crate.relax(edit band, min(step, 1)).path, crate)
-    if not freedom.slides and not freedom.turns { break }
-  }
-
-  freedom
-}
-
-fn plain_freedom(before: Freedom, path: [Point], crate: Crate) -> Freedom {
-  largest =
-    path.map(point => plain_largest_force(point, crate)).max() else panic("a path has images")
-  slides = before.slides
-    and crate.frozen.is_empty()
-    and path.all(point => 100.0 * plain_total(plain_forces(point, crate)).length() < largest)
-  turns = before.turns and (slides or 1 <= crate.frozen.size <= 2) and path.all(point => {
-    arms = plain_arms(point, crate)
-    torque = plain_turn_in(plain_forces(point, crate), arms, crate)
-
-    // However it's sheared, the cube's shortest translation is one side long.
-    (crate.cell.is_empty() or centered(arms).all(arm => arm.length() <= side / 2.0))
-      and 100.0 * torque.map(part => part.length()).sum() < largest
-  })
-
-  Freedom { slides, turns }
-}
-
-fn centered(parts: [Vector]) -> List<Vector> {
-  parts.map(part => part - plain_total(parts) / F64(atom_count))
-}
-
-fn plain_arms(point: Point, crate: Crate) -> List<Vector> {
-  var gathered = copy point.positions
-  for atom in 1..atom_count {
-    center = geometry.total(gathered[..atom]) / F64(atom)
-    gathered[atom] = center + nearest_copy(gathered[atom] - center, crate.cell)
-  }
-
-  arms = [centered(point.positions), centered(gathered)].min_by(found => plain_dot(found, found))
-    else panic("there are two")
-  pivot = crate.frozen.first() else return arms
-  arms.map(arm => arm - arms[pivot])
-}
-
-fn plain_moment(parts: [Vector], arms: [Vector]) -> Vector {
-  plain_total(List.filled_by(atom_count, atom => arms[atom].cross(parts[atom])))
-}
-
-// Returns the angular velocity that has the same angular momentum as these velocities.
-fn plain_spin(parts: [Vector], arms: [Vector], crate: Crate) -> Vector {
-  moment = plain_moment(parts, arms)
-  axes = if crate.frozen.size == 2 { [arms[crate.frozen[1]]][..] } else { cube[..] }
-  inertia = axes.map(axis => plain_moment(arms.map(arm => axis.cross(arm)), arms))
-  [a, b, c] = inertia else return axes[0] * (axes[0].dot(moment) / axes[0].dot(inertia[0]))
-  vec3(moment.dot(b.cross(c)), moment.dot(c.cross(a)), moment.dot(a.cross(b)))
-    * (side / a.dot(b.cross(c)))
-}
-
-fn plain_turn_in(parts: [Vector], arms: [Vector], crate: Crate) -> List<Vector> {
-  spin = plain_spin(parts, arms, crate)
-  arms.map(arm => spin.cross(arm))
-}
-
-// Returns the way from an image to its neighbor, once that has been slid and turned back.
-fn plain_segment(from: Point, to: Point, crate: Crate, freedom: Freedom) -> List<Vector> {
-  var way = plain_way(from.positions, to.positions, crate)
-  if freedom.slides { way = centered(way) }
-  if not freedom.turns { return way }
-
-  arms = plain_arms(from, crate)
-  spin = plain_spin(way, List.filled_by(atom_count, atom => arms[atom] + way[atom] / 2.0), crate)
-  (axis, angle) = (spin.normalize_or_zero(), -2.0 * (spin.length() / 2.0).atan())
-  for atom, edit part in way {
-    arm = arms[atom] + part
-    along = axis * axis.dot(arm)
-    part = along + (arm - along) * angle.cos() + axis.cross(arm) * angle.sin() - arms[atom]
-  }
-
-  left = plain_turn_in(way, arms, crate)
-  List.filled_by(atom_count, atom => way[atom] - left[atom])
-}
-
-fn PlainImage.new(
-  previous: Point,
-  here: Point,
-  next: Point,
-  crate: Crate,
-  freedom: Freedom,
-) -> PlainImage {
-  real = plain_forces(here, crate)
-  behind = plain_segment(here, previous, crate, freedom).map(part => -part)
-  ahead = plain_segment(here, next, crate, freedom)
-  (length_behind, length_ahead) = (plain_dot(behind, behind).sqrt(), plain_dot(ahead, ahead).sqrt())
-  (rise, fall) = (here.energy - previous.energy, here.energy - next.energy)
-  slope = max(plain_dot(real, behind), -plain_dot(real, ahead))
-  PlainImage {
-    real,
-    tangent: plain_mix(behind, ahead, plain_weights(previous.energy, here.energy, next.energy)),
-    mean_direction: plain_mix(behind, ahead, (length_ahead, length_behind)),
-    stretch: length_ahead - length_behind,
-    is_hairpin: plain_dot(behind, ahead) < 0.0,
-    is_summit: rise > 0.0 and rise / 5.0 <= fall <= rise * 5.0,
-    reach: if rise > 0.0 and fall >= 0.0 {
-      here.energy + min(rise, fall) + slope / 3.0
-    } else {
-      none
-    },
-  }
-}
-
-fn plain_mix(behind: [Vector], ahead: [Vector], weights: (F64, F64)) -> List<Vector> {
-  mixed = List.filled_by(atom_count, atom => behind[atom] * weights.0 + ahead[atom] * weights.1)
-  mixed.map(part => part / plain_dot(mixed, mixed).sqrt())
-}
-
-fn PlainImage.sideways(self) -> List<Vector> {
-  List.filled_by(atom_count, atom => @real[atom] - @tangent[atom] * plain_dot(@real, @tangent))
-}
-
-fn plain_remaining_force(
-  path: [Point],
-  barriers: Barriers,
-  crate: Crate,
-  spring: F64,
-  freedom: Freedom,
-) -> F64 {
-  top = barriers.top
-  images = List.filled_by(
-    path.size - 2,
-    at => PlainImage(path[at], path[at + 1], path[at + 2], crate, freedom),
-  )
-  has_pass = barriers.forward > 0.0 and barriers.backward > 0.0
-  segments =
-    List.filled_by(path.size - 1, at => plain_segment(path[at], path[at + 1], crate, freedom))
-  spacing = segments.sum(way => plain_dot(way, way).sqrt()) / F64(segments.size)
-  range = path.map(point => path[top].energy - point.energy).max() else panic("a path has images")
-  is_in_valley =
-    images.all(image => image.sideways().all(force => force.length() * spacing <= range))
-
-  var most = 0.0
-  for inner, image in images {
-    is_top = inner + 1 == top
-    is_peak = has_pass and (is_top or image.is_summit)
-    is_rival = has_pass and image.reach is some(reach) and reach > path[top].energy
-    climbs = (is_peak or is_rival) and (is_in_valley or (is_top and image.is_hairpin))
-    uphill = if is_top and not image.is_hairpin { image.tangent } else { image.mean_direction }
-    for atom, real in image.real {
-      nudged = if climbs {
-        real - uphill[atom] * (2.0 * plain_dot(image.real, uphill))
-      } else {
-        image.sideways()[atom] + image.tangent[atom] * (spring * image.stretch)
-      }
-
-      most = max(most, nudged.length())
-      if is_peak { most = max(most, real.length()) }
-    }
-  }
-
-  most
 }
 
 fn check_outcomes(crate: Crate, image_count: Int) {
@@ -480,14 +143,6 @@ test "a run in pieces ends where an unbroken one does" (
   expect crate.relax(edit pieces, 0).path == crate.relax(edit whole, 12).path
 }
 
-// Makes a band from a report's path, as a caller does after a restart.
-fn Crate.restored(self, saved: Report) -> Band {
-  Band.from_path(
-    System { cell: @cell, frozen: @frozen },
-    saved.path.map(point => point.positions[..]),
-  )
-}
-
 test "a saved path is taken back though a frozen atom was rounded at one end" {
   var crate = Crate(1)
   crate.end[crate.frozen[0]].x += 0.001
@@ -532,40 +187,6 @@ test "an interruption at any evaluation loses nothing" {
   expect resumed.outcome is not :out_of_steps and resumed.path == crate.relax(edit whole, 1000).path
 }
 
-// The first atom goes on through further hollows, and the path is given, since it can be longer
-// than half the cell. Some of its images are a cell away.
-fn Crate.held_winding_band(self, seed: u32, image_count: Int) -> Band {
-  var rng = random.stream(seed, 3), straight = @band(image_count)
-  further = @shear.apply((cube[rng.below(3)] + cube[rng.below(3)]) / 2.0)
-  var path = @relax(edit straight, 0).path.map(point => point.positions)
-  for image, edit positions in path {
-    positions[0] += further * (F64(image) / F64(image_count - 1))
-    positions[rng.below(atom_count)] += @cell.get(rng.below(6)) else Vector.zero()
-  }
-
-  // Otherwise two images can be just half a cell apart, and then either way is the short one.
-  for edit positions in path[1..image_count - 1] {
-    positions[0] += vec3(rng.normal(), rng.normal(), rng.normal()) * 0.01
-  }
-
-  Band.from_path(System { cell: @cell, frozen: @frozen }, path.map(positions => positions[..]))
-}
-
-// So coarse a path often goes off course. This one isn't held to it, so that its report can always
-// be checked.
-fn Crate.winding_band(self, seed: u32, image_count: Int) -> Band {
-  Band { ..@held_winding_band(seed, image_count), courses: [] }
-}
-
-fn plain_course(path: [Point], crate: Crate, atom: Int) -> Vector {
-  geometry.total(
-    List.filled_by(
-      path.size - 1,
-      at => plain_way(path[at].positions, path[at + 1].positions, crate)[atom],
-    )
-  )
-}
-
 test "holding a band to its course changes nothing, but that it fails if it finishes off course" (
   seed: u32,
   image_count: ImageCount,
@@ -586,23 +207,6 @@ test "holding a band to its course changes nothing, but that it fails if it fini
   } else {
     expect crate.relax(edit held, 60) == found
   }
-}
-
-fn Crate.resolve(
-  self,
-  edit band: Band,
-  max_steps: Int,
-  limits: ImageLimits = ImageLimits {},
-) -> RouteReport {
-  band.resolve(
-    Settings { max_steps },
-    limits,
-    (_, positions, edit forces) => @potential(positions, edit forces),
-  )
-}
-
-fn plain_largest_force(point: Point, crate: Crate) -> F64 {
-  plain_forces(point, crate).map(force => force.length()).max() else panic("there are atoms")
 }
 
 // Works out each hop afresh from the path and its dips.
