@@ -9,8 +9,7 @@ import /core/report { Report }
 import /core/settings { ImageLimits, Settings }
 import /core/space { System }
 import /neb { Band }
-
-const open_space = System { cell: [], frozen: [] }
+import ./helpers { band_along, ring_hill }
 
 // The others are tied to the origin, by stiffnesses from 0.04 to 10. The softest settle last.
 fn tethers(positions: [Vector], edit forces: [Vector]) -> F64 {
@@ -29,7 +28,7 @@ fn band_in_crowd(from: F64, to: F64, atom_count: Int, image_count: Int) -> Band 
     List.filled_by(atom_count, atom => vec3(if atom == 0 { x } else { 0.0 }, 0.0, 0.0))
   }) else panic("there are two")
 
-  Band(open_space, start, end, image_count)
+  Band(System { cell: [], frozen: [] }, start, end, image_count)
 }
 
 // Atom 0 goes from x = 0 to `length` over one hump, in a groove that bends aside by `bend`.
@@ -61,7 +60,7 @@ fn check_shaken_hump(seed: Int, habit: Habit) {
   if habit is :relaxes_after { expect hump.relax(edit band).dips.is_empty() }
   if habit is :restarts_from_saved_path {
     saved = hump.relax(edit band, rng.below(5))
-    band = Band.from_path(open_space, saved.path.map(point => point.positions[..]))
+    band = band_along(saved.path.map(point => point.positions))
   }
 
   found = band.resolve(
@@ -86,10 +85,7 @@ test "a shake takes a band off a hilltop in a crowd too" {
   var band = band_in_crowd(-1.0, 1.0, 1000, 7)
   band.shake(0.1, each(1..=5))
   found = band.relax(Settings {}, (_, positions, edit forces) => {
-    at = positions[0]
-    well = at.x * at.x + at.y * at.y - 1.0
-    forces[0] = vec3(-4.0 * well * at.x, -4.0 * well * at.y - at.y, -10.0 * at.z)
-    well * well + at.y * at.y / 2.0 + 5.0 * at.z * at.z + tethers(positions, edit forces)
+    ring_hill(positions[0], edit forces[0]) + tethers(positions, edit forces)
   })
 
   expect found.outcome == :converged and found.dips.is_empty()

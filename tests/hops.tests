@@ -6,18 +6,15 @@ import /core/geometry { Vector }
 import /core/report { Report }
 import /core/route { RouteReport }
 import /core/settings { ImageLimits, Settings }
-import /core/space { System }
 import /neb { Band }
+import ./helpers { band_between, double_well, has_hops, right }
 
 // The energies are those at x = 0, 1, 2 and so on, and half cosines join them.
 data Ridge { energies: List<F64>, band: Band, evaluations: Int = 0 }
 
 fn Ridge.new(energies: [F64], image_count: Int) -> Ridge {
-  Ridge { energies, band: band_along_x(0.0, F64(energies.size - 1), image_count) }
-}
-
-fn band_along_x(from: F64, to: F64, image_count: Int) -> Band {
-  Band(System { cell: [], frozen: [] }, [vec3(from, 0.0, 0.0)], [vec3(to, 0.0, 0.0)], image_count)
+  end = vec3(F64(energies.size - 1), 0.0, 0.0)
+  Ridge { energies, band: band_between(Vector.zero(), end, image_count) }
 }
 
 fn ridge_energy(energies: [F64], at: Vector, edit force: Vector) -> F64 {
@@ -46,13 +43,6 @@ fn Ridge.relax(edit self, max_steps: Int) -> Report {
   )
 }
 
-fn has_barriers(found: RouteReport, expected: [(F64, F64)], margin: F64) -> Bool {
-  found.hops.size == expected.size and every at, hop in found.hops {
-    (hop.barriers.forward - expected[at].0).abs() <= margin
-      and (hop.barriers.backward - expected[at].1).abs() <= margin
-  }
-}
-
 fn spans(found: RouteReport) -> List<(Int, Int, Int)> {
   found.hops.map(hop => (hop.first, hop.barriers.top, hop.last))
 }
@@ -65,7 +55,7 @@ const three_barriers = [(0.7, 0.6), (0.6, 0.59), (1.09, 1.2)]
 test "each of three hops has its own barriers, and a dip's still run to lower ground" {
   var ridge = Ridge(three_humps, 10)
   found = ridge.resolve()
-  expect found.outcome == :converged and has_barriers(found, three_barriers, 0.001)
+  expect found.outcome == :converged and has_hops(found, three_barriers, 0.001)
   expect (end_of(found, 0).x - 2.0).abs() <= 0.01 and (end_of(found, 1).x - 4.0).abs() <= 0.01
   expect (found.barriers.forward - 1.2).abs() <= 0.001
   expect (found.barriers.backward - 1.2).abs() <= 0.001
@@ -79,7 +69,7 @@ test "a band gets images only as its steps and its limit allow" {
   expect spans(unmoved) == [(0, 1, 2), (2, 3, 4), (4, 5, 6)]
 
   full = ridge.resolve(limits: ImageLimits { max_in_band: 7 })
-  expect full.outcome == :out_of_images and has_barriers(full, three_barriers, 0.001)
+  expect full.outcome == :out_of_images and has_hops(full, three_barriers, 0.001)
   expect ridge.evaluations == 7
 
   fuller = ridge.resolve(limits: ImageLimits { max_in_band: 12 })
@@ -95,7 +85,7 @@ test "a route is resolved after `relax` has converged on it, or partway, and rel
   _ = ridge.resolve(Settings { max_steps: each(1, 8, 25) })
   _ = ridge.relax(2)
   found = ridge.resolve()
-  expect found.outcome == :converged and has_barriers(found, three_barriers, 0.001)
+  expect found.outcome == :converged and has_hops(found, three_barriers, 0.001)
 
   whole = ridge.relax(1000)
   expect whole.outcome == :converged and whole.path.size == found.path.size
@@ -120,24 +110,23 @@ test "a shallow dip divides a route only if it's deeper than the setting" {
   var ridge = Ridge([0.0, 0.7, 0.65, 0.8, 0.0], 13)
   found = ridge.resolve()
   expect found.outcome == :converged and found.steps == 0 and ridge.evaluations == 13
-  expect has_barriers(found, [(0.7, 0.05), (0.15, 0.8)], 1e-12)
+  expect has_hops(found, [(0.7, 0.05), (0.15, 0.8)], 1e-12)
   expect spans(found) == [(0, 3, 6), (6, 9, 12)]
 
   joined = ridge.resolve(Settings { min_dip_depth: 0.1 })
-  expect joined.outcome == :converged and has_barriers(joined, [(0.8, 0.8)], 1e-12)
+  expect joined.outcome == :converged and has_hops(joined, [(0.8, 0.8)], 1e-12)
 }
 
 test "an end that isn't at rest is reported, and its hop down to a resting place has no pass" {
-  var band = band_along_x(-1.3, 1.0, 7)
-  found = band.resolve(Settings {}, ImageLimits {}, (_, positions, edit forces) => {
-    at = positions[0]
-    well = at.x * at.x - 1.0
-    forces[0] = vec3(-4.0 * at.x * well, -10.0 * at.y, -10.0 * at.z)
-    well * well + 5.0 * (at.y * at.y + at.z * at.z)
-  })
+  var band = band_between(vec3(-1.3, 0.0, 0.0), right, 7)
+  found = band.resolve(
+    Settings {},
+    ImageLimits {},
+    (_, at, edit forces) => double_well(at[0], edit forces[0]),
+  )
 
   expect found.outcome == :no_pass and found.hops.map(hop => hop.outcome) == [:no_pass, :converged]
-  expect has_barriers(found, [(0.0, 0.476), (1.0, 1.0)], 0.001)
+  expect has_hops(found, [(0.0, 0.476), (1.0, 1.0)], 0.001)
   expect (end_of(found, 0).x + 1.0).abs() <= 0.001
   expect (found.start_force - 3.588).abs() <= 0.001 and found.end_force == 0.0
 }

@@ -5,8 +5,8 @@ import random
 import vectors { vec3 }
 import /core/geometry { Vector }
 import /core/settings { ImageLimits, Settings }
-import /core/space { System }
 import /neb { Band }
+import ./helpers { band_along }
 
 const edge = vec3(3.0, 0.0, 0.0)
 
@@ -20,8 +20,10 @@ fn hump(at: Vector, edit force: Vector, lean: F64) -> F64 {
 }
 
 fn band_around(image_count: Int, laps: Int = 1) -> Band {
-  path = List.filled_by(image_count, image => [edge * (F64(laps * image) / F64(image_count - 1))])
-  Band.from_path(System { cell: [edge], frozen: [] }, path.map(positions => positions[..]))
+  band_along(
+    List.filled_by(image_count, image => [edge * (F64(laps * image) / F64(image_count - 1))]),
+    [edge],
+  )
 }
 
 const barriers_by_lean = [(0.0, 1.0), (0.1, 1.036)]

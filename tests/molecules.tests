@@ -6,8 +6,8 @@ import vectors { vec3 }
 import /core/geometry { Vector }
 import /core/report { Report }
 import /core/settings { ImageLimits, Settings }
-import /core/space { System }
 import /neb { Band }
+import ./helpers { are_near, band_along, has_hops, is_converged_at }
 
 const side = 20.0
 const cube = [vec3(side, 0.0, 0.0), vec3(0.0, side, 0.0), vec3(0.0, 0.0, side)]
@@ -72,17 +72,8 @@ fn butane_path(degrees: F64, image_count: Int) -> List<List<Vector>> {
   })
 }
 
-fn band_along(path: [List<Vector>], cell: [Vector] = [], frozen: [Int] = []) -> Band {
-  Band.from_path(System { cell, frozen }, path.map(positions => positions[..]))
-}
-
 fn relax_butane(take band: Band) -> Report {
   band.relax(Settings {}, (_, at, edit forces) => butane(at, edit forces))
-}
-
-fn has_barriers(found: Report, barrier: F64, margin: F64) -> Bool {
-  (found.barriers.forward - barrier).abs() <= margin
-    and (found.barriers.backward - barrier).abs() <= margin
 }
 
 // Returns how many of 100 nearly identical paths converge, and expects each of those to be right.
@@ -91,7 +82,7 @@ fn converged_butanes(image_count: Int, cell: [Vector]) -> Int {
   for step in 0..100 {
     found = relax_butane(band_along(butane_path(63.4 + 0.001 * F64(step), image_count), cell))
     if found.outcome is :converged {
-      expect has_barriers(found, 0.107, 0.003) and found.dips.size == 1
+      expect is_converged_at(found, 0.107, 0.003) and found.dips.size == 1
       count += 1
     }
   }
@@ -109,11 +100,7 @@ test "free butane converges over its two humps, with or without a cell" {
 test "free butane resolves into its two hops" {
   var band = band_along(butane_path(63.45, 7))
   found = band.resolve(Settings {}, ImageLimits {}, (_, at, edit forces) => butane(at, edit forces))
-  expect found.outcome == :converged and found.hops.size == 2
-  for at, (forward, backward) in [(0.107, 0.143), (0.143, 0.107)] {
-    expect (found.hops[at].barriers.forward - forward).abs() <= 0.001
-    expect (found.hops[at].barriers.backward - backward).abs() <= 0.001
-  }
+  expect found.outcome == :converged and has_hops(found, [(0.107, 0.143), (0.143, 0.107)], 0.001)
 }
 
 // Two atoms are 1 apart, and it takes `barrier` to turn them from the x axis to the y axis.
@@ -140,7 +127,7 @@ fn turn_dimer(image_count: Int, barrier: F64, stretch: F64 = 0.0) -> Report {
 
 test "a turn that's resisted has its barrier" {
   found = turn_dimer(each(5..=9), 0.5)
-  expect found.outcome == :converged and has_barriers(found, 0.5, 0.001)
+  expect is_converged_at(found, 0.5, 0.001)
 }
 
 fn turned(arm: Vector, axis: Vector, angle: F64) -> Vector {
@@ -176,7 +163,7 @@ test "however a molecule is placed, and turns on the way, its barrier is that of
   }
 
   found = relax_butane(band_along(path, cube[..3 * Int(is_wrapped)], [1, 2][..frozen_count]))
-  expect found.outcome == :converged and has_barriers(found, 0.107, 0.003) and found.dips.size == 1
+  expect is_converged_at(found, 0.107, 0.003) and found.dips.size == 1
 }
 
 test "however a bond is strained on the way, a turn has just the barrier that resists it" (
@@ -187,6 +174,6 @@ test "however a bond is strained on the way, a turn has just the barrier that re
   var rng = random.new(seed)
   barrier = if is_resisted { 0.2 + rng.float() } else { 0.0 }
   found = turn_dimer(image_count, barrier, 0.5 * rng.float() - 0.2)
-  expect has_barriers(found, barrier, 0.001)
+  expect are_near(found.barriers, (barrier, barrier), 0.001)
   expect found.outcome == :converged or (found.outcome == :no_pass and not is_resisted)
 }

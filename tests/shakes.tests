@@ -7,23 +7,11 @@ import /core/report { Report }
 import /core/route { RouteReport }
 import /core/settings { ImageLimits, Settings }
 import /core/shake { BadShakeSize }
-import /core/space { System }
 import /neb { Band }
+import ./helpers { band_between, has_hops, is_converged_at, left, right, ring_hill }
 
-fn band_between(start: Vector, end: Vector) -> Band {
-  Band(System { cell: [], frozen: [] }, [start], [end], 7)
-}
-
-fn band_over_hill() -> Band { band_between(vec3(-1.0, 0.0, 0.0), vec3(1.0, 0.0, 0.0)) }
-
-// The hill is 1 high, and the way around it on either side is 7/16.
 fn Band.relax_on_hill(edit self, max_steps: Int = 1000) -> Report {
-  @relax(Settings { max_steps }, (_, positions, edit forces) => {
-    at = positions[0]
-    well = at.x * at.x + at.y * at.y - 1.0
-    forces[0] = vec3(-4.0 * well * at.x, -4.0 * well * at.y - at.y, -10.0 * at.z)
-    well * well + at.y * at.y / 2.0 + 5.0 * at.z * at.z
-  })
+  @relax(Settings { max_steps }, (_, at, edit forces) => ring_hill(at[0], edit forces[0]))
 }
 
 // There's a hollow at each whole x and y, a pass of 1/2 on each side, and a hill of 1 at each
@@ -36,34 +24,22 @@ fn Band.resolve_on_grid(edit self) -> RouteReport {
   })
 }
 
-fn is_converged_at(found: Report, barrier: F64) -> Bool {
-  found.outcome == :converged
-    and (found.barriers.forward - barrier).abs() <= 0.001
-    and (found.barriers.backward - barrier).abs() <= 0.001
-}
-
-fn has_hops(found: RouteReport, count: Int, barrier: F64) -> Bool {
-  found.outcome == :converged and found.hops.size == count and found.hops.all(hop => {
-    (hop.barriers.forward - barrier).abs() <= 0.001
-      and (hop.barriers.backward - barrier).abs() <= 0.001
-  })
-}
-
 test "a shaken band goes around the hill, whether it was new or had converged on top" {
-  var straight = band_over_hill(), successes = 0
-  if each(false, true) { expect is_converged_at(straight.relax_on_hill(), 1.0) }
+  var straight = band_between(left, right, 7), successes = 0
+  if each(false, true) { expect is_converged_at(straight.relax_on_hill(), 1.0, 0.001) }
   for seed in 1..=10 {
     var band = copy straight
     band.shake(0.1, seed)
-    if is_converged_at(band.relax_on_hill(), 0.4375) { successes += 1 }
+    if is_converged_at(band.relax_on_hill(), 0.4375, 0.001) { successes += 1 }
   }
 
   expect successes >= 9
 }
 
 test "a hop over a hilltop resolves into two after a shake" {
-  var straight = band_between(Vector.zero(), vec3(1.0, 1.0, 0.0)), successes = 0
-  expect has_hops(straight.resolve_on_grid(), 1, 1.0)
+  var straight = band_between(Vector.zero(), vec3(1.0, 1.0, 0.0), 7), successes = 0
+  unshaken = straight.resolve_on_grid()
+  expect unshaken.outcome == :converged and has_hops(unshaken, [(1.0, 1.0)], 0.001)
   for seed in 1..=10 {
     var band = copy straight
     band.shake(0.1, seed)
@@ -71,14 +47,16 @@ test "a hop over a hilltop resolves into two after a shake" {
     rest = found.path[found.hops[0].last].positions[0]
     is_in_hollow =
       [vec3(1.0, 0.0, 0.0), vec3(0.0, 1.0, 0.0)].any(hollow => (rest - hollow).length() <= 0.01)
-    if has_hops(found, 2, 0.5) and is_in_hollow { successes += 1 }
+    if found.outcome == :converged and has_hops(found, [(0.5, 0.5); 2], 0.001) and is_in_hollow {
+      successes += 1
+    }
   }
 
   expect successes >= 9
 }
 
 test "a size that's refused leaves the band as it was, even partway through relaxing" {
-  var band = band_over_hill()
+  var band = band_between(left, right, 7)
   if each(false, true) {
     band.shake(0.1, 1)
     expect band.relax_on_hill(5).outcome == :out_of_steps
@@ -92,7 +70,7 @@ test "a size that's refused leaves the band as it was, even partway through rela
   expect band.relax_on_hill() == untouched.relax_on_hill()
 }
 
-// The hill, twisted and tilted so that it has no mirror. Its passes take 0.675 and 0.791.
+// The ring hill, twisted and tilted so that it has no mirror. Its passes take 0.675 and 0.791.
 fn Band.barrier_on_lopsided_hill(edit self, tolerance: F64 = 0.01) -> F64 {
   found = @relax(Settings { tolerance }, (_, positions, edit forces) => {
     (x, y, z) = (positions[0].x, positions[0].y, positions[0].z)
@@ -115,13 +93,12 @@ fn Band.barrier_on_lopsided_hill(edit self, tolerance: F64 = 0.01) -> F64 {
 
 // README.md warns of this, and gives the three checks.
 test "a band can stop on a hilltop with no symmetry, and each check finds a pass" {
-  var band = band_over_hill()
+  var band = band_between(left, right, 7)
   expect (band.barrier_on_lopsided_hill() - 1.249).abs() <= 0.001
 
   var shaken = copy band
   shaken.shake(0.1, 1)
-  var longer =
-    Band(System { cell: [], frozen: [] }, [vec3(-1.0, 0.0, 0.0)], [vec3(1.0, 0.0, 0.0)], 8)
+  var longer = band_between(left, right, 8)
   for barrier in [
     shaken.barrier_on_lopsided_hill(),
     band.barrier_on_lopsided_hill(0.001),

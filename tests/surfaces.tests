@@ -10,10 +10,7 @@ import /core/route { RouteReport }
 import /core/settings { ImageLimits, Settings }
 import /core/space { System }
 import /neb { Band }
-
-fn band_between(start: Vector, end: Vector, image_count: Int) -> Band {
-  Band(System { cell: [], frozen: [] }, [start], [end], image_count)
-}
+import ./helpers { band_along, band_between, has_hops, left, right, ring_hill }
 
 fn top_of(report: Report) -> Vector { report.path[report.barriers.top].positions[0] }
 
@@ -95,12 +92,8 @@ fn resolve_muller_brown(image_count: Int, spring: F64) -> RouteReport {
 
 test "Müller and Brown's route resolves into two hops" {
   found = resolve_muller_brown(7, 500.0)
-  expect found.outcome == :converged and found.hops.size == 2
-  for at, (forward, backward) in [(106.035, 40.103), (8.519, 35.918)] {
-    expect (found.hops[at].barriers.forward - forward).abs() <= 0.002
-    expect (found.hops[at].barriers.backward - backward).abs() <= 0.002
-  }
-
+  expect found.outcome == :converged
+  expect has_hops(found, [(106.035, 40.103), (8.519, 35.918)], 0.002)
   expect (found.path[found.hops[0].last].positions[0] - vec3(-0.050, 0.467, 0.0)).length() <= 0.002
 }
 
@@ -120,7 +113,7 @@ fn bent_valley(at: Vector, edit force: Vector, bend: F64 = 1.0) -> F64 {
 }
 
 test "a coarse band doesn't climb out of a sharp bend" {
-  var band = band_between(vec3(-1.0, 0.0, 0.0), vec3(1.0, 0.0, 0.0), each(3..12))
+  var band = band_between(left, right, each(3..12))
   report = band.relax(
     Settings { tolerance: 1e-6 },
     (_, at, edit forces) => bent_valley(at[0], edit forces[0], 2.0),
@@ -128,29 +121,21 @@ test "a coarse band doesn't climb out of a sharp bend" {
   expect report.outcome == :converged and report.barriers.forward.is_near(1.0, 1e-10)
 }
 
-// A ring-shaped valley with its minima at x = ±1 and its passes, 7/16 high, on the y axis. The hill
-// in the middle is 1 high.
-fn cross_ring(offset: F64) -> Report {
-  path = [-1.0, -0.5, 0.0, 0.5, 1.0].map(x => [vec3(x, offset * (1.0 - x * x), 0.0)])
-  var band = Band.from_path(System { cell: [], frozen: [] }, path.map(positions => positions[..]))
-  band.relax(Settings { tolerance: 1e-6 }, (_, at, edit forces) => {
-    well = at[0].length_squared() - 1.0
-    forces[0] = at[0] * (-4.0 * well) - vec3(0.0, at[0].y, 0.0)
-    well * well + at[0].y * at[0].y / 2.0
-  })
-}
-
 // README.md warns of this.
 test "a symmetric path stays on a hilltop, and one that's a little aside finds the pass" {
   (offset, barrier) = each((0.0, 1.0), (0.05, 7.0 / 16.0))
-  report = cross_ring(offset)
+  var band =
+    band_along([-1.0, -0.5, 0.0, 0.5, 1.0].map(x => [vec3(x, offset * (1.0 - x * x), 0.0)]))
+  report = band.relax(
+    Settings { tolerance: 1e-6 },
+    (_, at, edit forces) => ring_hill(at[0], edit forces[0]),
+  )
   expect report.outcome == :converged and report.barriers.forward.is_near(barrier, 1e-10)
 }
 
 test "a force on the whole system counts, even in a repeating cell with nothing frozen" {
   cube = [vec3(10.0, 0.0, 0.0), vec3(0.0, 10.0, 0.0), vec3(0.0, 0.0, 10.0)]
-  var band =
-    Band(System { cell: cube, frozen: [] }, [vec3(-1.0, 0.0, 0.0)], [vec3(1.0, 0.0, 0.0)], 7)
+  var band = Band(System { cell: cube, frozen: [] }, [left], [right], 7)
   report = band.relax(Settings {}, (_, at, edit forces) => bent_valley(at[0], edit forces[0]))
   expect report.outcome == :converged
   expect report.barriers.forward.is_near(1.0, 5e-4) and report.barriers.backward.is_near(1.0, 5e-4)
@@ -178,7 +163,7 @@ test "it works in any units" {
 
 test "noisy forces meet a tolerance above the noise, and not one far below it" {
   (tolerance, outcome) = each((1e-2, Outcome.converged), (1e-9, Outcome.out_of_steps))
-  var band = band_between(vec3(-1.0, 0.0, 0.0), vec3(1.0, 0.0, 0.0), 7)
+  var band = band_between(left, right, 7)
   var rng = random.new(each(0..5))
   report = band.relax(Settings { tolerance }, (_, at, edit forces) => {
     energy = bent_valley(at[0], edit forces[0])
@@ -190,7 +175,7 @@ test "noisy forces meet a tolerance above the noise, and not one far below it" {
 }
 
 test "a tolerance that floats can't meet leaves the path at the pass" {
-  var band = band_between(vec3(-1.0, 0.0, 0.0), vec3(1.0, 0.0, 0.0), each(4..9))
+  var band = band_between(left, right, each(4..9))
   report = band.relax(
     Settings { tolerance: 1e-50 },
     (_, at, edit forces) => bent_valley(at[0], edit forces[0]),
@@ -287,8 +272,8 @@ test "a steady slope has no pass" {
 }
 
 test "a loop with nothing to hold it open shrinks to its ends" {
-  path = [[Vector.zero()], [vec3(1.0, 0.0, 0.0)], [vec3(1.0, 2.0, 0.0)], [Vector.zero()]]
-  var band = Band.from_path(System { cell: [], frozen: [] }, path.map(positions => positions[..]))
+  var band =
+    band_along([[Vector.zero()], [vec3(1.0, 0.0, 0.0)], [vec3(1.0, 2.0, 0.0)], [Vector.zero()]])
   report = band.relax(Settings { tolerance: each(1e-3, 1e-50) }, (_, at, edit forces) => {
     forces[0] = at[0] * -2.0
     at[0].length_squared()
@@ -298,8 +283,7 @@ test "a loop with nothing to hold it open shrinks to its ends" {
 }
 
 test "a loop that shrinks to nothing under a steady force leaves no atom at NaN" {
-  path = [[Vector.zero()], [vec3(1.0, 0.0, 0.0)], [Vector.zero()]]
-  var band = Band.from_path(System { cell: [], frozen: [] }, path.map(positions => positions[..]))
+  var band = band_along([[Vector.zero()], [vec3(1.0, 0.0, 0.0)], [Vector.zero()]])
   report = band.relax(Settings { max_steps: 5000 }, (_, at, edit forces) => {
     expect at[0].is_finite()
     forces[0].x = -at[0].x.sign()
