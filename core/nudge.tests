@@ -1,8 +1,7 @@
 import random
 import vectors { vec3 }
+import ./freedom { held }
 import ./space { System }
-
-const held = Freedom { slides: false, turns: false }
 
 // One atom goes 1 along x, across the cell's edge, and then 2 along y. Returns the force on it at
 // the corner, where the real force is (3, 5, 7) and the spring constant is 10.
@@ -80,61 +79,51 @@ test "a path that doubles back exactly leaves the whole real force" {
   expect climbing([vec3(3.0, 5.0, 7.0)], out, back) == [vec3(3.0, 5.0, 7.0)]
 }
 
-// This doesn't rely on the formulas. Whatever the tangent is, it lies in the plane of the two
-// segments.
-test "no force across the path is ever hidden" (seed: u32) {
+// Draws the positions, the forces and the energies, which often tie.
+fn drawn_chain(seed: u32, min_atoms: Int, max_atoms: Int) -> Chain {
   var rng = random.new(seed)
-  size = rng.between(3, 8)
-  path = List.filled_by(size, _ => [vec3(rng.normal(), rng.normal(), rng.normal())])
+  (size, atoms) = (rng.between(3, 8), rng.between(min_atoms, max_atoms))
+  path = List.filled_by(size, _ => {
+    List.filled_by(atoms, _ => vec3(rng.normal(), rng.normal(), rng.normal()))
+  })
+
   var chain = Chain.along(System { cell: [], frozen: [] }, path.map(positions => positions[..]))
   chain.evaluate((_, _, edit real) => {
-    real[0] = vec3(rng.normal(), rng.normal(), rng.normal())
+    for edit force in real { force = vec3(rng.normal(), rng.normal(), rng.normal()) }
     F64(rng.below(6))
   })
 
+  chain
+}
+
+// This doesn't rely on the formulas. Whatever the tangent is, it lies in the plane of the two
+// segments.
+test "no force across the path is ever hidden" (seed: u32) {
+  chain = drawn_chain(seed, 1, 1)
+  path = chain.images.map(image => image.positions[0])
   for inner, nudged in forces(chain, 10.0, held) {
-    normal = (path[inner + 1][0] - path[inner][0]).cross(path[inner + 2][0] - path[inner + 1][0])
+    normal = (path[inner + 1] - path[inner]).cross(path[inner + 2] - path[inner + 1])
     expect nudged.dot(normal).is_near(chain.images[inner + 1].known().forces[0].dot(normal), 1e-10)
   }
 }
 
 test "where slides are ignored, a force on the whole system is still never hidden" (seed: u32) {
-  var rng = random.new(seed)
-  (size, atoms) = (rng.between(3, 8), rng.between(2, 5))
-  path = List.filled_by(size, _ => {
-    List.filled_by(atoms, _ => vec3(rng.normal(), rng.normal(), rng.normal()))
-  })
-
-  var chain = Chain.along(System { cell: [], frozen: [] }, path.map(positions => positions[..]))
-  chain.evaluate((_, _, edit real) => {
-    for edit force in real { force = vec3(rng.normal(), rng.normal(), rng.normal()) }
-    F64(rng.below(6))
-  })
-
+  chain = drawn_chain(seed, 2, 5)
   nudged = forces(chain, 10.0, Freedom { slides: true, turns: false })
-  for inner in 0..size - 2 {
+  for inner in 0..chain.images.size - 2 {
     real = chain.images[inner + 1].known().forces
-    expect (geometry.total(nudged.chunk(inner, atoms)) - geometry.total(real)).length() < 1e-10
+    expect (geometry.total(nudged.chunk(inner, real.size)) - geometry.total(real)).length() < 1e-10
   }
 }
 
 test "where turns are ignored, a torque is still never hidden" (seed: u32) {
-  var rng = random.new(seed)
-  (size, atoms) = (rng.between(3, 8), rng.between(2, 5))
-  path = List.filled_by(size, _ => {
-    List.filled_by(atoms, _ => vec3(rng.normal(), rng.normal(), rng.normal()))
-  })
-
-  var chain = Chain.along(System { cell: [], frozen: [] }, path.map(positions => positions[..]))
-  chain.evaluate((_, _, edit real) => {
-    for edit force in real { force = vec3(rng.normal(), rng.normal(), rng.normal()) }
-    F64(rng.below(6))
-  })
-
+  chain = drawn_chain(seed, 2, 5)
   nudged = forces(chain, 10.0, Freedom { slides: true, turns: true })
-  for inner in 0..size - 2 {
-    hidden = add_scaled(chain.images[inner + 1].known().forces, nudged.chunk(inner, atoms), -1.0)
-    torques = List.filled_by(atoms, atom => path[inner + 1][atom].cross(hidden[atom]))
+  for inner in 0..chain.images.size - 2 {
+    image = chain.images[inner + 1]
+    atoms = image.positions.size
+    hidden = add_scaled(image.known().forces, nudged.chunk(inner, atoms), -1.0)
+    torques = List.filled_by(atoms, atom => image.positions[atom].cross(hidden[atom]))
     expect geometry.total(torques).length() < 1e-8
   }
 }

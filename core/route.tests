@@ -1,9 +1,8 @@
 import vectors { vec3 }
-import ./freedom { Freedom }
+import ./freedom { held }
 import ./geometry { Vector }
 import ./space { System }
 
-const held = Freedom { slides: false, turns: false }
 const any_size = ImageLimits { min_per_hop: 3 }
 
 // Reports on one atom whose images are 1 apart. `pushes` has each sideways force that isn't zero,

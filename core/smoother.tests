@@ -1,7 +1,6 @@
 import vectors { vec3 }
+import ./freedom { held }
 import ./space { System }
-
-const held = Freedom { slides: false, turns: false }
 
 // Atom 0 goes along x in steps of 1, against a force of 1. Atom 1 ends where it starts, and has
 // these places along y, to which it's tied with the given stiffness.

@@ -1,0 +1,2 @@
+// Other modules' tests use this for a band in which every motion counts.
+pub const held = Freedom { slides: false, turns: false }
