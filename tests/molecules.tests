@@ -177,3 +177,32 @@ test "however a bond is strained on the way, a turn has just the barrier that re
   expect are_near(found.barriers, (barrier, barrier), 0.001)
   expect found.outcome == :converged or (found.outcome == :no_pass and not is_resisted)
 }
+
+// The atoms are H, C and N. The hydrogen can rest in line with the others, at either end.
+fn hydrogen_cyanide(positions: [Vector], edit forces: [Vector]) -> F64 {
+  (bond, arm) = (positions[1] - positions[2], positions[0] - (positions[1] + positions[2]) / 2.0)
+  (along, outward) = (bond / bond.length(), arm / arm.length())
+  cosine = along.dot(outward)
+  (stretch, reach) = (bond.length() - 1.16, arm.length() - 1.15 - 0.45 * cosine * cosine)
+  rate = -27.0 * reach * cosine - 3.4 * cosine - 0.3
+  bond_slope = along * (100.0 * stretch) + (outward - along * cosine) * (rate / bond.length())
+  arm_slope = outward * (30.0 * reach) + (along - outward * cosine) * (rate / arm.length())
+  forces[0] = -arm_slope
+  forces[1] = arm_slope / 2.0 - bond_slope
+  forces[2] = arm_slope / 2.0 + bond_slope
+  strain = 50.0 * stretch * stretch + 15.0 * reach * reach
+  strain + 1.7 * (1.0 - cosine * cosine) + 0.3 * (1.0 - cosine)
+}
+
+test "a molecule whose ends are straight lines has its barriers, with up to two atoms frozen" {
+  path: List<List<Vector>> = List.filled_by(7, image => {
+    angle = pi * F64(image) / 6.0
+    hydrogen = vec3(angle.cos(), angle.sin(), 0.0) * (1.15 + 0.45 * angle.cos() * angle.cos())
+    [hydrogen, vec3(0.58, 0.0, 0.0), vec3(-0.58, 0.0, 0.0)]
+  })
+
+  var band = band_along(path, frozen: [1, 2][..each(0..=2)])
+  found = band.relax(Settings {}, (_, at, edit forces) => hydrogen_cyanide(at, edit forces))
+  expect found.outcome == :converged and found.dips.is_empty()
+  expect are_near(found.barriers, (2.013, 1.413), 0.001)
+}

@@ -1,4 +1,4 @@
-// Shakes one atom's band on surfaces where the straight path runs over a hilltop.
+// Shakes one atom's band, mostly on surfaces where the straight path runs over a hilltop.
 
 import math { pi, tau }
 import vectors { vec3 }
@@ -7,8 +7,8 @@ import /core/report { Report }
 import /core/route { RouteReport }
 import /core/settings { ImageLimits, Settings }
 import /core/shake { BadShakeSize }
-import /neb { Band }
-import ./helpers { band_between, has_hops, is_converged_at, left, right, ring_hill }
+import /neb { Band, arrangements_of }
+import ./helpers { band_between, double_well, has_hops, is_converged_at, left, right, ring_hill }
 
 fn Band.relax_on_hill(edit self, max_steps: Int = 1000) -> Report {
   @relax(Settings { max_steps }, (_, at, edit forces) => ring_hill(at[0], edit forces[0]))
@@ -106,4 +106,30 @@ test "a band can stop on a hilltop with no symmetry, and each check finds a pass
   ] {
     expect [0.675, 0.791].any(pass => (barrier - pass).abs() <= 0.001)
   }
+}
+
+test "a second shake with the same seed repeats the first one's steps" {
+  var twice = band_between(left, right, 7), once = band_between(left, right, 7)
+  for _ in 0..2 { twice.shake(0.05, 7) }
+  once.shake(0.1, 7)
+  for image, positions in arrangements_of(once) {
+    expect (arrangements_of(twice)[image][0] - positions[0]).length() <= 1e-14
+  }
+}
+
+// The physics declines any arrangement that's at the pass.
+fn Band.relax_in_faulty_well(edit self) -> Report {
+  @relax(Settings {}, (_, at, edit forces) => {
+    if at[0].length() <= 1e-9 { none } else { double_well(at[0], edit forces[0]) }
+  })
+}
+
+test "a small shake frees a band whose physics always fails at one arrangement" {
+  var band = band_between(left, right, 7)
+  for _ in 0..2 {
+    expect band.relax_in_faulty_well() fails :interrupted(:declined(3))
+  }
+
+  band.shake(0.01, 1)
+  expect is_converged_at(band.relax_in_faulty_well(), 1.0, 0.001)
 }

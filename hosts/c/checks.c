@@ -1,6 +1,7 @@
 // Tests what only a C caller can show: that values and failures cross the boundary intact, that bands
 // work on several threads at once, and that a large system is handled.
 #include <assert.h>
+#include <fenv.h>
 #include <math.h>
 #include <pthread.h>
 #include <stdlib.h>
@@ -188,6 +189,44 @@ static void a_large_system_recovers_from_a_shake(void) {
   neb_drop_Report(&report);
 }
 
+static bool rounds_upward(void) {
+  volatile double one = 1, tiny = 1e-30, sum = one + tiny;
+  return sum > 1;
+}
+
+static neb_F64OrNone well(void *context, int64_t image, Vectors at, neb_MutableVec3F64Slice forces) {
+  (void)context, (void)image;
+  assert(!rounds_upward());
+  double x = at.data[0].x, y = at.data[0].y, z = at.data[0].z, depth = x * x - 1;
+  forces.data[0] = (Vector){-4 * x * depth, -10 * y, -10 * z};
+  return (neb_F64OrNone){.is_some = true, .value = depth * depth + 5 * (y * y + z * z)};
+}
+
+static neb_Report relax_well(int rounding) {
+  Vector start = {-1, 0, 0}, end = {1, 0, 0};
+  fesetround(rounding);
+  neb_BandOrBadInput band = neb_Band_new(&(neb_System){0}, (Vectors){&start, 1}, (Vectors){&end, 1}, 8);
+  assert(band.kind == neb_BandOrBadInput_ok);
+  neb_Settings settings = neb_default_settings();
+  neb_ReportOrRelaxError result = neb_Band_relax(&band.ok, &settings, well, NULL);
+  assert(result.kind == neb_ReportOrRelaxError_ok);
+  assert(rounds_upward() == (rounding == FE_UPWARD));
+  fesetround(FE_TONEAREST);
+  neb_drop_Band(&band.ok);
+  return result.ok;
+}
+
+static void the_callers_rounding_changes_nothing_and_comes_back(void) {
+  neb_Report usual = relax_well(FE_TONEAREST), upward = relax_well(FE_UPWARD);
+  for (size_t i = 0; i < usual.path.size; i++) {
+    const neb_Point *a = &usual.path.data[i], *b = &upward.path.data[i];
+    assert(!memcmp(a->positions.data, b->positions.data, sizeof(Vector)));
+    assert(a->energy == b->energy && a->distance == b->distance);
+  }
+  neb_drop_Report(&usual);
+  neb_drop_Report(&upward);
+}
+
 int main(void) {
   an_interruption_costs_no_evaluation();
   a_saved_path_is_still_converged();
@@ -197,4 +236,5 @@ int main(void) {
   a_large_system_resolves_into_its_hops();
   a_bad_size_is_refused_with_a_message();
   a_large_system_recovers_from_a_shake();
+  the_callers_rounding_changes_nothing_and_comes_back();
 }
