@@ -4,18 +4,13 @@
 import ./chain { Chain }
 import ./freedom { Freedom }
 import ./geometry { Vector }
-import ./growth
+import ./growth { Growth }
 import ./nudge
 import ./optimizer { Optimizer }
 import ./report
 import ./route { Hop }
-import ./settings { ImageLimits, Settings, max_images }
+import ./settings { ImageLimits, Settings }
 import ./smoother { Smoother }
-
-// A short hop waits for its images until its resting places are at rest, or for this many steps.
-// Many dips of an unrelaxed path soon vanish, and images that were added for one would have to be
-// paid for at every step after that. They also make more such dips.
-const max_steps_waiting = 20
 
 // A resting place's moves are limited as if the images were only this fraction as far apart. No
 // spring holds it, so at full speed it would outrun its neighbors, and end in the same hollow as
@@ -30,8 +25,7 @@ data Push { group: Group, forces: List<Vector>, max_move: F64 }
 pub type Stepper {
   // It only keeps those of the groups that moved in the last step.
   optimizers: Map<Group, Optimizer> = Map(),
-  // The steps in a row that have found some hop short, since the last wait ran out.
-  steps_waiting: Int = 0,
+  growth: Growth = Growth(),
 }
 
 pub fn Stepper.new() -> Stepper { Stepper {} }
@@ -69,15 +63,10 @@ pub fn Stepper.step(
     return
   }
 
-  is_overdue = @steps_waiting == max_steps_waiting
-  short = hops.filter(hop => hop.image_count() < limits.min_per_hop)
-  @steps_waiting = if is_overdue or short.is_empty() { 0 } else { @steps_waiting + 1 }
   var earlier = replace(edit @optimizers, Map())
-
-  due = if is_overdue { short } else { ready(short, chain, settings.tolerance, limits) }
-  added = growth.additions(due, chain.distances(), limits)
+  added = @growth.plan(chain, hops, settings.tolerance, limits)
   if added.any(count => count > 0) {
-    insert(edit chain, added)
+    growth.insert(edit chain, added)
     return
   }
 
@@ -94,34 +83,6 @@ pub fn Stepper.step(
     moves = optimizer.step(push.forces, push.max_move)
     chain.advance_between(push.group.first, push.group.last, moves)
     @optimizers[push.group] = optimizer
-  }
-}
-
-// Returns the short hops that needn't wait any longer. If there's no room for them all, they wait
-// for each other, or the first to come to rest would take the others' share.
-fn ready(short: [Hop], chain: Chain, tolerance: F64, limits: ImageLimits) -> List<Hop> {
-  at_rest = short.filter(hop => route.resting_force(chain, hop.first, hop.last) <= tolerance)
-  if at_rest.size == short.size or growth.has_room_for(short, chain.images.size, limits) {
-    at_rest
-  } else {
-    []
-  }
-}
-
-// `added` says how many images go after each.
-fn insert(edit chain: Chain, added: [Int]) {
-  proved require chain.images.size + added.sum() <= max_images
-  proved require every count in added { count >= 0 }
-
-  claim chain.is_grown_from(old chain) and chain.has_only_samples_of(old chain)
-  claim chain.has_kept_answers_of(old chain)
-  claim chain.images.size == old chain.images.size + added.sum()
-
-  for image, count in reverse added {
-    invariant chain.is_grown_from(old chain) and chain.has_only_samples_of(old chain)
-    invariant chain.images.size == old chain.images.size + added[image..].sum()
-
-    chain.insert_after(image, count)
   }
 }
 
