@@ -6,12 +6,10 @@ import ./core/course { Course }
 import ./core/freedom { Freedom }
 import ./core/geometry { Vector }
 import ./core/nudge
-import ./core/optimizer { Optimizer }
 import ./core/report { Report }
 import ./core/route { RouteReport }
 import ./core/settings { BadSetting, ImageLimits, Settings }
 import ./core/shake { BadShakeSize }
-import ./core/smoother { Smoother }
 import ./core/space { BadInput, System }
 import ./core/stepper { Stepper }
 
@@ -20,11 +18,7 @@ pub type Band {
   chain: Chain,
   // The atoms that went the long way around the cell when the band was made.
   courses: List<Course>,
-  // These are for `relax` and `resolve`. What one has learned is stale once the other takes a step.
-  optimizer: Optimizer,
   stepper: Stepper = Stepper(),
-  // Both ways leave their first steps to this, if the path is rough.
-  smoother: Smoother = Smoother(),
   freedom: Freedom = Freedom { slides: true, turns: true },
 }
 
@@ -97,7 +91,7 @@ fn Band.of(take chain: Chain) -> Band {
     and identical(result.courses, course.long_ways(old chain))
 
   courses = course.long_ways(chain)
-  Band { chain, courses, optimizer: Optimizer() }
+  Band { chain, courses }
 }
 
 fn Band.check_course(self) fails RelaxError {
@@ -145,10 +139,8 @@ export fn Band.shake(edit self, size: F64, seed: Int) fails BadShakeSize uses no
   if size == 0.0 { return }
   @chain.advance(shake.steps((@chain.images.size - 2) * @chain.space.is_frozen.size, size, seed))
 
-  // They would put the change in the forces down to their own last move.
-  @optimizer = Optimizer()
+  // The old one would put the change in the forces down to its own last move.
   @stepper = Stepper()
-  @smoother = Smoother()
 }
 
 // Relaxes the band until its forces meet the tolerance or its steps run out. Another call goes on
@@ -223,6 +215,7 @@ export fn Band.relax(
   var steps = 0
   loop {
     invariant Chain.advance.calls.size == steps
+    invariant not chain.ask failed _
     invariant @chain.is_anchored_like(old @chain)
     invariant every image in @chain.images { is_sample_accounted_for(image, old @chain.images) }
     invariant every at, image in old @chain.images {
@@ -242,12 +235,7 @@ export fn Band.relax(
       return Report(@chain, forces, settings, steps)
     }
 
-    max_move = settings.move_limit(@chain.mean_spacing())
-
-    // allow(slow-guard): it adds one pass over the forces to the dozens that a step makes
-    moves = @smoother.step(@chain, settings, @freedom) else @optimizer.step(forces, max_move)
-    @chain.advance(moves)
-    @stepper = Stepper()
+    @stepper.relax(edit @chain, forces, settings, @freedom)
     steps += 1
   }
 }
@@ -316,7 +304,7 @@ export fn Band.resolve(
   claim if succeeds { @freedom.suits(@chain) }
 
   // It doesn't give up early, or go on too long.
-  claim if succeeds { Stepper.step.calls.size == result.steps }
+  claim if succeeds { Stepper.resolve.calls.size == result.steps }
   claim if succeeds {
     if result.outcome is :out_of_steps {
       result.steps == settings.max_steps
@@ -342,7 +330,7 @@ export fn Band.resolve(
   limits.check() catch setting { fail :bad_setting(setting) }
   var steps = 0
   loop {
-    invariant Stepper.step.calls.size == steps
+    invariant Stepper.resolve.calls.size == steps
     invariant steps > 0 or identical(@chain, old @chain)
     invariant not chain.ask failed _
     invariant @chain.is_grown_from(old @chain)
@@ -368,9 +356,8 @@ export fn Band.resolve(
       evaluated.has_answer_for(asked) or was_vacated(asked)
     }
 
-    @stepper.step(edit @chain, edit @smoother, hops, settings, limits, @freedom)
+    @stepper.resolve(edit @chain, hops, settings, limits, @freedom)
     proof chain.growth_carries_over(old @chain, evaluated, @chain)
-    @optimizer = Optimizer()
     steps += 1
   }
 }

@@ -24,46 +24,33 @@ const smooth_zigzag = 0.2
 const max_steps = 200
 const settled_share = 0.01
 
-pub type Smoother { optimizer: Optimizer = Optimizer(), steps: Int = 0, is_done: Bool = false }
+pub type Smoother { optimizer: Optimizer = Optimizer(), steps: Int = 0 }
 
 pub fn Smoother.new() -> Smoother { Smoother {} }
 
-pub fn Smoother.stop(edit self) {
-  claim @has_stopped()
-
-  self = Smoother { is_done: true }
-}
-
-pub spec fn Smoother.has_stopped(self) -> Bool { @is_done }
-
-// Returns how to move each atom of each inner image, or none if smoothing is over. It never starts
-// again, so it can't undo the steps that follow it. The chain has to be evaluated.
+// Returns how to move each atom of each inner image, or none if smoothing should end. The chain has
+// to be evaluated.
 pub fn Smoother.step(
   edit self,
   chain: Chain,
   settings: Settings,
   freedom: Freedom,
 ) -> List<Vector>? {
-  claim if (old self).has_stopped() { result is none }
-
-  if @is_done { return none }
+  if @steps >= max_steps { return none }
   ways = nudge.segments_of(chain, freedom, :start).map(segment => segment.way)
   shares = shares_in_route(ways)
   route = ways.map(way => weighted(way, shares))
   limit = if @steps == 0 { rough_zigzag } else { smooth_zigzag }
-  if @steps < max_steps and zigzag(ways, route) > limit {
-    forces = forces_along(route, chain, settings.spring)
-    if longest(forces) > settled_share * settings.tolerance {
-      @steps += 1
-      spacing = route.map(way => length(way)).sum() / F64(route.size)
+  is_rough = zigzag(ways, route) > limit
+  if not is_rough { return none }
+  forces = forces_along(route, chain, settings.spring)
+  if not (longest(forces) > settled_share * settings.tolerance) { return none }
 
-      // allow(slow-guard): it adds one pass over the forces to the dozens that a step makes
-      return @optimizer.step(forces, settings.move_limit(spacing))
-    }
-  }
+  @steps += 1
+  spacing = route.map(way => length(way)).sum() / F64(route.size)
 
-  @stop()
-  none
+  // allow(slow-guard): it adds one pass over the forces to the dozens that a step makes
+  @optimizer.step(forces, settings.move_limit(spacing))
 }
 
 // Returns how far each atom gets from one end to the other, as a fraction of the farthest. If none

@@ -16,7 +16,7 @@ fn chain_with(places: [F64], stiffness: F64 = 1.0) -> Chain {
   chain
 }
 
-fn zigzagging(size: F64, stiffness: F64 = 1.0) -> Chain {
+pub fn zigzagging(size: F64, stiffness: F64 = 1.0) -> Chain {
   chain_with([0.0, size, -size, size, 0.0], stiffness)
 }
 
@@ -34,11 +34,10 @@ test "an atom that steps far aside and comes back doesn't make a path rough" {
   expect not smoother.goes_on(chain_with([0.0, 3.0, 5.0, 3.0, 0.0]))
 }
 
-test "it takes more of a zigzag to start smoothing than to go on, and it never starts again" {
+test "it takes more of a zigzag to start smoothing than to go on" {
   var unstarted = Smoother(), smoother = Smoother()
   expect not unstarted.goes_on(zigzagging(0.5))
-  expect [1.0, 0.5, 0.2, 1.0].map(size => smoother.goes_on(zigzagging(size)))
-    == [true, true, false, false]
+  expect [1.0, 0.5, 0.2].map(size => smoother.goes_on(zigzagging(size))) == [true, true, false]
 }
 
 test "smoothing ends though the zigzag stays" {
