@@ -56,14 +56,15 @@ pub fn Cell.short_way(self, from: Vector, to: Vector) -> Vector {
     or identical(result, @shortest_copy(to - from))
     or not beats(@shortest_copy(to - from), result)
 
+  // No translation can shorten a way that's within half an edge.
   direct = to - from
-  if @is_plainly_shortest(direct) { return direct }
+  if @is_within_half_edge(direct) { return direct }
   shortest = @shortest_copy(direct)
   if is_shorter(shortest, direct) { shortest } else { direct }
 }
 
-// No translation can shorten a displacement that's at most half as long as the shortest edge.
-pub fn Cell.is_plainly_shortest(self, displacement: Vector) -> Bool {
+// Says whether a displacement is at most half as long as the shortest edge, or nothing repeats.
+pub fn Cell.is_within_half_edge(self, displacement: Vector) -> Bool {
   edge = @edges.first() else return true
   4.0 * displacement.length_squared() <= edge.vector.length_squared()
 }

@@ -2,6 +2,7 @@
 // cell of its place in the next image. Beyond that, the short way between the two switches sides,
 // and the path can shrink to one that misses the hump.
 
+import ./cell { Cell }
 import ./chain { Chain }
 import ./geometry { Vector }
 
@@ -17,10 +18,13 @@ pub fn long_ways(chain: Chain) -> List<Course> {
   courses.filter(course => chain.space.cell.short_way(Vector.zero(), course.way) != course.way)
 }
 
-// The ends never move, so an atom's way can only have changed by rounding or by whole cells.
 pub fn Course.is_kept_by(self, chain: Chain) -> Bool {
-  chain.space.cell.is_plainly_shortest(overall_way(chain, @atom) - @way)
+  is_same_course(chain.space.cell, overall_way(chain, @atom), @way)
 }
+
+// Two ways between the same ends can only differ by rounding or by whole cells, and half an edge
+// tells those apart.
+fn is_same_course(cell: Cell, a: Vector, b: Vector) -> Bool { cell.is_within_half_edge(a - b) }
 
 fn overall_way(chain: Chain, atom: Int) -> Vector {
   var way = Vector.zero()

@@ -4,11 +4,8 @@
 
 import ./chain { Chain }
 import ./formulas
-import ./geometry { Vector, longest, total }
-
-// A net force is put down to the caller's rounding if it's under this fraction of the band's
-// largest force. An atom that crosses a fixed landscape has a fraction near 1.
-const max_net_share = 0.01
+import ./geometry { Vector, total }
+import ./resistance
 
 // Says whether no atom is frozen, and the forces cancel in every image. The chain has to be
 // evaluated.
@@ -16,15 +13,8 @@ pub fn is_unresisted(chain: Chain) -> Bool {
   claim if result { not chain.space.is_frozen.has(true) }
 
   if chain.space.is_frozen.has(true) { return false }
-  negligible = negligible_force(chain)
-  chain.images.all(image => total(image.known().forces).length() < negligible)
-}
-
-// Returns the force on a whole image that's too small to count as resistance.
-pub fn negligible_force(chain: Chain) -> F64 {
-  var largest = 0.0
-  for image in chain.images { largest = max(largest, longest(image.known().forces)) }
-  max_net_share * largest
+  threshold = resistance.threshold(chain)
+  chain.images.all(image => total(image.known().forces).length() < threshold)
 }
 
 // Returns each atom's way, less the mean of them all.

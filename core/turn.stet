@@ -6,6 +6,7 @@ import vectors { vec3 }
 import ./cell { Cell }
 import ./chain { Chain }
 import ./geometry { Vector, add_scaled, dot, longest, scaled, total }
+import ./resistance
 import ./slide
 import ./space { Space }
 
@@ -25,12 +26,17 @@ pub fn Body.of(space: Space, positions: [Vector]) -> Body? {
   frozen = List.filled_by(positions.size, atom => atom).filter(atom => space.is_frozen[atom])
   if frozen.size > 2 { return none }
   arms = arms_from_center(space.cell, positions)
-  if not arms.all(arm => space.cell.is_plainly_shortest(arm)) { return none }
+  if not has_room_to_turn(space.cell, arms) { return none }
   pivot = frozen.first() else return Body { arms, axes: every_axis }
   Body {
     arms: arms.map(arm => arm - arms[pivot]),
     axes: if frozen.size == 1 { every_axis } else { [arms[frozen[1]] - arms[pivot]] },
   }
+}
+
+// Says whether the ball that the arms sweep out is clear of its copies in the other cells.
+fn has_room_to_turn(cell: Cell, arms: [Vector]) -> Bool {
+  arms.all(arm => cell.is_within_half_edge(arm))
 }
 
 // A molecule may be given wrapped into its cell, so this gathers its atoms the short way. That can
@@ -47,14 +53,15 @@ fn arms_from_center(cell: Cell, positions: [Vector]) -> List<Vector> {
   if dot(arms, arms) < dot(given, given) { arms } else { given }
 }
 
-// Says whether every image has room to turn, and its forces exert no torque. The chain has to be
+// Says whether every image has room to turn, and its forces exert no torque. A torque is measured
+// as a force, by adding up the part of each atom's that would turn the image. The chain has to be
 // evaluated.
 pub fn is_unresisted(chain: Chain) -> Bool {
-  negligible = slide.negligible_force(chain)
+  threshold = resistance.threshold(chain)
   chain.images.all(image => {
     body = Body.of(chain.space, image.positions) else return false
     spin = body.spin_in(image.known().forces)
-    body.arms.map(arm => spin.cross(arm).length()).sum() < negligible
+    body.arms.map(arm => spin.cross(arm).length()).sum() < threshold
   })
 }
 
