@@ -148,9 +148,10 @@ pub spec fn Chain.is_measured_by(self, distances: [F64]) -> Bool {
   }
 }
 
-pub fn Chain.mean_spacing(self) -> F64 {
-  last = @images.size - 1
-  @distances()[last] / F64(last)
+// Returns how far apart the images from `first` to `last` are, given a chain's distances. Those
+// count a slide or a turn, which suits the limit on a step, since an atom's move counts them too.
+pub fn mean_spacing(distances: [F64], first: Int, last: Int) -> F64 {
+  (distances[last] - distances[first]) / F64(last - first)
 }
 
 // Moves the images between the ends. `moves` has a vector for each atom, one image after another.

@@ -7,31 +7,36 @@
 
 import ./chain { Chain }
 import ./geometry { Vector, plus, times }
-import ./nudge { Segment }
 import ./profile { has_pass, is_pass_at, is_summit_at }
+import ./segment { Segment, Segments }
 
-pub spec fn forces(
-  chain: Chain,
-  incoming: [Segment],
-  outgoing: [Segment],
-  spring: F64,
-) -> [[Vector]] {
+pub spec fn forces(chain: Chain, segments: Segments, spring: F64) -> [[Vector]] {
   energies = chain.energies()
-  range_list(1, outgoing.size)
-    .map(image => force_on(chain, energies, incoming, outgoing, spring, image))
+  range_list(1, segments.from_start.size)
+    .map(image => force_on(chain, energies, segments, spring, image))
+}
+
+// Returns the segments behind and ahead of an image, or none if it isn't between the ends.
+spec fn sides_of(segments: Segments, image: Int) -> (Segment, Segment)? {
+  outgoing = segments.from_start
+  incoming = if segments.from_finish.size > 0 { segments.from_finish } else { outgoing }
+  if 0 < image < min(incoming.size, outgoing.size) {
+    (incoming[image - 1], outgoing[image])
+  } else {
+    none
+  }
 }
 
 pub spec fn force_on(
   chain: Chain,
   energies: [F64],
-  incoming: [Segment],
-  outgoing: [Segment],
+  segments: Segments,
   spring: F64,
   image: Int,
 ) -> [Vector] {
-  if not 0 < image < min(incoming.size, outgoing.size) { return [] }
-  (real, behind, ahead) = (real_force_on(chain, image), incoming[image - 1], outgoing[image])
-  may_climb = has_pass(energies) and is_in_valley(chain, energies, incoming, outgoing, spring)
+  (behind, ahead) = sides_of(segments, image) else return []
+  real = real_force_on(chain, image)
+  may_climb = has_pass(energies) and is_in_valley(chain, energies, segments, spring)
   if is_pass_at(energies, image) and (may_climb or turns_back(behind, ahead)) {
     climbing(real, behind, ahead)
   } else if may_climb
@@ -67,35 +72,43 @@ pub spec fn real_force_on(chain: Chain, image: Int) -> [Vector] {
   if chain.images.get(image)?.sample is some(sample) { sample.forces } else { [] }
 }
 
-// No sideways force, times the images' mean spacing, is over the range of the energies.
-pub spec fn is_in_valley(
-  chain: Chain,
-  energies: [F64],
-  incoming: [Segment],
-  outgoing: [Segment],
-  spring: F64,
-) -> Bool {
-  every inner in 0..min(incoming.size, outgoing.size) - 1 {
-    (behind, ahead) = (incoming[inner], outgoing[inner + 1])
-    force = sprung(real_force_on(chain, inner + 1), behind, ahead, spring)
-    not is_pushed_aside(force, behind, ahead, mean_spacing(outgoing), range_of(energies))
+pub spec fn sprung_force_on(chain: Chain, segments: Segments, spring: F64, image: Int) -> [Vector] {
+  (behind, ahead) = sides_of(segments, image) else return []
+  sprung(real_force_on(chain, image), behind, ahead, spring)
+}
+
+// No sideways force, times the mean progress between images, is over the range of the energies.
+pub spec fn is_in_valley(chain: Chain, energies: [F64], segments: Segments, spring: F64) -> Bool {
+  every inner in 0..segments.from_start.size - 1 {
+    force = sprung_force_on(chain, segments, spring, inner + 1)
+    not is_pushed_aside_at(segments, inner + 1, force, range_of(energies))
   }
 }
 
-pub spec fn is_pushed_aside(
+pub spec fn is_pushed_aside_at(
+  segments: Segments,
+  image: Int,
+  force: [Vector],
+  range: F64,
+) -> Bool {
+  (behind, ahead) = sides_of(segments, image) else return false
+  is_pushed_aside(force, behind, ahead, mean_progress(segments.from_start), range)
+}
+
+spec fn is_pushed_aside(
   force: [Vector],
   behind: Segment,
   ahead: Segment,
-  spacing: F64,
+  progress: F64,
   range: F64,
 ) -> Bool {
   opaque
   along = tangent(behind, ahead)
   sideways = plus(force, along, -dot(force, along))
-  sideways.size <= Size.max_items() and geometry.longest(sideways) * spacing > range
+  sideways.size <= Size.max_items() and geometry.longest(sideways) * progress > range
 }
 
-pub spec fn mean_spacing(segments: [Segment]) -> F64 {
+pub spec fn mean_progress(segments: [Segment]) -> F64 {
   if segments.size > Size.max_items() { return F64.nan() }
   segments.map(segment => norm(segment.way)).sum() / F64(segments.size)
 }

@@ -7,11 +7,7 @@ import ./formulas
 import ./freedom { Freedom }
 import ./geometry { Vector, add_scaled, dot, length, longest, scaled }
 import ./profile
-import ./slide
-import ./turn { Body, End }
-
-// The way from one image to the next, and how much the energy rises along it.
-pub data Segment { way: List<Vector>, rise: F64 }
+import ./segment { Segment, Segments }
 
 // Returns the force on each atom of each image between the ends, one image after another. The chain
 // has to be evaluated. The tangents and the springs leave out any slide or turn that `freedom`
@@ -21,18 +17,12 @@ pub data Segment { way: List<Vector>, rise: F64 }
 // could slide off a hump and make up their spacing in some way that costs little energy, such as by
 // shifting the whole crystal.
 pub fn forces(chain: Chain, spring: F64, freedom: Freedom) -> List<Vector> {
-  claim {
-    outgoing = segments_of(chain, freedom, :start)
-    incoming = if freedom.turns { segments_of(chain, freedom, :finish) } else { outgoing }
-    identical(result, formulas.forces(chain, incoming, outgoing, spring).flat_map(image => image))
-  }
+  claim identical(
+    result,
+    formulas.forces(chain, Segments(chain, freedom), spring).flat_map(image => image),
+  )
 
-  outgoing = segments_of(chain, freedom, :start)
-  if not freedom.turns {
-    return joined(forces_by_image(chain, outgoing, outgoing, spring))
-  }
-
-  joined(forces_by_image(chain, segments_of(chain, freedom, :finish), outgoing, spring))
+  joined(forces_by_image(chain, Segments(chain, freedom), spring))
 }
 
 // This stands in for `join`, which a proof can only follow on text.
@@ -45,51 +35,36 @@ fn joined(images: [List<Vector>]) -> List<Vector> {
   all
 }
 
-// The two lists have each segment as it is for the image that it leads to, and the one it leaves.
-fn forces_by_image(
-  chain: Chain,
-  incoming: [Segment],
-  outgoing: [Segment],
-  spring: F64,
-) -> List<List<Vector>> {
-  require incoming.size == outgoing.size == chain.images.size - 1
+fn forces_by_image(chain: Chain, segments: Segments, spring: F64) -> List<List<Vector>> {
+  require segments.count() == chain.images.size - 1
 
-  claim identical(result, formulas.forces(chain, incoming, outgoing, spring))
+  claim identical(result, formulas.forces(chain, segments, spring))
 
   images = chain.images
   energies = chain.energies()
   var nudged = List.filled_by(images.size - 2, inner => {
-    spaced(images[inner + 1].known().forces, incoming[inner], outgoing[inner + 1], spring)
+    at = inner + 1
+    spaced(images[at].known().forces, segments.behind(at), segments.ahead(at), spring)
   })
 
   prove every inner, force in nudged {
-    identical(
-      force,
-      formulas.sprung(
-        formulas.real_force_on(chain, inner + 1),
-        incoming[inner],
-        outgoing[inner + 1],
-        spring,
-      ),
-    )
+    identical(force, formulas.sprung_force_on(chain, segments, spring, inner + 1))
   }
 
   pass = profile.pass(energies) else return nudged
-  may_climb = is_in_valley(energies, incoming, outgoing, nudged)
-  prove may_climb == formulas.is_in_valley(chain, energies, incoming, outgoing, spring)
+  may_climb = is_in_valley(energies, segments, nudged)
+  prove may_climb == formulas.is_in_valley(chain, energies, segments, spring)
   spec sprung = nudged
   for at in 1..images.size - 1 {
     invariant nudged.size == sprung.size
     invariant every inner in 0..at - 1 {
-      identical(
-        nudged[inner],
-        formulas.force_on(chain, energies, incoming, outgoing, spring, inner + 1),
-      )
+      identical(nudged[inner], formulas.force_on(chain, energies, segments, spring, inner + 1))
     }
 
     invariant every inner in at - 1..nudged.size { identical(nudged[inner], sprung[inner]) }
 
-    (behind, ahead) = (incoming[at - 1], outgoing[at])
+    behind = segments.behind(at)
+    ahead = segments.ahead(at)
     real = images[at].known().forces
     if at == pass {
       if may_climb or is_hairpin(behind, ahead) { nudged[at - 1] = climbing(real, behind, ahead) }
@@ -101,33 +76,6 @@ fn forces_by_image(
   }
 
   nudged
-}
-
-// Returns each segment as it is for the image at one of its ends. Only a turn makes the two differ.
-pub fn segments_of(chain: Chain, freedom: Freedom, end: End) -> List<Segment> {
-  claim result.size == chain.images.size - 1 and every at, segment in result {
-    (from, to) = (chain.images[at], chain.images[at + 1])
-    way = chain.space.way(from.positions, to.positions)
-    unslid = if freedom.slides { formulas.without_slide(way) } else { way }
-    is_shape_change = Body.of(chain.space, (if end is :start { from } else { to }).positions)
-        is some(body)
-      and identical(segment.way, body.shape_change(unslid, end))
-    (if freedom.turns { is_shape_change } else { identical(segment.way, unslid) })
-      and identical(segment.rise, chain.energies()[at + 1] - chain.energies()[at])
-  }
-
-  energies = chain.energies()
-  List.filled_by(energies.size - 1, at => {
-    var way = chain.way_after(at)
-    if freedom.slides { way = slide.removed_from(way) }
-    if freedom.turns {
-      positions = chain.images[if end is :start { at } else { at + 1 }].positions
-      body = Body.of(chain.space, positions) else panic("a chain that's free to turn has room to")
-      way = body.shape_change(way, end)
-    }
-
-    Segment { way, rise: energies[at + 1] - energies[at] }
-  })
 }
 
 // Says whether an image that's `shortfall` below the pass may be on a higher hump. Two nearly level
@@ -147,38 +95,27 @@ fn is_rival(real: [Vector], behind: Segment, ahead: Segment, shortfall: F64) -> 
 
 // Says whether the sideways forces are small beside the path's own ups and downs. No image can get
 // past one that climbs, so until then the springs are left to share the images out among the humps.
-fn is_in_valley(
-  energies: [F64],
-  incoming: [Segment],
-  outgoing: [Segment],
-  nudged: [List<Vector>],
-) -> Bool {
-  require incoming.size == outgoing.size == nudged.size + 1
+fn is_in_valley(energies: [F64], segments: Segments, nudged: [List<Vector>]) -> Bool {
+  require segments.count() == nudged.size + 1
 
   claim result == every inner, force in nudged {
-    not formulas.is_pushed_aside(
-      force,
-      incoming[inner],
-      outgoing[inner + 1],
-      formulas.mean_spacing(outgoing),
-      formulas.range_of(energies),
-    )
+    not formulas.is_pushed_aside_at(segments, inner + 1, force, formulas.range_of(energies))
   }
 
   lowest = energies.min() else panic("a chain has images")
   highest = energies.max() else panic("a chain has images")
   range = highest - lowest
-  spacing = outgoing.map(segment => length(segment.way)).sum() / F64(outgoing.size)
+  progress = segments.mean_progress()
   prove identical(range, formulas.range_of(energies))
-  prove identical(spacing, formulas.mean_spacing(outgoing))
   for inner, force in nudged {
     invariant every done in 0..inner {
-      not formulas.is_pushed_aside(nudged[done], incoming[done], outgoing[done + 1], spacing, range)
+      not formulas.is_pushed_aside_at(segments, done + 1, nudged[done], range)
     }
 
-    along = tangent(incoming[inner], outgoing[inner + 1])
+    at = inner + 1
+    along = tangent(segments.behind(at), segments.ahead(at))
     sideways = add_scaled(force, along, -dot(force, along))
-    if longest(sideways) * spacing > range { return false }
+    if longest(sideways) * progress > range { return false }
   }
 
   true

@@ -2,7 +2,7 @@
 // optimizer of their own, and so does each resting place, so that one can stop while the others go
 // on.
 
-import ./chain { Chain }
+import ./chain { Chain, mean_spacing }
 import ./freedom { Freedom }
 import ./geometry { Vector }
 import ./growth { Growth }
@@ -99,8 +99,7 @@ fn pushes(chain: Chain, hops: [Hop], settings: Settings, freedom: Freedom) -> Li
 
   var found = List<Push>()
   distances = chain.distances()
-  spacings =
-    hops.map(hop => (distances[hop.last] - distances[hop.first]) / F64(hop.last - hop.first))
+  spacings = hops.map(hop => mean_spacing(distances, hop.first, hop.last))
   for at, hop in hops {
     invariant every push in found { push.group.spares(hops, chain, settings.tolerance) }
 

@@ -9,8 +9,9 @@
 import ./chain { Chain }
 import ./freedom { Freedom }
 import ./geometry { Vector, add_scaled, dot, length, longest }
-import ./nudge { Segment }
+import ./nudge
 import ./optimizer { Optimizer }
+import ./segment { Segment, Segments, seen_from }
 import ./settings { Settings }
 
 // A path is rough if its zigzag is over the first of these, and stays so until that's down to the
@@ -37,20 +38,20 @@ pub fn Smoother.step(
   freedom: Freedom,
 ) -> List<Vector>? {
   if @steps >= max_steps { return none }
-  ways = nudge.segments_of(chain, freedom, :start).map(segment => segment.way)
+  ways = seen_from(chain, freedom, :start).map(segment => segment.way)
   shares = shares_in_route(ways)
   route = ways.map(way => weighted(way, shares))
   limit = if @steps == 0 { rough_zigzag } else { smooth_zigzag }
   is_rough = zigzag(ways, route) > limit
   if not is_rough { return none }
-  forces = forces_along(route, chain, settings.spring)
+  segments = segments_along(route, chain)
+  forces = forces_along(segments, chain, settings.spring)
   if not (longest(forces) > settled_share * settings.tolerance) { return none }
 
   @steps += 1
-  spacing = route.map(way => length(way)).sum() / F64(route.size)
 
   // allow(slow-guard): it adds one pass over the forces to the dozens that a step makes
-  @optimizer.step(forces, settings.move_limit(spacing))
+  @optimizer.step(forces, settings.move_limit(segments.mean_progress()))
 }
 
 // Returns how far each atom gets from one end to the other, as a fraction of the farthest. If none
@@ -80,18 +81,22 @@ fn zigzag(ways: [List<Vector>], route: [List<Vector>]) -> F64 {
   if onward > 0.0 { back / onward } else { 0.0 }
 }
 
-// The rough path's energies are mostly those of its zigzag. So no image climbs, and which way is
-// uphill comes from the forces along the route.
-fn forces_along(route: [List<Vector>], chain: Chain, spring: F64) -> List<Vector> {
+// The rough path's energies are mostly those of its zigzag, so which way is uphill comes from the
+// forces along the route.
+fn segments_along(route: [List<Vector>], chain: Chain) -> Segments {
   real = chain.images.map(image => image.known().forces[..])
-  segments = List.filled_by(route.size, at => Segment {
+  Segments.of(List.filled_by(route.size, at => Segment {
     way: route[at],
     rise: -(dot(real[at], route[at]) + dot(real[at + 1], route[at])) / 2.0,
-  })
+  }))
+}
 
+// No image climbs, since those energies don't show where the humps are.
+fn forces_along(segments: Segments, chain: Chain, spring: F64) -> List<Vector> {
   var forces = List<Vector>()
-  for at in 1..segments.size {
-    forces.extend(nudge.spaced(real[at], segments[at - 1], segments[at], spring))
+  for at in 1..segments.count() {
+    real = chain.images[at].known().forces
+    forces.extend(nudge.spaced(real, segments.behind(at), segments.ahead(at), spring))
   }
 
   forces

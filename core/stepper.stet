@@ -1,6 +1,6 @@
 // Takes a band's steps, and keeps what one has learned for the next.
 
-import ./chain { Chain }
+import ./chain { Chain, mean_spacing }
 import ./freedom { Freedom }
 import ./geometry { Vector }
 import ./optimizer { Optimizer }
@@ -26,8 +26,10 @@ pub fn Stepper.relax(
   if @smooth(edit chain, settings, freedom) { return }
   if self is not :relaxing(_) { self = :relaxing(Optimizer()) }
   if edit self is :relaxing(optimizer) {
+    spacing = mean_spacing(chain.distances(), 0, chain.images.size - 1)
+
     // allow(slow-guard): it adds one pass over the forces to the dozens that a step makes
-    chain.advance(optimizer.step(nudged, settings.move_limit(chain.mean_spacing())))
+    chain.advance(optimizer.step(nudged, settings.move_limit(spacing)))
   }
 }
 
