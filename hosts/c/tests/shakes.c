@@ -3,7 +3,7 @@
 #include <stdio.h>
 #include <stdlib.h>
 #include <string.h>
-#include "copper.h"
+#include "../examples/copper.h"
 #include "neb.h"
 
 enum { MAX_ATOMS = 4000, NO_ATOM = -1 };

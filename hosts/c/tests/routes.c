@@ -4,7 +4,7 @@
 #include <stdio.h>
 #include <stdlib.h>
 #include <string.h>
-#include "copper.h"
+#include "../examples/copper.h"
 #include "neb.h"
 
 enum { MAX_HOPS = 4, NO_ATOM = -1 };
