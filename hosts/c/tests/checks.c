@@ -6,13 +6,11 @@
 #include <pthread.h>
 #include <stdlib.h>
 #include <string.h>
-#include "neb.h"
-
-typedef neb_Vec3F64 Vector;
-typedef neb_Vec3F64Slice Vectors;
+#include "calls.h"
 
 enum { IMAGES = 12 };
 static const Vector CELL[] = {{10, 0, 0}, {5, 10, 0}, {0, 5, 10}};
+static const neb_System CRYSTAL = {.cell = {CELL, 3}};
 
 // Counts its answers, and declines once it has given `budget` of them. A budget of 0 has no limit.
 // `added` is the most images that the band may have gained.
@@ -44,23 +42,19 @@ static neb_Band double_hop(size_t atoms) {
   start[0].x = 9;
   end[0].x = 1;
 
-  neb_System system = {.cell = {CELL, 3}};
-  neb_BandOrBadInput band = neb_Band_new(&system, (Vectors){start, atoms}, (Vectors){end, atoms}, IMAGES);
-  assert(band.kind == neb_BandOrBadInput_ok);
+  neb_Band band = band_between(CRYSTAL, start, end, atoms, IMAGES);
   free(start);
   free(end);
-  return band.ok;
+  return band;
 }
 
 // Relaxes a double hop, checks its report, and frees the band.
 static neb_Report finish(neb_Band *band, Meter *meter) {
-  neb_Settings settings = neb_default_settings();
-  neb_ReportOrRelaxError result = neb_Band_relax(band, &settings, groove, meter);
+  Caller caller = caller_with(groove, meter);
+  neb_Report report = relax(band, &caller);
   neb_drop_Band(band);
-  assert(result.kind == neb_ReportOrRelaxError_ok);
 
-  neb_Report report = result.ok;
-  assert(report.outcome == neb_Outcome_converged && report.remaining_force <= settings.tolerance);
+  assert(report.outcome == neb_Outcome_converged && report.remaining_force <= caller.settings.tolerance);
   assert(fabs(report.barriers.forward - 1) < 1e-4 && fabs(report.barriers.backward - 1) < 1e-4);
   assert(report.path.size == IMAGES && fabs(report.path.data[IMAGES - 1].distance - 2) < 0.1);
   assert(report.path.data[0].positions.data[0].x == 9);
@@ -100,16 +94,11 @@ static void an_interruption_costs_no_evaluation(void) {
 static void a_saved_path_is_still_converged(void) {
   neb_Band band = double_hop(2);
   neb_Report saved = finish(&band, &(Meter){0});
-  Vectors path[IMAGES];
-  for (int i = 0; i < IMAGES; i++) path[i] = (Vectors){saved.path.data[i].positions.data, 2};
-
-  neb_System system = {.cell = {CELL, 3}};
-  neb_BandOrBadInput restored = neb_Band_from_path(&system, (neb_Vec3F64SliceSlice){path, IMAGES});
+  neb_Band restored = restored_band(CRYSTAL, saved.path);
   neb_drop_Report(&saved);
-  assert(restored.kind == neb_BandOrBadInput_ok);
 
   Meter meter = {0};
-  neb_Report report = finish(&restored.ok, &meter);
+  neb_Report report = finish(&restored, &meter);
   assert(report.steps == 0 && meter.answers == IMAGES);
   neb_drop_Report(&report);
 }
@@ -184,7 +173,7 @@ static void a_bad_size_is_refused_with_a_message(void) {
 // Together, the atoms' steps are many times as long as the images' spacing.
 static void a_large_system_recovers_from_a_shake(void) {
   neb_Band band = double_hop(20000);
-  assert(neb_Band_shake(&band, 0.05, INT64_MIN).kind == neb_NothingOrBadShakeSize_ok);
+  shake(&band, 0.05, INT64_MIN);
   neb_Report report = finish(&band, &(Meter){0});
   neb_drop_Report(&report);
 }
@@ -204,23 +193,21 @@ static neb_F64OrNone well(void *context, int64_t image, Vectors at, neb_MutableV
 
 static neb_Report relax_well(int rounding) {
   Vector start = {-1, 0, 0}, end = {1, 0, 0};
+  Caller caller = caller_with(well, NULL);
   fesetround(rounding);
-  neb_BandOrBadInput band = neb_Band_new(&(neb_System){0}, (Vectors){&start, 1}, (Vectors){&end, 1}, 8);
-  assert(band.kind == neb_BandOrBadInput_ok);
-  neb_Settings settings = neb_default_settings();
-  neb_ReportOrRelaxError result = neb_Band_relax(&band.ok, &settings, well, NULL);
-  assert(result.kind == neb_ReportOrRelaxError_ok);
+  neb_Band band = band_between((neb_System){0}, &start, &end, 1, 8);
+  neb_Report report = relax(&band, &caller);
   assert(rounds_upward() == (rounding == FE_UPWARD));
   fesetround(FE_TONEAREST);
-  neb_drop_Band(&band.ok);
-  return result.ok;
+  neb_drop_Band(&band);
+  return report;
 }
 
 static void the_callers_rounding_changes_nothing_and_comes_back(void) {
   neb_Report usual = relax_well(FE_TONEAREST), upward = relax_well(FE_UPWARD);
   for (size_t i = 0; i < usual.path.size; i++) {
     const neb_Point *a = &usual.path.data[i], *b = &upward.path.data[i];
-    assert(!memcmp(a->positions.data, b->positions.data, sizeof(Vector)));
+    assert(is_same_bits(a->positions.data, b->positions.data, sizeof(Vector)));
     assert(a->energy == b->energy && a->distance == b->distance);
   }
   neb_drop_Report(&usual);

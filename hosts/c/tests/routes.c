@@ -5,7 +5,7 @@
 #include <stdlib.h>
 #include <string.h>
 #include "../examples/copper.h"
-#include "neb.h"
+#include "calls.h"
 
 enum { MAX_HOPS = 4, NO_ATOM = -1 };
 static const double BARRIER = 0.747;
@@ -34,8 +34,6 @@ typedef struct {
   bool is_hopper[ATOMS];
   Vector start[ATOMS], end[ATOMS];
 } Ends;
-
-static int failures;
 
 // Returns the atom that starts on a site, which is NO_ATOM at the origin.
 static int atom_on(Site site) { return ((site.z * PLANES + site.y) * PLANES + site.x) / 2 - 1; }
@@ -69,20 +67,22 @@ static neb_System system_of(const Ends *ends) {
 }
 
 static neb_Band band_of(const Ends *ends, int images) {
-  neb_System system = system_of(ends);
-  neb_BandOrBadInput band = neb_Band_new(&system, (neb_Vec3F64Slice){ends->start, ATOMS},
-                                         (neb_Vec3F64Slice){ends->end, ATOMS}, images);
-  assert(band.kind == neb_BandOrBadInput_ok);
-  return band.ok;
+  return band_between(system_of(ends), ends->start, ends->end, ATOMS, images);
 }
 
-static neb_Report relax(const Ends *ends, int images, int *evaluations) {
+static neb_F64OrNone small_copper(void *context, int64_t image, Vectors at, neb_MutableVec3F64Slice forces) {
+  (void)context, (void)image;
+  return (neb_F64OrNone){.is_some = true, .value = copper(at.data, forces.data)};
+}
+
+static Caller copper_caller(void) { return caller_with(small_copper, NULL); }
+
+static neb_Report relax_between(const Ends *ends, int images) {
   neb_Band band = band_of(ends, images);
-  neb_Settings settings = neb_default_settings();
-  neb_ReportOrRelaxError report = neb_Band_relax(&band, &settings, evaluate, evaluations);
+  Caller caller = copper_caller();
+  neb_Report report = relax(&band, &caller);
   neb_drop_Band(&band);
-  assert(report.kind == neb_ReportOrRelaxError_ok);
-  return report.ok;
+  return report;
 }
 
 // Returns the farthest that any atom but a hopper gets from where it starts.
@@ -100,15 +100,13 @@ static double farthest_stray(const Ends *ends, neb_PointList path) {
 
 // Expects a short, converged path with a dip between each two hops, and the other atoms in place.
 static void check_route(const Ends *ends, int images) {
-  neb_Report report = relax(ends, images, &(int){0});
+  neb_Report report = relax_between(ends, images);
   int hops = ends->route.hops, dips = (int)report.dips.size;
   double length = report.path.data[images - 1].distance, stray = farthest_stray(ends, report.path);
   bool is_converged = report.outcome == neb_Outcome_converged;
-  bool is_right = is_converged && fabs(report.barriers.forward - BARRIER) <= 0.015 &&
-                  fabs(report.barriers.backward - BARRIER) <= 0.015 && dips == hops - 1 &&
+  bool is_right = is_converged && are_near(report.barriers, BARRIER, 0.015) && dips == hops - 1 &&
                   length < 2 + 3 * hops && stray <= 0.4;
   if (!is_right) {
-    failures++;
     for (int hop = 0; hop < hops; hop++) {
       Site site = ends->route.sites[hop];
       fprintf(stderr, "(%d,%d,%d) ", site.x, site.y, site.z);
@@ -117,6 +115,7 @@ static void check_route(const Ends *ends, int images) {
             images, ends->frozen != NO_ATOM, is_converged ? "converged" : "not converged",
             report.barriers.forward, dips, length, stray);
   }
+  assert(is_right);
   neb_drop_Report(&report);
 }
 
@@ -180,47 +179,23 @@ static void drawn_routes_keep_their_dips(int count) {
 }
 
 static void one_hop_takes_few_evaluations(void) {
-  int evaluations = 0;
   Ends ends = ends_of(ONE_HOP, true);
-  neb_Report report = relax(&ends, 8, &evaluations);
-  assert(report.outcome == neb_Outcome_converged && evaluations <= 250);
-  assert(fabs(report.barriers.forward - BARRIER) <= 0.003);
-  assert(fabs(report.barriers.backward - BARRIER) <= 0.003);
+  neb_Band band = band_of(&ends, 8);
+  Caller caller = copper_caller();
+  neb_Report report = relax(&band, &caller);
+  assert(report.outcome == neb_Outcome_converged && caller.answers <= 250);
+  assert(are_near(report.barriers, BARRIER, 0.003));
   neb_drop_Report(&report);
+  neb_drop_Band(&band);
 }
 
 // README.md gives this as its example of what `converged` can mean with too few images.
 static void three_images_miss_both_humps(void) {
   Ends ends = ends_of(STRAIGHT, false);
-  neb_Report report = relax(&ends, 3, &(int){0});
+  neb_Report report = relax_between(&ends, 3);
   assert(report.outcome == neb_Outcome_converged && fabs(report.barriers.forward - 1e-4) < 5e-5);
   neb_drop_Report(&report);
 }
-
-// Counts its answers, and declines every `period`th request. With a period of 0, it declines none.
-typedef struct { int answers, requests, period; } Physics;
-
-static neb_F64OrNone answer(void *context, int64_t image, neb_Vec3F64Slice positions,
-                            neb_MutableVec3F64Slice forces) {
-  Physics *physics = context;
-  physics->requests++;
-  if (physics->period && physics->requests % physics->period == 0) return (neb_F64OrNone){0};
-  return evaluate(&physics->answers, image, positions, forces);
-}
-
-// Repeats the call for as long as the physics declines.
-static neb_RouteReport resolve(neb_Band *band, int max_steps, Physics *physics) {
-  neb_Settings settings = neb_default_settings();
-  neb_ImageLimits limits = neb_default_image_limits();
-  settings.max_steps = max_steps;
-  for (;;) {
-    neb_RouteReportOrRelaxError report = neb_Band_resolve(band, &settings, &limits, answer, physics);
-    if (report.kind == neb_RouteReportOrRelaxError_ok) return report.ok;
-    assert(report.failed.kind == neb_RelaxError_interrupted && physics->period);
-  }
-}
-
-static bool is_same_bits(const void *a, const void *b, size_t size) { return !memcmp(a, b, size); }
 
 // Expects each of the route's hops within `margin`, on a short path with the other atoms in place.
 static void check_hops(const Ends *ends, const neb_RouteReport *report, double margin) {
@@ -228,8 +203,7 @@ static void check_hops(const Ends *ends, const neb_RouteReport *report, double m
   for (size_t i = 0; i < report->hops.size; i++) {
     const neb_Hop *hop = &report->hops.data[i];
     assert(hop->outcome == neb_HopOutcome_converged && hop->last - hop->first + 1 >= 7);
-    assert(fabs(hop->barriers.forward - BARRIER) <= margin);
-    assert(fabs(hop->barriers.backward - BARRIER) <= margin);
+    assert(are_near(hop->barriers, BARRIER, margin));
   }
 
   const neb_Point *first = report->path.data, *last = first + report->path.size - 1;
@@ -244,7 +218,8 @@ static void check_hops(const Ends *ends, const neb_RouteReport *report, double m
 
 static void check_resolved(const Ends *ends, int images, double margin) {
   neb_Band band = band_of(ends, images);
-  neb_RouteReport report = resolve(&band, 1000, &(Physics){0});
+  Caller caller = copper_caller();
+  neb_RouteReport report = resolve(&band, &caller);
   check_hops(ends, &report, margin);
   neb_drop_RouteReport(&report);
   neb_drop_Band(&band);
@@ -270,39 +245,36 @@ static void expect_same_route(neb_RouteReport found, const neb_RouteReport *expe
 static void a_square_turn_resolves_cheaply_and_stays_resolved(void) {
   Ends ends = ends_of(SQUARE_TURN, false);
   neb_Band band = band_of(&ends, 10);
-  Physics physics = {0};
-  neb_RouteReport report = resolve(&band, 1000, &physics);
+  Caller caller = copper_caller();
+  neb_RouteReport report = resolve(&band, &caller);
   check_hops(&ends, &report, 0.005);
-  assert(physics.answers <= 500);
+  assert(caller.answers <= 500);
 
-  physics.answers = 0;
-  neb_RouteReport again = resolve(&band, 1000, &physics);
-  assert(again.steps == 0 && physics.answers == 0);
+  caller.answers = 0;
+  neb_RouteReport again = resolve(&band, &caller);
+  assert(again.steps == 0 && caller.answers == 0);
   expect_same_route(again, &report);
   neb_drop_Band(&band);
 
-  size_t images = report.path.size;
-  neb_Vec3F64Slice path[images];
-  for (size_t i = 0; i < images; i++) path[i] = (neb_Vec3F64Slice){report.path.data[i].positions.data, ATOMS};
-  neb_System system = system_of(&ends);
-  neb_BandOrBadInput restored = neb_Band_from_path(&system, (neb_Vec3F64SliceSlice){path, images});
-  assert(restored.kind == neb_BandOrBadInput_ok);
-  again = resolve(&restored.ok, 1000, &physics);
-  assert(again.steps == 0 && physics.answers == (int)images);
+  neb_Band restored = restored_band(system_of(&ends), report.path);
+  again = resolve(&restored, &caller);
+  assert(again.steps == 0 && caller.answers == (int)report.path.size);
   expect_same_route(again, &report);
-  neb_drop_Band(&restored.ok);
+  neb_drop_Band(&restored);
   neb_drop_RouteReport(&report);
 }
 
 static void short_or_interrupted_calls_end_where_a_long_one_does(int max_steps, int period) {
   Ends ends = ends_of(SQUARE_TURN, false);
   neb_Band whole = band_of(&ends, 10), broken = band_of(&ends, 10);
-  Physics steady = {0}, fitful = {.period = period};
-  neb_RouteReport expected = resolve(&whole, 1000, &steady), found = resolve(&broken, max_steps, &fitful);
+  Caller steady = copper_caller(), fitful = copper_caller();
+  fitful.settings.max_steps = max_steps;
+  fitful.period = period;
+  neb_RouteReport expected = resolve(&whole, &steady), found = resolve(&broken, &fitful);
   for (int calls = 1; found.outcome == neb_HopOutcome_out_of_steps; calls++) {
     assert(found.steps == max_steps && calls < expected.steps);
     neb_drop_RouteReport(&found);
-    found = resolve(&broken, max_steps, &fitful);
+    found = resolve(&broken, &fitful);
   }
   assert(fitful.answers == steady.answers);
   expect_same_route(found, &expected);
@@ -313,7 +285,7 @@ static void short_or_interrupted_calls_end_where_a_long_one_does(int max_steps, 
 
 static void resolving_finds_the_humps_that_too_few_images_miss(void) {
   Ends ends = ends_of(ACROSS_EDGE, false);
-  neb_Report missed = relax(&ends, 3, &(int){0});
+  neb_Report missed = relax_between(&ends, 3);
   assert(missed.outcome == neb_Outcome_converged && missed.barriers.forward < 0.001);
   neb_drop_Report(&missed);
   check_resolved(&ends, 3, 0.005);
@@ -333,16 +305,16 @@ static void drawn_routes_resolve_into_their_hops(int count) {
 static void three_hops_share_four_spare_images(void) {
   Ends ends = ends_of(LONG_STRAIGHT, true);
   neb_Band band = band_of(&ends, 7);
-  neb_Settings settings = neb_default_settings();
-  neb_ImageLimits limits = {.min_per_hop = 7, .max_in_band = 11};
-  neb_RouteReportOrRelaxError report = neb_Band_resolve(&band, &settings, &limits, evaluate, &(int){0});
-  assert(report.kind == neb_RouteReportOrRelaxError_ok && report.ok.path.size == 11);
-  assert(report.ok.outcome == neb_HopOutcome_out_of_images && report.ok.hops.size == 3);
+  Caller caller = copper_caller();
+  caller.limits = (neb_ImageLimits){.min_per_hop = 7, .max_in_band = 11};
+  neb_RouteReport report = resolve(&band, &caller);
+  assert(report.path.size == 11);
+  assert(report.outcome == neb_HopOutcome_out_of_images && report.hops.size == 3);
   for (int i = 0; i < 3; i++) {
-    int64_t images = report.ok.hops.data[i].last - report.ok.hops.data[i].first + 1;
+    int64_t images = report.hops.data[i].last - report.hops.data[i].first + 1;
     assert(images == 4 || images == 5);
   }
-  neb_drop_RouteReport(&report.ok);
+  neb_drop_RouteReport(&report);
   neb_drop_Band(&band);
 }
 
@@ -350,38 +322,26 @@ static void three_hops_share_four_spare_images(void) {
 static void a_tighter_tolerance_removes_a_false_hop(void) {
   Ends ends = ends_of((Route){4, {{0, 1, 1}, {0, 2, 2}, {0, 3, 3}, {1, 3, 4}}}, true);
   neb_Band band = band_of(&ends, 7);
-  neb_RouteReport loose = resolve(&band, 1000, &(Physics){0});
+  Caller caller = copper_caller();
+  neb_RouteReport loose = resolve(&band, &caller);
   assert(loose.outcome == neb_HopOutcome_converged && loose.hops.size == 5);
   neb_drop_RouteReport(&loose);
 
-  neb_Settings settings = neb_default_settings();
-  neb_ImageLimits limits = neb_default_image_limits();
-  settings.tolerance = 0.001;
-  neb_RouteReportOrRelaxError tight = neb_Band_resolve(&band, &settings, &limits, evaluate, &(int){0});
-  assert(tight.kind == neb_RouteReportOrRelaxError_ok);
-  assert(tight.ok.outcome == neb_HopOutcome_converged && tight.ok.hops.size == 4);
-  neb_drop_RouteReport(&tight.ok);
+  caller.settings.tolerance = 0.001;
+  neb_RouteReport tight = resolve(&band, &caller);
+  assert(tight.outcome == neb_HopOutcome_converged && tight.hops.size == 4);
+  neb_drop_RouteReport(&tight);
   neb_drop_Band(&band);
-}
-
-static void shake(neb_Band *band, double size, int64_t seed) {
-  assert(neb_Band_shake(band, size, seed).kind == neb_NothingOrBadShakeSize_ok);
-}
-
-static neb_Report relax_for(neb_Band *band, int max_steps, int *evaluations) {
-  neb_Settings settings = neb_default_settings();
-  settings.max_steps = max_steps;
-  neb_ReportOrRelaxError report = neb_Band_relax(band, &settings, evaluate, evaluations);
-  assert(report.kind == neb_ReportOrRelaxError_ok);
-  return report.ok;
 }
 
 typedef struct { Vector atoms[ATOMS]; } Arrangement;
 
-// Returns image 3 of a band of seven, as it stands.
-static Arrangement middle_of(neb_Band *band, int *evaluations) {
-  neb_Report report = relax_for(band, 0, evaluations);
-  assert(report.path.size == 7);
+// Returns image 3 of a band of seven that hasn't been evaluated.
+static Arrangement middle_of(neb_Band *band) {
+  Caller caller = copper_caller();
+  caller.settings.max_steps = 0;
+  neb_Report report = relax(band, &caller);
+  assert(report.path.size == 7 && caller.answers == 7);
   Arrangement middle;
   memcpy(middle.atoms, report.path.data[3].positions.data, sizeof middle.atoms);
   neb_drop_Report(&report);
@@ -391,9 +351,8 @@ static Arrangement middle_of(neb_Band *band, int *evaluations) {
 static void each_atom_takes_its_own_step_and_the_pass_is_still_found(void) {
   Ends ends = ends_of(DIRECT_HOP, false);
   neb_Band straight = band_of(&ends, 7), band = band_of(&ends, 7);
-  int evaluations = 0;
   shake(&band, 0.1, 1);
-  Arrangement before = middle_of(&straight, &(int){0}), after = middle_of(&band, &evaluations);
+  Arrangement before = middle_of(&straight), after = middle_of(&band);
 
   Vector steps[ATOMS], low = {0}, high = {0};
   double longest = 0;
@@ -407,10 +366,10 @@ static void each_atom_takes_its_own_step_and_the_pass_is_still_found(void) {
   assert(0.05 < longest && longest <= 0.1);
   assert(low.x < 0 && low.y < 0 && low.z < 0 && high.x > 0 && high.y > 0 && high.z > 0);
 
-  neb_Report report = relax_for(&band, 1000, &evaluations);
-  assert(report.outcome == neb_Outcome_converged && evaluations <= 200);
-  assert(fabs(report.barriers.forward - BARRIER) <= 0.005);
-  assert(fabs(report.barriers.backward - BARRIER) <= 0.005);
+  Caller caller = copper_caller();
+  neb_Report report = relax(&band, &caller);
+  assert(report.outcome == neb_Outcome_converged && 7 + caller.answers <= 200);
+  assert(are_near(report.barriers, BARRIER, 0.005));
   neb_drop_Report(&report);
   neb_drop_Band(&band);
   neb_drop_Band(&straight);
@@ -423,7 +382,7 @@ static void the_seed_decides_the_path(void) {
   for (int i = 0; i < 5; i++) {
     neb_Band band = band_of(&ends, 7);
     shake(&band, 0.1, seeds[i]);
-    middles[i] = middle_of(&band, &(int){0});
+    middles[i] = middle_of(&band);
     neb_drop_Band(&band);
     for (int j = 0; j < i; j++) {
       assert(is_same_bits(&middles[i], &middles[j], sizeof *middles) == (seeds[i] == seeds[j]));
@@ -433,10 +392,11 @@ static void the_seed_decides_the_path(void) {
 
 static void check_resolved_after_shake(const Ends *ends, int images, int64_t seed, double margin) {
   neb_Band band = band_of(ends, images);
-  neb_RouteReport report = resolve(&band, 1000, &(Physics){0});
+  Caller caller = copper_caller();
+  neb_RouteReport report = resolve(&band, &caller);
   neb_drop_RouteReport(&report);
   shake(&band, 0.05, seed);
-  report = resolve(&band, 1000, &(Physics){0});
+  report = resolve(&band, &caller);
   assert(report.steps > 0);
   check_hops(ends, &report, margin);
   neb_drop_RouteReport(&report);
@@ -471,5 +431,4 @@ int main(int argc, char **argv) {
   each_atom_takes_its_own_step_and_the_pass_is_still_found();
   the_seed_decides_the_path();
   a_shaken_route_resolves_into_the_same_hops(count / 2);
-  return failures > 0;
 }

@@ -4,7 +4,7 @@
 #include <stdlib.h>
 #include <string.h>
 #include "../examples/copper.h"
-#include "neb.h"
+#include "calls.h"
 
 enum { MAX_ATOMS = 4000, NO_ATOM = -1 };
 static const double PLANE = SIDE / PLANES;
@@ -17,8 +17,6 @@ typedef struct {
   int64_t frozen;
   Vector start[MAX_ATOMS], end[MAX_ATOMS];
 } Hop;
-
-static int failures;
 
 static double dot(Vector a, Vector b) { return a.x * b.x + a.y * b.y + a.z * b.z; }
 
@@ -74,7 +72,7 @@ static double large_copper(const Hop *hop, const Vector *at, Vector *forces) {
   return energy;
 }
 
-static neb_F64OrNone answer(void *context, int64_t image, neb_Vec3F64Slice at, neb_MutableVec3F64Slice forces) {
+static neb_F64OrNone physics(void *context, int64_t image, Vectors at, neb_MutableVec3F64Slice forces) {
   (void)image;
   const Hop *hop = context;
   return (neb_F64OrNone){true, (hop->side ? large_copper : tethered)(hop, at.data, forces.data)};
@@ -115,34 +113,25 @@ static void fill_cube(Hop *hop, int planes, int skipped) {
   }
 }
 
-static bool is_near(neb_Barriers barriers, double barrier) {
-  return fabs(barriers.forward - barrier) <= 0.01 && fabs(barriers.backward - barrier) <= 0.01;
-}
-
 static bool comes_back(Hop *hop, int seed) {
   Vector cell[] = {{hop->side, 0, 0}, {0, hop->side, 0}, {0, 0, hop->side}};
   neb_System system = {.cell = {cell, hop->side ? 3 : 0}, .frozen = {&hop->frozen, hop->frozen != NO_ATOM}};
-  neb_BandOrBadInput band = neb_Band_new(&system, (neb_Vec3F64Slice){hop->start, hop->atoms},
-                                         (neb_Vec3F64Slice){hop->end, hop->atoms}, 7);
-  assert(band.kind == neb_BandOrBadInput_ok);
-  assert(neb_Band_shake(&band.ok, 0.1, seed).kind == neb_NothingOrBadShakeSize_ok);
+  neb_Band band = band_between(system, hop->start, hop->end, hop->atoms, 7);
+  Caller caller = caller_with(physics, hop);
+  shake(&band, 0.1, seed);
 
-  neb_Settings settings = neb_default_settings();
-  neb_ReportOrRelaxError relaxed = neb_Band_relax(&band.ok, &settings, answer, hop);
-  assert(relaxed.kind == neb_ReportOrRelaxError_ok);
-  bool is_right = relaxed.ok.outcome == neb_Outcome_converged && relaxed.ok.dips.size == 0 &&
-                  is_near(relaxed.ok.barriers, hop->barrier);
-  neb_drop_Report(&relaxed.ok);
+  neb_Report relaxed = relax(&band, &caller);
+  bool is_right = relaxed.outcome == neb_Outcome_converged && relaxed.dips.size == 0 &&
+                  are_near(relaxed.barriers, hop->barrier, 0.01);
+  neb_drop_Report(&relaxed);
 
   if (is_right) {
-    neb_ImageLimits limits = neb_default_image_limits();
-    neb_RouteReportOrRelaxError route = neb_Band_resolve(&band.ok, &settings, &limits, answer, hop);
-    assert(route.kind == neb_RouteReportOrRelaxError_ok);
-    is_right = route.ok.outcome == neb_HopOutcome_converged && route.ok.hops.size == 1 &&
-               is_near(route.ok.hops.data[0].barriers, hop->barrier);
-    neb_drop_RouteReport(&route.ok);
+    neb_RouteReport route = resolve(&band, &caller);
+    is_right = route.outcome == neb_HopOutcome_converged && route.hops.size == 1 &&
+               are_near(route.hops.data[0].barriers, hop->barrier, 0.01);
+    neb_drop_RouteReport(&route);
   }
-  neb_drop_Band(&band.ok);
+  neb_drop_Band(&band);
   return is_right;
 }
 
@@ -150,8 +139,8 @@ static bool comes_back(Hop *hop, int seed) {
 static void check_seeds(Hop *hop, int seeds) {
   int wrong = 0;
   for (int seed = 1; seed <= seeds; seed++) wrong += !comes_back(hop, seed);
-  printf("%s: %d of %d seeds are wrong\n", hop->name, wrong, seeds);
-  if (100 * wrong > seeds) failures++;
+  fprintf(stderr, "%s: %d of %d seeds are wrong\n", hop->name, wrong, seeds);
+  assert(100 * wrong <= seeds);
 }
 
 static void check_tethered(int seeds) {
@@ -189,5 +178,4 @@ int main(int argc, char **argv) {
   check_interstitial("an interstitial, with an atom frozen", atom_on(16, 8, 8, 8), seeds);
   check_interstitial("an interstitial", NO_ATOM, seeds);
   check_vacancy(seeds);
-  return failures > 0;
 }
