@@ -1,15 +1,99 @@
-// Tests that one hop in a large system comes back as that hop after a shake of the advised size.
+// Tests shaking: first in the example's copper, and then that one hop in a large system comes back
+// as that hop after a shake of the advised size.
 #include <assert.h>
 #include <stdio.h>
 #include <stdlib.h>
 #include <string.h>
-#include "../examples/copper.h"
 #include "calls.h"
+#include "lattice.h"
+#include "walks.h"
 
-enum { MAX_ATOMS = 4000, NO_ATOM = -1 };
-static const double PLANE = SIDE / PLANES;
+static const Route DIRECT_HOP = {1, {{1, 1, 0}}};
 
-// A hop's two ends. `side` is that of the repeating cube, or 0 if nothing repeats.
+typedef struct { Vector atoms[ATOMS]; } Arrangement;
+
+// Returns image 3 of a band of seven that hasn't been evaluated.
+static Arrangement middle_of(neb_Band *band) {
+  Caller caller = copper_caller();
+  caller.settings.max_steps = 0;
+  neb_Report report = relax(band, &caller);
+  assert(report.path.size == 7 && caller.answers == 7);
+  Arrangement middle;
+  memcpy(middle.atoms, report.path.data[3].positions.data, sizeof middle.atoms);
+  neb_drop_Report(&report);
+  return middle;
+}
+
+static void each_atom_takes_its_own_step_and_the_pass_is_still_found(void) {
+  Ends ends = ends_of(DIRECT_HOP, false);
+  neb_Band straight = band_of(&ends, 7), band = band_of(&ends, 7);
+  shake(&band, 0.1, 1);
+  Arrangement before = middle_of(&straight), after = middle_of(&band);
+
+  Vector steps[ATOMS], low = {0}, high = {0};
+  double longest = 0;
+  for (int atom = 0; atom < ATOMS; atom++) {
+    Vector step = steps[atom] = add_scaled(after.atoms[atom], before.atoms[atom], -1);
+    for (int other = 0; other < atom; other++) assert(length_of(add_scaled(step, steps[other], -1)) > 1e-9);
+    longest = fmax(longest, length_of(step));
+    low = (Vector){fmin(low.x, step.x), fmin(low.y, step.y), fmin(low.z, step.z)};
+    high = (Vector){fmax(high.x, step.x), fmax(high.y, step.y), fmax(high.z, step.z)};
+  }
+  assert(0.05 < longest && longest <= 0.1);
+  assert(low.x < 0 && low.y < 0 && low.z < 0 && high.x > 0 && high.y > 0 && high.z > 0);
+
+  Caller caller = copper_caller();
+  neb_Report report = relax(&band, &caller);
+  assert(report.outcome == neb_Outcome_converged && 7 + caller.answers <= 200);
+  assert(are_near(report.barriers, BARRIER, 0.005));
+  neb_drop_Report(&report);
+  neb_drop_Band(&band);
+  neb_drop_Band(&straight);
+}
+
+static void the_seed_decides_the_path(void) {
+  Ends ends = ends_of(DIRECT_HOP, false);
+  int64_t seeds[] = {7, 7, 0, 1, -1};
+  Arrangement middles[5];
+  for (int i = 0; i < 5; i++) {
+    neb_Band band = band_of(&ends, 7);
+    shake(&band, 0.1, seeds[i]);
+    middles[i] = middle_of(&band);
+    neb_drop_Band(&band);
+    for (int j = 0; j < i; j++) {
+      assert(is_same_bits(&middles[i], &middles[j], sizeof *middles) == (seeds[i] == seeds[j]));
+    }
+  }
+}
+
+static void check_resolved_after_shake(const Ends *ends, int images, int64_t seed, double margin) {
+  neb_Band band = band_of(ends, images);
+  Caller caller = copper_caller();
+  neb_RouteReport report = resolve(&band, &caller);
+  neb_drop_RouteReport(&report);
+  shake(&band, 0.05, seed);
+  report = resolve(&band, &caller);
+  assert(report.steps > 0);
+  check_hops(ends, &report, margin);
+  neb_drop_RouteReport(&report);
+  neb_drop_Band(&band);
+}
+
+static void a_shaken_route_resolves_into_the_same_hops(int count) {
+  Ends ends = ends_of(SQUARE_TURN, false);
+  check_resolved_after_shake(&ends, 10, 3, 0.005);
+
+  // This is where routes.c's draws end, so that these routes aren't the same as those.
+  memcpy(draw_state, (unsigned short[]){30366, 46907, 17709}, sizeof draw_state);
+  for (int seed = 0; seed < count; seed++) {
+    ends = draw_ends(1 + draw(MAX_HOPS));
+    check_resolved_after_shake(&ends, 3 + draw(14), seed, 0.015);
+  }
+}
+
+enum { MAX_ATOMS = 4000 };
+
+// A hop's two ends in a large system. `side` is that of the repeating cube, or 0 if nothing repeats.
 typedef struct {
   const char *name;
   double barrier, side;
@@ -17,8 +101,6 @@ typedef struct {
   int64_t frozen;
   Vector start[MAX_ATOMS], end[MAX_ATOMS];
 } Hop;
-
-static double dot(Vector a, Vector b) { return a.x * b.x + a.y * b.y + a.z * b.z; }
 
 // Atom 0 crosses a hump, and each of the others is tied to its own site.
 static double tethered(const Hop *hop, const Vector *at, Vector *forces) {
@@ -100,17 +182,11 @@ static void bring_to_rest(const Hop *hop, Vector *at) {
   assert(!"the atoms came to rest");
 }
 
-static int atom_on(int planes, int x, int y, int z) { return ((z * planes + y) * planes + x) / 2; }
-
-// Puts an atom on each site at both ends, leaving out the first `skipped` sites.
-static void fill_cube(Hop *hop, int planes, int skipped) {
-  hop->side = planes * PLANE;
-  for (int i = skipped; i < planes * planes * planes; i++) {
-    int x = i % planes, y = i / planes % planes, z = i / planes / planes;
-    if ((x + y + z) % 2) continue;
-    hop->start[hop->atoms] = hop->end[hop->atoms] = (Vector){x * PLANE, y * PLANE, z * PLANE};
-    hop->atoms++;
-  }
+// Puts each atom on its site at both ends.
+static void fill_cube(Hop *hop, Lattice lattice) {
+  hop->side = lattice.planes * SIDE / PLANES;
+  hop->atoms = fill(lattice, hop->start);
+  fill(lattice, hop->end);
 }
 
 static bool comes_back(Hop *hop, int seed) {
@@ -150,11 +226,13 @@ static void check_tethered(int seeds) {
   check_seeds(&hop, seeds);
 }
 
-static void check_interstitial(const char *name, int64_t frozen, int seeds) {
+static void check_interstitial(const char *name, bool is_anchored, int seeds) {
+  Lattice lattice = {.planes = 16};
+  int64_t frozen = is_anchored ? atom_on(lattice, (Site){8, 8, 8}) : NO_ATOM;
   Hop hop = {.name = name, .barrier = 0.128, .frozen = frozen};
-  fill_cube(&hop, 16, 0);
+  fill_cube(&hop, lattice);
   hop.start[0].x = -1.07;
-  hop.end[atom_on(16, 1, 1, 0)].y = 2.87;
+  hop.end[atom_on(lattice, (Site){1, 1, 0})].y = 2.87;
   hop.start[hop.atoms] = (Vector){1.07, 0, 0};
   hop.end[hop.atoms++] = (Vector){1.8, 0.73, 0};
   bring_to_rest(&hop, hop.start);
@@ -164,18 +242,22 @@ static void check_interstitial(const char *name, int64_t frozen, int seeds) {
 
 static void check_vacancy(int seeds) {
   Hop hop = {.name = "a vacancy", .barrier = 0.761, .frozen = NO_ATOM};
-  fill_cube(&hop, 20, 1);
-  hop.end[atom_on(20, 1, 1, 0) - 1] = (Vector){0};
+  Lattice lattice = {.planes = 20, .has_vacancy = true};
+  fill_cube(&hop, lattice);
+  hop.end[atom_on(lattice, (Site){1, 1, 0})] = (Vector){0};
   bring_to_rest(&hop, hop.start);
   bring_to_rest(&hop, hop.end);
   check_seeds(&hop, seeds);
 }
 
-// An argument says how many seeds to try in copper.
+// An argument says how many seeds to try in large copper.
 int main(int argc, char **argv) {
   int seeds = argc > 1 ? atoi(argv[1]) : 3;
+  each_atom_takes_its_own_step_and_the_pass_is_still_found();
+  the_seed_decides_the_path();
+  a_shaken_route_resolves_into_the_same_hops(20);
   check_tethered(100);
-  check_interstitial("an interstitial, with an atom frozen", atom_on(16, 8, 8, 8), seeds);
-  check_interstitial("an interstitial", NO_ATOM, seeds);
+  check_interstitial("an interstitial, with an atom frozen", true, seeds);
+  check_interstitial("an interstitial", false, seeds);
   check_vacancy(seeds);
 }
