@@ -1,7 +1,9 @@
 // Finds a low-energy route between two arrangements of atoms by the nudged elastic band method.
 // The caller keeps the physics, and is asked for energies and forces.
 
-import ./core/chain { Chain, Interruption, has_left, is_sample_accounted_for, was_vacated }
+import ./core/chain {
+  Chain, Interruption, was_vacated_by_number, is_sample_accounted_for, was_vacated,
+}
 import ./core/course { Course }
 import ./core/freedom { Freedom }
 import ./core/geometry { Vector }
@@ -119,7 +121,7 @@ spec fn Band.has_no_answers(self) -> Bool {
 // the same steps.
 export fn Band.shake(edit self, size: F64, seed: Int) fails BadShakeSize uses nothing {
   // The ends and the frozen atoms never move, and no image is added or removed.
-  claim @chain.is_anchored_like(old @chain) and identical(@courses, old @courses)
+  claim @chain.keeps_anchors_by_number(old @chain) and identical(@courses, old @courses)
 
   // No atom moves by more than the size, apart from rounding.
   claim every at, image in @chain.images {
@@ -154,8 +156,8 @@ export fn Band.relax(
   potential: fn(Int, [Vector], edit [Vector]) -> F64?,
 ) -> Report fails RelaxError {
   // The ends and the frozen atoms never move, even in what the caller is shown along the way.
-  claim @chain.is_anchored_like(old @chain)
-  claim before chain.ask(at, asked) { (old @chain).allows(at, asked) }
+  claim @chain.keeps_anchors_by_number(old @chain)
+  claim before chain.ask(at, asked) { (old @chain).fits_anchors_by_number(at, asked) }
 
   // Every answer on record is one that the caller gave for that arrangement.
   claim every image in @chain.images { is_sample_accounted_for(image, old @chain.images) }
@@ -165,23 +167,23 @@ export fn Band.relax(
   claim before chain.ask(is_frozen: dropped) { identical(dropped, old @chain.space.is_frozen) }
 
   // An image keeps its answer until it moves, even if the call fails.
-  claim every at, image in old @chain.images {
-    image.sample is none or identical(@chain.images[at], image) or has_left(at, image.positions)
-  }
+  claim @chain.keeps_answers_by_number(old @chain)
 
   claim after chain.ask(at, asked) returned answer {
-    @chain.holds(at, asked, answer) or has_left(at, asked)
+    @chain.has_answer_by_number(at, asked, answer) or was_vacated_by_number(at, asked)
   }
 
   // The caller isn't asked again about an arrangement until the image that had it has moved.
   claim before chain.ask(positions: asked) {
     every at, image in old @chain.images {
-      image.sample is none or image.positions != asked or has_left(at, image.positions)
+      image.sample is none or image.positions != asked or was_vacated_by_number(at, image.positions)
     }
   }
 
   claim before chain.ask(positions: asked) {
-    after chain.ask(at, earlier) returned _ { earlier != asked or has_left(at, earlier) }
+    after chain.ask(at, earlier) returned _ {
+      earlier != asked or was_vacated_by_number(at, earlier)
+    }
   }
 
   // The report is about the band as it now stands, and the forces there bear out its outcome.
@@ -216,14 +218,12 @@ export fn Band.relax(
   loop {
     invariant Chain.advance.calls.size == steps
     invariant not chain.ask failed _
-    invariant @chain.is_anchored_like(old @chain)
+    invariant @chain.keeps_anchors_by_number(old @chain)
     invariant every image in @chain.images { is_sample_accounted_for(image, old @chain.images) }
-    invariant every at, image in old @chain.images {
-      image.sample is none or identical(@chain.images[at], image) or has_left(at, image.positions)
-    }
+    invariant @chain.keeps_answers_by_number(old @chain)
 
     invariant after chain.ask(at, asked) returned answer {
-      @chain.holds(at, asked, answer) or has_left(at, asked)
+      @chain.has_answer_by_number(at, asked, answer) or was_vacated_by_number(at, asked)
     }
 
     @chain.evaluate(potential) catch reason { fail :interrupted(reason) }
@@ -252,8 +252,8 @@ export fn Band.resolve(
   potential: fn(Int, [Vector], edit [Vector]) -> F64?,
 ) -> RouteReport fails RelaxError {
   // The ends and the frozen atoms never move, even in what the caller is shown along the way.
-  claim @chain.is_grown_from(old @chain)
-  claim before chain.ask(positions: asked) { (old @chain).has_frozen_atoms_of(asked) }
+  claim @chain.keeps_anchors(old @chain)
+  claim before chain.ask(positions: asked) { (old @chain).fits_anchors(asked) }
   claim @chain.images.size <= max(old @chain.images.size, limits.max_in_band)
 
   // Every answer on record is one that the caller gave for that arrangement.
@@ -262,9 +262,9 @@ export fn Band.resolve(
   claim before chain.ask(is_frozen: dropped) { identical(dropped, old @chain.space.is_frozen) }
 
   // An image keeps its answer until it moves, and until then the caller isn't asked for it again.
-  claim @chain.has_kept_answers_of(old @chain)
+  claim @chain.keeps_answers(old @chain)
   claim after chain.ask(positions: asked) returned _ {
-    @chain.has_answer_for(asked) or was_vacated(asked)
+    @chain.has_answer(asked) or was_vacated(asked)
   }
 
   claim before chain.ask(positions: asked) {
@@ -333,11 +333,11 @@ export fn Band.resolve(
     invariant Stepper.resolve.calls.size == steps
     invariant steps > 0 or identical(@chain, old @chain)
     invariant not chain.ask failed _
-    invariant @chain.is_grown_from(old @chain)
-    invariant @chain.has_kept_answers_of(old @chain)
+    invariant @chain.keeps_anchors(old @chain)
+    invariant @chain.keeps_answers(old @chain)
     invariant every image in @chain.images { is_sample_accounted_for(image, old @chain.images) }
     invariant after chain.ask(positions: asked) returned _ {
-      @chain.has_answer_for(asked) or was_vacated(asked)
+      @chain.has_answer(asked) or was_vacated(asked)
     }
 
     @chain.evaluate(potential) catch reason { fail :interrupted(reason) }
@@ -350,14 +350,14 @@ export fn Band.resolve(
     }
 
     spec evaluated = @chain
-    prove evaluated.is_grown_from(old @chain)
+    prove evaluated.keeps_anchors(old @chain)
     prove every image in evaluated.images { is_sample_accounted_for(image, old @chain.images) }
     prove after chain.ask(positions: asked) returned _ {
-      evaluated.has_answer_for(asked) or was_vacated(asked)
+      evaluated.has_answer(asked) or was_vacated(asked)
     }
 
     @stepper.resolve(edit @chain, hops, settings, limits, @freedom)
-    proof chain.growth_carries_over(old @chain, evaluated, @chain)
+    proof chain.anchors_carry_over(old @chain, evaluated, @chain)
     steps += 1
   }
 }

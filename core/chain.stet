@@ -1,6 +1,8 @@
 // The images of a band, and what the caller has said about each. Only this module moves an image or
 // asks about one, so it's where the ends are held still and answers are kept from going stale.
 
+part chain_rules
+
 import ./geometry { Vector }
 import ./settings { max_images }
 import ./space { BadInput, Space, System, keeps_frozen }
@@ -156,7 +158,7 @@ pub fn mean_spacing(distances: [F64], first: Int, last: Int) -> F64 {
 
 // Moves the images between the ends. `moves` has a vector for each atom, one image after another.
 pub fn Chain.advance(edit self, moves: [Vector]) {
-  claim @is_anchored_like(old self)
+  claim @keeps_anchors_by_number(old self)
 
   // An image keeps its sample if it stays where it was, and otherwise loses it.
   claim every image in 0..@images.size { is_kept_or_forgotten(old @images[image], @images[image]) }
@@ -169,7 +171,7 @@ pub fn Chain.advance(edit self, moves: [Vector]) {
 pub fn Chain.advance_between(edit self, first: Int, last: Int, moves: [Vector]) {
   require 0 <= first < last < @images.size
 
-  claim @is_anchored_like(old self)
+  claim @keeps_anchors_by_number(old self)
   claim every image in 0..@images.size { is_kept_or_forgotten(old @images[image], @images[image]) }
   claim every image in 0..@images.size {
     first < image < last or identical(@images[image], old @images[image])
@@ -189,22 +191,6 @@ pub fn Chain.advance_between(edit self, first: Int, last: Int, moves: [Vector]) 
 // cost the caller an evaluation, to learn nothing.
 fn is_rounding_noise(way: [Vector], positions: [Vector]) -> Bool {
   geometry.longest(way) <= 1e-13 * geometry.longest(positions)
-}
-
-pub spec fn is_kept_or_forgotten(before: Image, after: Image) -> Bool {
-  identical(after, before) or (after.positions != before.positions and after.sample is none)
-}
-
-// Says that each atom is where the other chain has it, or has made just one of the moves from
-// there.
-spec fn Chain.is_moved_by(self, moves: [Vector], other: Chain) -> Bool {
-  @images.size == other.images.size and every at, image in @images {
-    from = other.images[at].positions
-    from.size == image.positions.size and every atom, position in image.positions {
-      identical(position, from[atom])
-        or any move in moves { identical(position, from[atom] + move * 1.0) }
-    }
-  }
 }
 
 // Adds `count` images, evenly spaced along the short way from an image to the next.
@@ -250,14 +236,14 @@ pub fn Chain.evaluate(edit self, potential: fn(Int, [Vector], edit [Vector]) -> 
     every ask(positions: earlier) returned _ { earlier != asked }
   }
 
-  claim every ask(at, asked) returned answer { @holds(at, asked, answer) }
+  claim every ask(at, asked) returned answer { @has_answer_by_number(at, asked, answer) }
 
   // Each sample is for its image's own arrangement.
   claim every image in @images { is_sample_accounted_for(image, old @images) }
 
   for at in 0..@images.size {
     invariant every ask(index, asked) returned answer {
-      index < at and @holds(index, asked, answer)
+      index < at and @has_answer_by_number(index, asked, answer)
     }
 
     invariant every done in 0..at { @images[done].sample is not none }
@@ -267,36 +253,6 @@ pub fn Chain.evaluate(edit self, potential: fn(Int, [Vector], edit [Vector]) -> 
     @images[at].sample = @sample_at(positions) else ask(at, positions, @space.is_frozen, potential)
   }
 }
-
-pub spec fn is_sample_accounted_for(image: Image, known: [Image]) -> Bool {
-  if image.sample is some(sample) {
-    (any twin in known {
-      is_same(twin.positions, image.positions) and identical(twin.sample, image.sample)
-    })
-      or (any ask(positions: asked) returned answer {
-        is_same(asked, image.positions) and identical(answer, sample)
-      })
-  }
-}
-
-// Says that some step has left image number `image` in another arrangement than this one.
-pub spec fn has_left(image: Int, positions: [Vector]) -> Bool {
-  any Chain.advance(moved) returned _ { moved.is_away(image, positions) }
-}
-
-spec fn Chain.is_away(self, image: Int, positions: [Vector]) -> Bool {
-  0 <= image < @images.size and @images[image].positions != positions
-}
-
-pub spec fn Chain.holds(self, image: Int, positions: [Vector], answer: Sample) -> Bool {
-  0 <= image < @images.size
-    and identical(@images[image].positions, positions)
-    and @images[image].sample is some(sample)
-    and identical(sample, answer)
-}
-
-// Unlike `==`, this is true of an arrangement and itself even if it holds a NaN.
-spec fn is_same(a: [Vector], b: [Vector]) -> Bool { identical(a, b) or a == b }
 
 // Two images can have the same arrangement, as the ends of a path around the cell do.
 fn Chain.sample_at(self, positions: [Vector]) -> Sample? {
@@ -365,73 +321,4 @@ spec fn Sample.records(self, energy: F64, forces: [Vector], is_frozen: [Bool]) -
   identical(@energy, energy) and @forces.size == forces.size and every atom, force in @forces {
     identical(force, if is_frozen.get(atom) == true { Vector.zero() } else { forces[atom] })
   }
-}
-
-// Says that the two chains have the same ends and the same frozen atoms, bit for bit.
-pub spec fn Chain.is_anchored_like(self, other: Chain) -> Bool {
-  last = @images.size - 1
-  identical(@space, other.space)
-    and @images.size == other.images.size
-    and identical(@images[0].positions, other.images[0].positions)
-    and identical(@images[last].positions, other.images[last].positions)
-    and every image in 0..@images.size {
-      keeps_frozen(@space.is_frozen, other.images[image].positions, @images[image].positions)
-    }
-}
-
-// Says that image number `image` could take this arrangement, and no end or frozen atom would move.
-pub spec fn Chain.allows(self, image: Int, positions: [Vector]) -> Bool {
-  0 <= image < @images.size
-    and keeps_frozen(@space.is_frozen, @images[image].positions, positions)
-    and (0 < image < @images.size - 1 or identical(positions, @images[image].positions))
-}
-
-// The rest are for a chain that may gain images, where an image's number doesn't identify it.
-
-// Says that this chain has the other's ends and frozen atoms, bit for bit, and no fewer images.
-pub spec fn Chain.is_grown_from(self, other: Chain) -> Bool {
-  identical(@space, other.space)
-    and @images.size >= other.images.size
-    and identical(@images[0].positions, other.images[0].positions)
-    and identical(
-      @images[@images.size - 1].positions,
-      other.images[other.images.size - 1].positions,
-    )
-    and every image in @images { other.has_frozen_atoms_of(image.positions) }
-}
-
-// Says that an arrangement has its frozen atoms just where one of the images does.
-pub spec fn Chain.has_frozen_atoms_of(self, positions: [Vector]) -> Bool {
-  any image in @images { keeps_frozen(@space.is_frozen, image.positions, positions) }
-}
-
-pub spec fn Chain.has_answer_for(self, positions: [Vector]) -> Bool {
-  any image in @images {
-    image.sample is not none and identical(image.positions, positions)
-  }
-}
-
-// Says that some move has left no image with an answer for this arrangement.
-pub spec fn was_vacated(positions: [Vector]) -> Bool {
-  any Chain.advance_between(moved) returned _ { not moved.has_answer_for(positions) }
-}
-
-// Says that each sample here is on an image that the other chain has too.
-pub spec fn Chain.has_only_samples_of(self, other: Chain) -> Bool {
-  every image in @images {
-    image.sample is none or any twin in other.images { identical(twin, image) }
-  }
-}
-
-// Says that each of the other chain's answers is still here, unless its image has moved.
-pub spec fn Chain.has_kept_answers_of(self, other: Chain) -> Bool {
-  every image in other.images {
-    image.sample is none or @has_answer_for(image.positions) or was_vacated(image.positions)
-  }
-}
-
-pub proof fn growth_carries_over(first: Chain, second: Chain, third: Chain) {
-  require second.is_grown_from(first), third.is_grown_from(second)
-
-  claim third.is_grown_from(first)
 }

@@ -90,12 +90,12 @@ pub fn insert(edit chain: Chain, added: [Int]) {
   proved require chain.images.size + added.sum() <= max_images
   proved require every count in added { count >= 0 }
 
-  claim chain.is_grown_from(old chain) and chain.has_only_samples_of(old chain)
-  claim chain.has_kept_answers_of(old chain)
+  claim chain.keeps_anchors(old chain) and chain.has_only_samples_of(old chain)
+  claim chain.keeps_answers(old chain)
   claim chain.images.size == old chain.images.size + added.sum()
 
   for image, count in reverse added {
-    invariant chain.is_grown_from(old chain) and chain.has_only_samples_of(old chain)
+    invariant chain.keeps_anchors(old chain) and chain.has_only_samples_of(old chain)
     invariant chain.images.size == old chain.images.size + added[image..].sum()
 
     chain.insert_after(image, count)

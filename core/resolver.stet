@@ -46,9 +46,9 @@ pub fn Resolver.step(
   // A step that moves images leaves each converged hop alone, along with its resting places.
   claim if Chain.advance_between called { spares_converged(hops, old chain, chain) }
 
-  claim chain.is_grown_from(old chain)
+  claim chain.keeps_anchors(old chain)
   claim chain.has_only_samples_of(old chain)
-  claim chain.has_kept_answers_of(old chain)
+  claim chain.keeps_answers(old chain)
   claim chain.images.size <= max(old chain.images.size, limits.max_in_band)
 
   var earlier = replace(edit @optimizers, Map())
@@ -60,7 +60,7 @@ pub fn Resolver.step(
 
   for push in take pushes(chain, hops, settings, freedom) {
     invariant spares_converged(hops, old chain, chain)
-    invariant chain.is_anchored_like(old chain) and chain.has_only_samples_of(old chain)
+    invariant chain.keeps_anchors_by_number(old chain) and chain.has_only_samples_of(old chain)
 
     var optimizer = earlier.swap_remove(push.group) else Optimizer()
 

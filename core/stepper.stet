@@ -48,9 +48,9 @@ pub fn Stepper.resolve(
   // Even a step that smooths leaves each converged hop alone.
   claim if Chain.advance_between called { resolver.spares_converged(hops, old chain, chain) }
 
-  claim chain.is_grown_from(old chain)
+  claim chain.keeps_anchors(old chain)
   claim chain.has_only_samples_of(old chain)
-  claim chain.has_kept_answers_of(old chain)
+  claim chain.keeps_answers(old chain)
   claim chain.images.size <= max(old chain.images.size, limits.max_in_band)
 
   // A rough path's dips mean nothing, so it moves as a whole. But a finished hop has to stay still.
