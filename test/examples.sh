@@ -5,6 +5,12 @@ set -e
 out=dist/examples
 hosts/c/build.sh $out hosts/c/examples/*.c
 
+# README.md's first program is valley.c, word for word.
+awk '/^```$/ { exit } is_code { print } /^```c$/ { is_code = 1 }' README.md |
+  diff - hosts/c/examples/valley.c
+$out/valley > $out/valley.txt
+echo '1.000 forward, 1.000 back' | diff - $out/valley.txt
+
 $out/vacancy > $out/vacancy.txt
 cat $out/vacancy.txt
 grep -qx 'The barrier is 0.747 eV forward and 0.747 eV back.' $out/vacancy.txt

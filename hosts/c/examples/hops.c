@@ -1,4 +1,4 @@
-// Prints each hop of a route. README.md shows this program.
+// Prints each hop of a route.
 #include <math.h>
 #include <stdio.h>
 #include "neb.h"
