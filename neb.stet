@@ -235,6 +235,7 @@ export fn Band.relax(
       return Report(@chain, forces, settings, steps)
     }
 
+    prove every image in @chain.images { is_sample_accounted_for(image, old @chain.images) }
     @stepper.relax(edit @chain, forces, settings, @freedom)
     steps += 1
   }
