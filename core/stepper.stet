@@ -16,7 +16,7 @@ pub type Stepper = smoothing(Smoother) | relaxing(Optimizer) | resolving(Resolve
 pub fn Stepper.new() -> Stepper { :smoothing(Smoother()) }
 
 // Smooths a rough path, or else moves the whole band by `nudged`, which has its nudged forces.
-pub fn Stepper.relax(
+pub inline fn Stepper.relax(
   edit self,
   edit chain: Chain,
   take nudged: List<Vector>,
