@@ -11,6 +11,7 @@
 8. **A shake moves no atom by more than my size, apart from rounding.**
 9. **The same band, size and seed give the same path, bit for bit, on every run.**
 10. **After a shake of the advised size, a single hop comes back as one hop with its barrier, in a large crystal too.**
+11. **The library doesn't change how the rest of my program gets its memory.**
 
 ## Other rules
 ### Making a band
