@@ -38,27 +38,24 @@ pub fn Smoother.step(
   freedom: Freedom,
 ) -> List<Vector>? {
   if @steps >= max_steps { return none }
-  ways = seen_from(chain, freedom, :start).map(segment => segment.way)
-  shares = shares_in_route(ways)
-  route = ways.map(way => weighted(way, shares))
+  (route, zigzag) = without_zigzag(seen_from(chain, freedom, :start))
   limit = if @steps == 0 { rough_zigzag } else { smooth_zigzag }
-  is_rough = zigzag(ways, route) > limit
+  is_rough = zigzag > limit
   if not is_rough { return none }
-  segments = segments_along(route, chain)
-  forces = forces_along(segments, chain, settings.spring)
+  (forces, progress) = forces_along(route, chain, settings.spring)
   if not (longest(forces) > settled_share * settings.tolerance) { return none }
 
   @steps += 1
 
   // allow(slow-guard): it adds one pass over the forces to the dozens that a step makes
-  @optimizer.step(forces, settings.move_limit(segments.mean_progress()))
+  @optimizer.step(forces, settings.move_limit(progress))
 }
 
 // Returns how far each atom gets from one end to the other, as a fraction of the farthest. If none
 // gets anywhere, they all count in full.
-fn shares_in_route(ways: [List<Vector>]) -> List<F64> {
-  var overall = copy ways[0]
-  for way in ways[1..] { overall = add_scaled(overall, way, 1.0) }
+fn shares_in_route(path: [Segment]) -> List<F64> {
+  var overall = copy path[0].way
+  for segment in path[1..] { overall = add_scaled(overall, segment.way, 1.0) }
   farthest = longest(overall)
   overall.map(part => if farthest > 0.0 { part.length() / farthest } else { 1.0 })
 }
@@ -67,37 +64,49 @@ fn weighted(way: [Vector], shares: [F64]) -> List<Vector> {
   List.filled_by(way.size, atom => way[atom] * shares[atom])
 }
 
-// Returns how much the rest of the ways doubles back from one segment to the next, beside the
-// progress along the route. After a shake, it's about the square of the length of an image's steps
-// over that of the spacing.
-fn zigzag(ways: [List<Vector>], route: [List<Vector>]) -> F64 {
-  rest = List.filled_by(ways.size, at => add_scaled(ways[at], route[at], -1.0))
-  var back = 0.0, onward = 0.0
-  for at in 1..ways.size {
-    back -= dot(rest[at - 1], rest[at])
-    onward += length(route[at - 1]) * length(route[at])
+// Returns each segment's progress along the route, and how much the rest of the ways doubles back
+// from one segment to the next, beside that progress. After a shake, that's about the square of the
+// length of an image's steps over that of the spacing.
+fn without_zigzag(take path: List<Segment>) -> (List<List<Vector>>, F64) {
+  shares = shares_in_route(path)
+  var route = List<List<Vector>>(), rest_behind = List<Vector>(), back = 0.0, onward = 0.0
+  for at, segment in take path {
+    route.push(weighted(segment.way, shares))
+    rest = add_scaled(segment.way, route[at], -1.0)
+    if at > 0 {
+      back -= dot(rest_behind, rest)
+      onward += length(route[at - 1]) * length(route[at])
+    }
+
+    rest_behind = rest
   }
 
-  if onward > 0.0 { back / onward } else { 0.0 }
+  (route, if onward > 0.0 { back / onward } else { 0.0 })
 }
 
 // The rough path's energies are mostly those of its zigzag, so which way is uphill comes from the
 // forces along the route.
-fn segments_along(route: [List<Vector>], chain: Chain) -> Segments {
+fn segments_along(take route: List<List<Vector>>, chain: Chain) -> Segments {
   real = chain.images.map(image => image.known().forces[..])
-  Segments.of(List.filled_by(route.size, at => Segment {
-    way: route[at],
-    rise: -(dot(real[at], route[at]) + dot(real[at + 1], route[at])) / 2.0,
-  }))
+  var segments = List<Segment>()
+  for at, way in take route {
+    rise = -(dot(real[at], way) + dot(real[at + 1], way)) / 2.0
+    segments.push(Segment { way, rise })
+  }
+
+  Segments.of(segments)
 }
 
-// No image climbs, since those energies don't show where the humps are.
-fn forces_along(segments: Segments, chain: Chain, spring: F64) -> List<Vector> {
+// Returns the forces on the inner images, and the spacing that their springs see. No image climbs,
+// since the energies don't show where the humps are.
+fn forces_along(take route: List<List<Vector>>, chain: Chain, spring: F64) -> (List<Vector>, F64) {
+  segments = segments_along(route, chain)
   var forces = List<Vector>()
+  forces.reserve((segments.count() - 1) * chain.space.is_frozen.size)
   for at in 1..segments.count() {
     real = chain.images[at].known().forces
     forces.extend(nudge.spaced(real, segments.behind(at), segments.ahead(at), spring))
   }
 
-  forces
+  (forces, segments.mean_progress())
 }
