@@ -41,8 +41,8 @@ pub type Optimizer {
 pub fn Optimizer.new() -> Optimizer { Optimizer {} }
 
 // Returns how to move each atom, by at most `max_move`. The next call needs the forces after that
-// move.
-pub fn Optimizer.step(edit self, take forces: List<Vector>, max_move: F64) -> List<Vector> {
+// move. The moves are only lent, since that call learns from them, so leave them unchanged.
+pub fn Optimizer.step(edit self, take forces: List<Vector>, max_move: F64) -> edit [Vector] {
   require longest(forces) > 0.0
 
   strongest = longest(forces)
@@ -64,12 +64,12 @@ pub fn Optimizer.step(edit self, take forces: List<Vector>, max_move: F64) -> Li
   farthest = longest(moves)
   if farthest > max_move { moves = scaled(moves, max_move / farthest) }
   @last = Attempt { moves, forces }
-  moves
+  (@last else panic("it was just set")).moves
 }
 
 fn Optimizer.learn(edit self, take attempt: Attempt, forces: [Vector], max_move: F64) {
-  relief = add_scaled(attempt.forces, forces, -1.0)
   (before, after) = (length(attempt.forces), length(forces))
+  relief = add_scaled(attempt.forces, forces, -1.0)
 
   // A few such moves in a row can carry an image past its neighbor, and fold the band. All three
   // tests are needed: without the first two a band takes more steps, and without the last it's slow

@@ -36,7 +36,7 @@ pub fn Smoother.step(
   chain: Chain,
   settings: Settings,
   freedom: Freedom,
-) -> List<Vector>? {
+) -> edit [Vector]? {
   if @steps >= max_steps { return none }
   (route, zigzag) = without_zigzag(seen_from(chain, freedom, :start))
   limit = if @steps == 0 { rough_zigzag } else { smooth_zigzag }
