@@ -189,7 +189,11 @@ export fn Band.relax(
   // The report is about the band as it now stands, and the forces there bear out its outcome.
   claim if succeeds { result.describes(@chain, settings.min_dip_depth) }
   claim if succeeds {
-    result.is_justified(@chain, nudge.forces(@chain, settings.spring, @freedom), settings.tolerance)
+    result.is_justified(
+      @chain,
+      nudge.forces(@chain.whole(), settings.spring, @freedom),
+      settings.tolerance,
+    )
   }
 
   // A slide or a turn is ignored only if nothing resists it on the path that's returned.
@@ -228,8 +232,8 @@ export fn Band.relax(
 
     @chain.evaluate(potential) catch reason { fail :interrupted(reason) }
     @freedom.narrow(@chain)
-    forces = nudge.forces(@chain, settings.spring, @freedom)
-    is_finished = report.remaining_force(@chain, forces) <= settings.tolerance
+    forces = nudge.forces(@chain.whole(), settings.spring, @freedom)
+    is_finished = report.remaining_force(@chain.whole(), forces) <= settings.tolerance
     if is_finished or steps == settings.max_steps {
       if is_finished { @check_course() }
       return Report(@chain, forces, settings, steps)

@@ -33,6 +33,10 @@ Interruption is Shown {
 pub type Chain { pub readonly space: Space, pub readonly images: List<Image> }
   claim 3 <= @images.size <= 10_000
 
+// Some images in a row, as a band of their own. It borrows them from their chain.
+pub type Section { pub readonly space: read Space, pub readonly images: [Image] }
+  claim 3 <= @images.size <= 10_000
+
 // Spaces `image_count` images evenly along the short way from `start` to `end`, counting those two.
 pub fn Chain.between(system: System, start: [Vector], end: [Vector], image_count: Int) -> Chain
     fails BadInput {
@@ -104,8 +108,31 @@ fn check_count(image_count: Int) fails BadInput {
   if image_count > max_images { fail :too_many_images }
 }
 
+// Returns the images from `first` to `last`.
+pub fn Chain.section(self, first: Int, last: Int) -> Section {
+  require 0 <= first, first + 2 <= last, last < @images.size
+
+  claim identical(result.space, @space) and identical(result.images, @images[first..last + 1])
+
+  Section { space: @space, images: @images[first..last + 1] }
+}
+
+pub fn Chain.whole(self) -> Section {
+  claim identical(result.space, @space) and identical(result.images, @images)
+
+  Section { space: @space, images: @images }
+}
+
 // The chain has to be evaluated.
 pub fn Chain.energies(self) -> List<F64> {
+  claim result.size == @images.size and every at, image in @images {
+    image.sample is some(sample) and identical(result[at], sample.energy)
+  }
+
+  @whole().energies()
+}
+
+pub fn Section.energies(self) -> List<F64> {
   claim result.size == @images.size and every at, image in @images {
     image.sample is some(sample) and identical(result[at], sample.energy)
   }
@@ -113,20 +140,11 @@ pub fn Chain.energies(self) -> List<F64> {
   @images.map(image => image.known().energy)
 }
 
-// Returns a copy of the images from `first` to `last`, as a chain of their own.
-pub fn Chain.section(self, first: Int, last: Int) -> Chain {
-  require 0 <= first, first + 2 <= last, last < @images.size
-
-  claim identical(result.space, @space) and identical(result.images, @images[first..last + 1])
-
-  Chain { space: @space, images: @images[first..last + 1] }
-}
-
 // Returns the caller's largest force on a free atom of an image, which has to be evaluated.
 pub fn Chain.force_at(self, image: Int) -> F64 { geometry.longest(@images[image].known().forces) }
 
 // Returns the short way from an image to the next.
-pub fn Chain.way_after(self, image: Int) -> List<Vector> {
+pub fn Section.way_after(self, image: Int) -> List<Vector> {
   @space.way(@images[image].positions, @images[image + 1].positions)
 }
 
@@ -136,7 +154,7 @@ pub fn Chain.distances(self) -> List<F64> {
 
   var distances: List<F64> = [0.0]
   for at in 0..@images.size - 1 {
-    distances.push(distances[at] + geometry.length(@way_after(at)))
+    distances.push(distances[at] + geometry.length(@whole().way_after(at)))
   }
 
   distances
@@ -209,7 +227,7 @@ pub fn Chain.insert_after(edit self, image: Int, count: Int) {
       and keeps_frozen(@space.is_frozen, @images[image].positions, @images[at].positions)
   }
 
-  way = @way_after(image)
+  way = @whole().way_after(image)
   added = List.filled_by(count, at => Image {
     positions: @space.moved(@images[image].positions, way, F64(at + 1) / F64(count + 1)),
   })

@@ -5,15 +5,15 @@
 //
 // A proof's lists can be longer than `Size.max_items()`, so it's tested for here. The code's can't.
 
-import ./chain { Chain }
+import ./chain { Section }
 import ./geometry { Vector, plus, times }
 import ./profile { has_pass, is_pass_at, is_summit_at }
 import ./segment { Segment, Segments }
 
-pub spec fn forces(chain: Chain, segments: Segments, spring: F64) -> [[Vector]] {
-  energies = chain.energies()
+pub spec fn forces(section: Section, segments: Segments, spring: F64) -> [[Vector]] {
+  energies = section.energies()
   range_list(1, segments.from_start.size)
-    .map(image => force_on(chain, energies, segments, spring, image))
+    .map(image => force_on(section, energies, segments, spring, image))
 }
 
 // Returns the segments behind and ahead of an image, or none if it isn't between the ends.
@@ -28,15 +28,15 @@ spec fn sides_of(segments: Segments, image: Int) -> (Segment, Segment)? {
 }
 
 pub spec fn force_on(
-  chain: Chain,
+  section: Section,
   energies: [F64],
   segments: Segments,
   spring: F64,
   image: Int,
 ) -> [Vector] {
   (behind, ahead) = sides_of(segments, image) else return []
-  real = real_force_on(chain, image)
-  may_climb = has_pass(energies) and is_in_valley(chain, energies, segments, spring)
+  real = real_force_on(section, image)
+  may_climb = has_pass(energies) and is_in_valley(section, energies, segments, spring)
   if is_pass_at(energies, image) and (may_climb or turns_back(behind, ahead)) {
     climbing(real, behind, ahead)
   } else if may_climb
@@ -68,19 +68,29 @@ pub spec fn could_rise_by(height: F64, real: [Vector], behind: Segment, ahead: S
       > height
 }
 
-pub spec fn real_force_on(chain: Chain, image: Int) -> [Vector] {
-  if chain.images.get(image)?.sample is some(sample) { sample.forces } else { [] }
+pub spec fn real_force_on(section: Section, image: Int) -> [Vector] {
+  if section.images.get(image)?.sample is some(sample) { sample.forces } else { [] }
 }
 
-pub spec fn sprung_force_on(chain: Chain, segments: Segments, spring: F64, image: Int) -> [Vector] {
+pub spec fn sprung_force_on(
+  section: Section,
+  segments: Segments,
+  spring: F64,
+  image: Int,
+) -> [Vector] {
   (behind, ahead) = sides_of(segments, image) else return []
-  sprung(real_force_on(chain, image), behind, ahead, spring)
+  sprung(real_force_on(section, image), behind, ahead, spring)
 }
 
 // No sideways force, times the mean progress between images, is over the range of the energies.
-pub spec fn is_in_valley(chain: Chain, energies: [F64], segments: Segments, spring: F64) -> Bool {
+pub spec fn is_in_valley(
+  section: Section,
+  energies: [F64],
+  segments: Segments,
+  spring: F64,
+) -> Bool {
   every inner in 0..segments.from_start.size - 1 {
-    force = sprung_force_on(chain, segments, spring, inner + 1)
+    force = sprung_force_on(section, segments, spring, inner + 1)
     not is_pushed_aside_at(segments, inner + 1, force, range_of(energies))
   }
 }

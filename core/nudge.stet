@@ -2,27 +2,27 @@
 // Phys. 113, 9978 (2000), and the climbing image that of Henkelman, Uberuaga and Jónsson, ibid.
 // 9901.
 
-import ./chain { Chain }
+import ./chain { Section }
 import ./formulas
 import ./freedom { Freedom }
 import ./geometry { Vector, add_scaled, dot, length, longest, scaled }
 import ./profile
 import ./segment { Segment, Segments }
 
-// Returns the force on each atom of each image between the ends, one image after another. The chain
-// has to be evaluated. The tangents and the springs leave out any slide or turn that `freedom`
-// allows. No part of the caller's force is left out with it.
+// Returns the force on each atom of each image between the ends, one image after another. The
+// section has to be evaluated. The tangents and the springs leave out any slide or turn that
+// `freedom` allows. No part of the caller's force is left out with it.
 //
 // Each hump needs an image that climbs. Springs alone only keep the spacing even, so the images
 // could slide off a hump and make up their spacing in some way that costs little energy, such as by
 // shifting the whole crystal.
-pub fn forces(chain: Chain, spring: F64, freedom: Freedom) -> List<Vector> {
+pub fn forces(section: Section, spring: F64, freedom: Freedom) -> List<Vector> {
   claim identical(
     result,
-    formulas.forces(chain, Segments(chain, freedom), spring).flat_map(image => image),
+    formulas.forces(section, Segments(section, freedom), spring).flat_map(image => image),
   )
 
-  joined(forces_by_image(chain, Segments(chain, freedom), spring))
+  joined(forces_by_image(section, Segments(section, freedom), spring))
 }
 
 // This stands in for `join`, which a proof can only follow on text.
@@ -35,30 +35,30 @@ fn joined(images: [List<Vector>]) -> List<Vector> {
   all
 }
 
-fn forces_by_image(chain: Chain, segments: Segments, spring: F64) -> List<List<Vector>> {
-  require segments.count() == chain.images.size - 1
+fn forces_by_image(section: Section, segments: Segments, spring: F64) -> List<List<Vector>> {
+  require segments.count() == section.images.size - 1
 
-  claim identical(result, formulas.forces(chain, segments, spring))
+  claim identical(result, formulas.forces(section, segments, spring))
 
-  images = chain.images
-  energies = chain.energies()
+  images = section.images
+  energies = section.energies()
   var nudged = List.filled_by(images.size - 2, inner => {
     at = inner + 1
     spaced(images[at].known().forces, segments.behind(at), segments.ahead(at), spring)
   })
 
   prove every inner, force in nudged {
-    identical(force, formulas.sprung_force_on(chain, segments, spring, inner + 1))
+    identical(force, formulas.sprung_force_on(section, segments, spring, inner + 1))
   }
 
   pass = profile.pass(energies) else return nudged
   may_climb = is_in_valley(energies, segments, nudged)
-  prove may_climb == formulas.is_in_valley(chain, energies, segments, spring)
+  prove may_climb == formulas.is_in_valley(section, energies, segments, spring)
   spec sprung = nudged
   for at in 1..images.size - 1 {
     invariant nudged.size == sprung.size
     invariant every inner in 0..at - 1 {
-      identical(nudged[inner], formulas.force_on(chain, energies, segments, spring, inner + 1))
+      identical(nudged[inner], formulas.force_on(section, energies, segments, spring, inner + 1))
     }
 
     invariant every inner in at - 1..nudged.size { identical(nudged[inner], sprung[inner]) }

@@ -1,5 +1,6 @@
 import random
 import vectors { vec3 }
+import ./chain { Chain }
 import ./freedom { held }
 import ./space { System }
 
@@ -16,7 +17,7 @@ fn force_at_corner(energies: [F64]) -> Vector {
     energies[image]
   })
 
-  forces(chain, 10.0, held)[0]
+  forces(chain.whole(), 10.0, held)[0]
 }
 
 test "on a slope, the springs replace the real force along the uphill segment" {
@@ -40,7 +41,7 @@ fn forces_along_line(energies: [F64], sideways: F64) -> List<F64> {
     energies[image]
   })
 
-  forces(chain, 10.0, held).map(force => force.x)
+  forces(chain.whole(), 10.0, held).map(force => force.x)
 }
 
 test "each summit climbs, once the sideways forces are small" {
@@ -101,7 +102,7 @@ fn drawn_chain(seed: u32, min_atoms: Int, max_atoms: Int) -> Chain {
 test "no force across the path is ever hidden" (seed: u32) {
   chain = drawn_chain(seed, 1, 1)
   path = chain.images.map(image => image.positions[0])
-  for inner, nudged in forces(chain, 10.0, held) {
+  for inner, nudged in forces(chain.whole(), 10.0, held) {
     normal = (path[inner + 1] - path[inner]).cross(path[inner + 2] - path[inner + 1])
     expect nudged.dot(normal).is_near(chain.images[inner + 1].known().forces[0].dot(normal), 1e-10)
   }
@@ -109,7 +110,7 @@ test "no force across the path is ever hidden" (seed: u32) {
 
 test "where slides are ignored, a force on the whole system is still never hidden" (seed: u32) {
   chain = drawn_chain(seed, 2, 5)
-  nudged = forces(chain, 10.0, Freedom { slides: true, turns: false })
+  nudged = forces(chain.whole(), 10.0, Freedom { slides: true, turns: false })
   for inner in 0..chain.images.size - 2 {
     real = chain.images[inner + 1].known().forces
     expect (geometry.total(nudged.chunk(inner, real.size)) - geometry.total(real)).length() < 1e-10
@@ -118,7 +119,7 @@ test "where slides are ignored, a force on the whole system is still never hidde
 
 test "where turns are ignored, a torque is still never hidden" (seed: u32) {
   chain = drawn_chain(seed, 2, 5)
-  nudged = forces(chain, 10.0, Freedom { slides: true, turns: true })
+  nudged = forces(chain.whole(), 10.0, Freedom { slides: true, turns: true })
   for inner in 0..chain.images.size - 2 {
     image = chain.images[inner + 1]
     atoms = image.positions.size

@@ -1,6 +1,6 @@
 // Judges an evaluated chain, and describes it for the caller.
 
-import ./chain { Chain }
+import ./chain { Chain, Image, Section }
 import ./geometry { Vector, has_length, longest }
 import ./profile { Barriers, Dip, is_pass_at, is_summit_at }
 import ./settings { Settings }
@@ -41,30 +41,30 @@ pub data Report {
 // Returns the largest force on any atom, of the nudged ones and of the real ones at the pass and at
 // each summit. Climbing spreads a force among the atoms, so the nudged ones alone could hide a
 // larger real one.
-pub fn remaining_force(chain: Chain, nudged: [Vector]) -> F64 {
-  claim is_remaining_force(result, chain, chain.energies(), nudged)
+pub fn remaining_force(section: Section, nudged: [Vector]) -> F64 {
+  claim is_remaining_force(result, section.images, section.energies(), nudged)
 
-  energies = chain.energies()
+  energies = section.energies()
   pass = profile.pass(energies) else return longest(nudged)
-  real = max(longest(chain.images[pass].known().forces), summit_force(chain, energies))
+  real = max(longest(section.images[pass].known().forces), summit_force(section.images, energies))
   max(longest(nudged), real)
 }
 
 // Returns the largest real force on any atom at a summit.
-fn summit_force(chain: Chain, energies: [F64]) -> F64 {
-  claim result.is_nan() or has_summits_within(chain, energies, result)
+fn summit_force(images: [Image], energies: [F64]) -> F64 {
+  claim result.is_nan() or has_summits_within(images, energies, result)
   claim result == 0.0 or any at in 0..energies.size {
-    is_summit_at(energies, at) and has_real_force(chain, at, result)
+    is_summit_at(energies, at) and has_real_force(images, at, result)
   }
 
   var most = 0.0
   for at in 1..energies.size - 1 {
     invariant most.is_nan() or every done in 1..at {
-      if is_summit_at(energies, done) { has_forces_within(chain, done, most) }
+      if is_summit_at(energies, done) { has_forces_within(images, done, most) }
     }
 
     if profile.is_summit(energies[at - 1], energies[at], energies[at + 1]) {
-      most = max(most, longest(chain.images[at].known().forces))
+      most = max(most, longest(images[at].known().forces))
     }
   }
 
@@ -76,10 +76,10 @@ pub fn Report.new(chain: Chain, nudged: [Vector], settings: Settings, steps: Int
   claim result.describes(chain, settings.min_dip_depth) and result.steps == steps
   claim result.is_justified(chain, nudged, settings.tolerance)
   claim (result.outcome is not :out_of_steps)
-    == (remaining_force(chain, nudged) <= settings.tolerance)
+    == (remaining_force(chain.whole(), nudged) <= settings.tolerance)
 
   energies = chain.energies()
-  remaining = remaining_force(chain, nudged)
+  remaining = remaining_force(chain.whole(), nudged)
   Report {
     outcome: outcome(remaining <= settings.tolerance, profile.pass(energies) is not none),
     path: path_of(chain),
@@ -139,7 +139,7 @@ pub spec fn is_profile_of(
 // every summit.
 pub spec fn Report.is_justified(self, chain: Chain, nudged: [Vector], tolerance: F64) -> Bool {
   energies = chain.energies()
-  is_remaining_force(@remaining_force, chain, energies, nudged)
+  is_remaining_force(@remaining_force, chain.images, energies, nudged)
     and (@outcome is not :out_of_steps) == (@remaining_force <= tolerance)
     and (@outcome is :out_of_steps or every force in nudged { force.length() <= tolerance })
     and match @outcome {
@@ -148,18 +148,19 @@ pub spec fn Report.is_justified(self, chain: Chain, nudged: [Vector], tolerance:
       :converged => profile.has_pass(energies)
         and @barriers.forward > 0.0
         and @barriers.backward > 0.0
-        and has_forces_within(chain, @barriers.top, tolerance)
-        and has_summits_within(chain, energies, tolerance)
+        and has_forces_within(chain.images, @barriers.top, tolerance)
+        and has_summits_within(chain.images, energies, tolerance)
     }
 }
 
 // Says that `size` is the length of one of the forces that count, and that none of them is longer.
-spec fn is_remaining_force(size: F64, chain: Chain, energies: [F64], nudged: [Vector]) -> Bool {
-  is_reached = size == 0.0
-    or has_length(nudged, size)
-    or any at in 0..energies.size { is_peak_at(energies, at) and has_real_force(chain, at, size) }
+spec fn is_remaining_force(size: F64, images: [Image], energies: [F64], nudged: [Vector]) -> Bool {
+  is_reached = size == 0.0 or has_length(nudged, size) or any at in 0..energies.size {
+    is_peak_at(energies, at) and has_real_force(images, at, size)
+  }
+
   is_limit = (every force in nudged { force.length() <= size }) and every at in 0..energies.size {
-    if is_peak_at(energies, at) { has_forces_within(chain, at, size) }
+    if is_peak_at(energies, at) { has_forces_within(images, at, size) }
   }
 
   is_reached and (is_limit or size.is_nan())
@@ -169,17 +170,17 @@ spec fn is_peak_at(energies: [F64], image: Int) -> Bool {
   is_pass_at(energies, image) or (profile.has_pass(energies) and is_summit_at(energies, image))
 }
 
-spec fn has_summits_within(chain: Chain, energies: [F64], limit: F64) -> Bool {
+spec fn has_summits_within(images: [Image], energies: [F64], limit: F64) -> Bool {
   every at in 1..energies.size - 1 {
-    if is_summit_at(energies, at) { has_forces_within(chain, at, limit) }
+    if is_summit_at(energies, at) { has_forces_within(images, at, limit) }
   }
 }
 
-pub spec fn has_real_force(chain: Chain, image: Int, size: F64) -> Bool {
-  chain.images.get(image)?.sample is some(sample) and has_length(sample.forces, size)
+pub spec fn has_real_force(images: [Image], image: Int, size: F64) -> Bool {
+  images.get(image)?.sample is some(sample) and has_length(sample.forces, size)
 }
 
-pub spec fn has_forces_within(chain: Chain, image: Int, limit: F64) -> Bool {
-  chain.images.get(image)?.sample is some(sample)
+pub spec fn has_forces_within(images: [Image], image: Int, limit: F64) -> Bool {
+  images.get(image)?.sample is some(sample)
     and every force in sample.forces { force.length() <= limit }
 }

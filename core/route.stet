@@ -122,7 +122,7 @@ fn inner_force(chain: Chain, first: Int, last: Int, spring: F64, freedom: Freedo
   }
 
   claim if profile.pass(chain.energies()[first..last + 1]) is some(pass) {
-    result.is_nan() or has_forces_within(chain, first + pass, result)
+    result.is_nan() or has_forces_within(chain.images, first + pass, result)
   }
 
   // A dip can be right beside an end of the band.
@@ -225,7 +225,7 @@ pub spec fn Hop.is_true_of(self, chain: Chain, tolerance: F64, limits: ImageLimi
       :converged => not is_unfinished
         and not is_short
         and @has_pass(energies)
-        and has_forces_within(chain, top, tolerance)
+        and has_forces_within(chain.images, top, tolerance)
     }
 }
 
@@ -251,8 +251,8 @@ spec fn Hop.has_pass(self, energies: [F64]) -> Bool {
 }
 
 pub spec fn Hop.is_at_rest(self, chain: Chain, tolerance: F64) -> Bool {
-  (@first == 0 or has_forces_within(chain, @first, tolerance))
-    and (@last == chain.images.size - 1 or has_forces_within(chain, @last, tolerance))
+  (@first == 0 or has_forces_within(chain.images, @first, tolerance))
+    and (@last == chain.images.size - 1 or has_forces_within(chain.images, @last, tolerance))
 }
 
 // Says that this is one of the hops' outcomes, and that none has one that's listed before it.
@@ -265,6 +265,6 @@ pub spec fn HopOutcome.is_first_among(self, hops: [Hop]) -> Bool {
 // both its ends, and the caller's own forces meet the tolerance there and in every dip.
 pub spec fn RouteReport.is_settled(self, chain: Chain, tolerance: F64) -> Bool {
   (every hop in @hops {
-    hop.has_pass(chain.energies()) and has_forces_within(chain, hop.barriers.top, tolerance)
-  }) and every dip in @dips { has_forces_within(chain, dip.image, tolerance) }
+    hop.has_pass(chain.energies()) and has_forces_within(chain.images, hop.barriers.top, tolerance)
+  }) and every dip in @dips { has_forces_within(chain.images, dip.image, tolerance) }
 }

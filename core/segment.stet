@@ -1,6 +1,6 @@
 // A path as its tangents and springs see it, with only the motion that's progress along the route.
 
-import ./chain { Chain }
+import ./chain { Section }
 import ./formulas
 import ./freedom { Freedom }
 import ./geometry { Vector, length }
@@ -17,18 +17,18 @@ pub type Segments {
   pub readonly from_finish: List<Segment>,
 } where from_finish.size == 0 or from_finish.size == from_start.size
 
-// Leaves out any slide or turn that `freedom` allows. The chain has to be evaluated.
-pub fn Segments.new(chain: Chain, freedom: Freedom) -> Segments {
-  claim identical(result.from_start, seen_from(chain, freedom, :start))
+// Leaves out any slide or turn that `freedom` allows. The section has to be evaluated.
+pub fn Segments.new(section: Section, freedom: Freedom) -> Segments {
+  claim identical(result.from_start, seen_from(section, freedom, :start))
   claim if freedom.turns {
-    identical(result.from_finish, seen_from(chain, freedom, :finish))
+    identical(result.from_finish, seen_from(section, freedom, :finish))
   } else {
     result.from_finish.is_empty()
   }
 
   Segments {
-    from_start: seen_from(chain, freedom, :start),
-    from_finish: if freedom.turns { seen_from(chain, freedom, :finish) } else { [] },
+    from_start: seen_from(section, freedom, :start),
+    from_finish: if freedom.turns { seen_from(section, freedom, :finish) } else { [] },
   }
 }
 
@@ -56,25 +56,25 @@ pub fn Segments.mean_progress(self) -> F64 {
 }
 
 // Returns each segment as it is for the image at one of its ends. Only a turn makes the two differ.
-pub fn seen_from(chain: Chain, freedom: Freedom, end: End) -> List<Segment> {
-  claim result.size == chain.images.size - 1 and every at, segment in result {
-    (from, to) = (chain.images[at], chain.images[at + 1])
-    way = chain.space.way(from.positions, to.positions)
+pub fn seen_from(section: Section, freedom: Freedom, end: End) -> List<Segment> {
+  claim result.size == section.images.size - 1 and every at, segment in result {
+    (from, to) = (section.images[at], section.images[at + 1])
+    way = section.space.way(from.positions, to.positions)
     unslid = if freedom.slides { formulas.without_slide(way) } else { way }
-    is_shape_change = Body.of(chain.space, (if end is :start { from } else { to }).positions)
+    is_shape_change = Body.of(section.space, (if end is :start { from } else { to }).positions)
         is some(body)
       and identical(segment.way, body.shape_change(unslid, end))
     (if freedom.turns { is_shape_change } else { identical(segment.way, unslid) })
-      and identical(segment.rise, chain.energies()[at + 1] - chain.energies()[at])
+      and identical(segment.rise, section.energies()[at + 1] - section.energies()[at])
   }
 
-  energies = chain.energies()
+  energies = section.energies()
   List.filled_by(energies.size - 1, at => {
-    var way = chain.way_after(at)
+    var way = section.way_after(at)
     if freedom.slides { way = slide.removed_from(way) }
     if freedom.turns {
-      positions = chain.images[if end is :start { at } else { at + 1 }].positions
-      body = Body.of(chain.space, positions) else panic("a chain that's free to turn has room to")
+      positions = section.images[if end is :start { at } else { at + 1 }].positions
+      body = Body.of(section.space, positions) else panic("a chain that's free to turn has room to")
       way = body.shape_change(way, end)
     }
 

@@ -38,7 +38,7 @@ pub fn Smoother.step(
   freedom: Freedom,
 ) -> edit [Vector]? {
   if @steps >= max_steps { return none }
-  (route, zigzag) = without_zigzag(seen_from(chain, freedom, :start))
+  (route, zigzag) = without_zigzag(seen_from(chain.whole(), freedom, :start))
   limit = if @steps == 0 { rough_zigzag } else { smooth_zigzag }
   is_rough = zigzag > limit
   if not is_rough { return none }

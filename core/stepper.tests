@@ -9,7 +9,7 @@ fn Stepper.smooths(edit self, size: F64, resolves: Bool) -> Bool {
   if resolves {
     @resolve(edit chain, route.hops_of(chain, settings, limits, held), settings, limits, held)
   } else {
-    @relax(edit chain, nudge.forces(chain, settings.spring, held), settings, held)
+    @relax(edit chain, nudge.forces(chain.whole(), settings.spring, held), settings, held)
   }
 
   self is :smoothing(_)
