@@ -58,10 +58,16 @@ pub fn longest(vectors: [Vector]) -> F64 {
   claim result.is_nan() or every vector in vectors { vector.length() <= result }
   claim result == 0.0 or has_length(vectors, result)
 
+  // A root never puts two numbers out of order, so only the largest square needs one.
   var most = 0.0
-  for vector in vectors { most = max(most, vector.length()) }
+  for at, vector in vectors {
+    invariant most.is_nan()
+      or (most >= 0.0 and every done in vectors[..at] { done.length_squared() <= most })
 
-  most
+    most = max(most, vector.length_squared())
+  }
+
+  most.sqrt()
 }
 
 // Says that one of the vectors has this length, which may be NaN.
