@@ -336,6 +336,8 @@ export fn Band.resolve(
   var steps = 0
   loop {
     invariant Stepper.resolve.calls.size == steps
+
+    // This is why nothing is moved or added when no steps are allowed.
     invariant steps > 0 or identical(@chain, old @chain)
     invariant not chain.ask failed _
     invariant @chain.keeps_anchors(old @chain)
