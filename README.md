@@ -126,9 +126,10 @@ The proofs assume that `call_potential` in core/chain.stet is the only code that
 - **A plain model checks whole runs** in crystals, slabs, wires and molecules. It covers whether the formulas are the published ones, when a shift or a turn is ignored, how a course is worked out, the limit on a move, and the forces that resolving reports.
 - **Adding images is tested.** A short hop gets just enough along the short way, hops share them when there's no room for all, and your physics is given their present numbers.
 - **What a shake achieves is tested.** It moves each free atom, evenly in all directions and differently for each seed. The band then leaves a hilltop, and a single hop comes back as that hop among thousands of atoms.
+- **A step's working memory is tested.** Beyond what the band keeps, a step of a large system takes at most about 72 bytes for each atom of each image. The library doesn't tune `malloc`, and keeps nothing once your bands and reports are dropped.
 - **Other tests check** that good input is accepted and bad input refused, that a saved path is taken back, that an interrupted run resumes exactly, that your floating-point mode comes back, and that calls end without a panic. Indexes and counts that the compiler couldn't prove safe are checked at run time.
 
 ## Work on the library
 The calls are in neb.stet, and their parts are in core/, each with its tests beside it. tests/ has whole runs, and tests/drawn/ has the plain model and the generated systems. The scripts in test/ run the C programs in hosts/c/.
 
-Check a change with `stet prove --thorough`, and then `stet test --thorough --scripts`. slow/shakes.sh tries 100 seeds on each hop in large copper, and takes about five minutes.
+Check a change with `stet prove --thorough`, and then `stet test --thorough --scripts`. slow/shakes.sh tries 100 seeds on each hop in large copper, and takes about five minutes. After a change to how a step works, run slow/speed.sh too. It times the library beside an earlier commit, since a count of instructions misses the cost of page faults.
